@@ -1,0 +1,21 @@
+// Small hearts whose answers can be worked out by hand.
+import ./heart { Chamber, Heart }
+import ./tube { Bead, Tissue, Tube }
+
+fn red_beads(first_id: Int, count: Size) -> List<Bead> {
+  List.filled_by(count, i => Bead { id: first_id + i, color: :red })
+}
+
+// Chamber 0 has two red beads, and forks through two organs that need `need` each to chamber 1.
+// Both routes end in the same place, so the first always wins unless it's latched. A gill leads
+// back.
+pub fn twin_organs(need: Int) -> Heart {
+  organ = Tissue.organ(0, need)
+  chambers = [Chamber { capacity: 2, beads: red_beads(0, 2) }, Chamber { capacity: 2, beads: [] }]
+  tubes = [
+    Tube { from: 0, to: 1, beads: [Bead { id: 2, color: :blue }], tissue: organ, has_latch: true },
+    Tube { from: 0, to: 1, beads: [Bead { id: 3, color: :blue }], tissue: organ },
+    Tube { from: 1, to: 0, beads: red_beads(4, 1), tissue: :gill(0) },
+  ]
+  Heart.of(chambers, tubes) else panic("the sample is sound")
+}
