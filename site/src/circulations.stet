@@ -90,21 +90,21 @@ pub const jelly = Anatomy {
       to: c,
       turn: 10.0,
       blood: "rbbbb",
-      lining: :organ(OrganPlan { kind: :brain, slot: 1, need: 5, center: at(535.0, 385.0) }),
+      lining: :organ(OrganPlan { kind: :brain, slot: 1, need: 5, center: at(520.0, 345.0) }),
     },
     TubePlan {
       from: a,
       to: d,
-      turn: -20.0,
+      turn: 20.0,
       blood: "rrbbbbbb",
-      lining: :organ(OrganPlan { kind: :glow, slot: 2, need: 5, center: at(612.0, 268.0) }),
+      lining: :organ(OrganPlan { kind: :glow, slot: 2, need: 5, center: at(610.0, 400.0) }),
     },
     TubePlan {
       from: a,
       to: b,
-      turn: 20.0,
+      turn: -20.0,
       blood: "rrrbbbbb",
-      lining: :organ(OrganPlan { kind: :sting, slot: 3, need: 4, center: at(275.0, 285.0) }),
+      lining: :organ(OrganPlan { kind: :sting, slot: 3, need: 4, center: at(330.0, 385.0) }),
     },
     TubePlan { from: b, to: a, turn: 115.0, blood: "bbbbbrrrrrr", lining: :gill(5) },
     TubePlan { from: c, to: b, turn: 30.0, blood: "bbbbb" },

@@ -1,7 +1,6 @@
 import ./heart { Heart }
 import ./moves
 import ./solver
-import ./tube { Bead }
 
 test "par is the fewest moves, and a steady rhythm can be that short" {
   creature = each(Creature.all)

@@ -175,3 +175,10 @@ pub fn Heart.is_fed(self) -> Bool {
 
   @tubes.all(tube => tube.hunger() == 0)
 }
+
+// A tube's place in the tie order of its fork, from 1. It's none if the tube is the only way out.
+pub fn Heart.tie_rank(self, index: Size) -> Int? {
+  source = @tubes[index].from
+  if @tubes.count(tube => tube.from == source) == 1 { return none }
+  @tubes[..index].count(tube => tube.from == source) + 1
+}

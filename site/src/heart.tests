@@ -49,3 +49,5 @@ test "a heart that's overfull, or has a tube to nowhere, is refused" {
   expect Heart.of([chamber(1, 0, 1)], [tube(0, 1, 100)]) is none
   expect Heart.of([chamber(1, 0, 1)], [tube(0, 0, 100)]) is none
 }
+
+expect [0, 1, 2].map(index => fork(1, 1).tie_rank(index)) == [some(1), some(2), none]

@@ -1,0 +1,17 @@
+/* The frame of the page. */
+.page {
+  display: grid;
+  grid-template-rows: auto minmax(0, 1fr);
+  min-height: 100dvh;
+  padding: 0 28px 16px;
+  background: radial-gradient(ellipse 70% 75% at 38% 48%, oklch(26% 0.05 var(--hue)), var(--sea));
+  color: var(--ink);
+}
+
+.masthead { display: flex; flex-wrap: wrap; align-items: center; gap: 8px 24px; padding: 12px 0 }
+.masthead h1 { margin: 0 auto 0 0; font-size: 1.6rem; font-weight: 400; letter-spacing: 0 }
+.masthead h1 i { color: var(--flesh) }
+.masthead nav { display: flex; gap: 6px }
+
+.tank { display: grid; align-content: center; min-width: 0 }
+.stage { width: 100%; max-height: max(calc(100dvh - 200px), 320px); overflow: visible }
