@@ -1,4 +1,5 @@
 import ./creatures { Creature }
+import ./playback { Playback }
 import ./stage { Stage }
 
 var creature = Creature.mudpip
@@ -21,7 +22,11 @@ view Page() {
     </header>
     <main>
       <div class="tank">
-        <Stage key={@creature} anatomy={@creature.anatomy()} heart={@creature.anatomy().heart()}/>
+        <Stage
+          key={@creature}
+          anatomy={@creature.anatomy()}
+          pose={Playback(@creature.anatomy().heart()).pose()}
+        />
       </div>
     </main>
   </div>

@@ -2,7 +2,8 @@
 import ./anatomy { Anatomy, ChamberPlan }
 import ./geometry { Arc, Point }
 import ./heart { Heart }
-import ./tube { Color }
+import ./playback { Pose }
+import ./tube { Color, Tube }
 
 pub const width = 900.0
 pub const height = 640.0
@@ -52,8 +53,39 @@ pub fn Track.placement(self, distance: F64) -> Text {
 
 pub data Spot { key id: Int, point: Point, color: Color }
 
-// Where every bead is, in the order of their ids.
-pub fn spots(anatomy: Anatomy, heart: Heart) -> List<Spot> {
+// Where every bead is at one instant, in the order of their ids.
+pub fn spots(anatomy: Anatomy, pose: Pose) -> List<Spot> {
+  var found = resting_spots(anatomy, pose.before)
+  route = pose.route else return found
+  targets = resting_spots(anatomy, pose.after)
+  for edit spot in found {
+    target = targets[spot.id]
+    doorway = doorway_for(
+      spot.id,
+      track(anatomy, route).arc,
+      pose.before.tubes[route],
+      pose.after.tubes[route],
+    )
+    spot.point = if doorway is some(door) {
+      spot.point.blend(door, pose.share).blend(door.blend(target.point, pose.share), pose.share)
+    } else {
+      spot.point.blend(target.point, pose.share)
+    }
+
+    if pose.has_arrived() { spot.color = target.color }
+  }
+
+  found
+}
+
+// A bead that's entering or leaving a tube swings toward the tube's end, so as not to cross a wall.
+fn doorway_for(id: Int, arc: Arc, before: Tube, after: Tube) -> Point? {
+  if after.beads.first()?.id == id { return arc.point(10.0) }
+  if before.beads.last()?.id == id { return arc.point(arc.length() - 10.0) }
+  none
+}
+
+fn resting_spots(anatomy: Anatomy, heart: Heart) -> List<Spot> {
   var found = List<Spot>()
   for index, chamber in heart.chambers {
     for place, bead in chamber.beads {

@@ -1,11 +1,12 @@
 // The drawing of a creature, layer by layer from the back.
 import ./anatomy { Anatomy, ChamberPlan }
-import ./heart { Heart }
 import ./layout { Track }
 import ./organs
+import ./playback { Pose }
 import ./words
 
-pub view Stage(anatomy: Anatomy, heart: Heart) {
+pub view Stage(anatomy: Anatomy, pose: Pose) {
+  live heart = pose.heart()
   live tracks = List.filled_by(anatomy.tubes.size, index => layout.track(anatomy, index))
 
   <svg
@@ -27,16 +28,16 @@ pub view Stage(anatomy: Anatomy, heart: Heart) {
           :organ(organ) => <organs.OrganBulb
             track={track}
             organ={organ}
-            meals={heart.tubes[index].meals}
+            meals={@heart.tubes[index].meals}
           />
         }
-        <Valve track={track} rank={heart.tie_rank(index)}/>
+        <Valve track={track} rank={@heart.tie_rank(index)}/>
       </g>
     }
     for index, plan in anatomy.chambers key index {
-      <Chamber index={index} plan={plan} count={heart.chambers[index].beads.size}/>
+      <Chamber index={index} plan={plan} count={@heart.chambers[index].beads.size}/>
     }
-    for spot in layout.spots(anatomy, heart) {
+    for spot in layout.spots(anatomy, pose) {
       <circle
         class="bead {spot.color.name}"
         transform="translate({spot.point.svg()})"

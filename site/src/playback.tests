@@ -1,0 +1,33 @@
+import ./creatures { Creature }
+import ./samples { twin_organs }
+
+test "a squeeze is shown a bead at a time" {
+  var playback = Playback(twin_organs(2))
+  playback.add(:squeeze(0), 0)
+  playback.advance(0.2)
+  expect playback.pose().route == some(0)
+  expect (playback.pose().fill(0).to_fixed(2), playback.pose().fill(1).to_fixed(2))
+    == ("1.69", "0.31")
+  playback.advance(0.7)
+  expect playback.pose().route is none and playback.pressed() is none
+  expect playback.pose().fill(1) == 2.0 and not playback.is_idle()
+  playback.advance(0.2)
+  expect playback.is_idle()
+}
+
+test "however moves and frames interleave, the drawing ends where the game is" (
+  creature: Creature,
+  steps: List<(u8, u8)>,
+) {
+  var heart = creature.anatomy().heart(), playback = Playback(heart)
+  choices = moves.choices(heart)
+  for (pick, pause) in steps {
+    move = choices[Int(pick) % choices.size]
+    moves.play(edit heart, move)
+    playback.add(move, 0)
+    playback.advance(F64(pause) / 200.0)
+  }
+
+  while not playback.is_idle() { playback.advance(0.5) }
+  expect playback.pose().heart() == heart
+}
