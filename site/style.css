@@ -1,5 +1,6 @@
 @import "stet/look";
 @import "./styles/page.css";
+@import "./styles/panel.css";
 @import "./styles/stage.css";
 
 @palette { color: #f2b544; gray: cool }

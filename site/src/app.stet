@@ -1,19 +1,27 @@
 import ./creatures { Creature }
-import ./playback { Playback }
+import ./panel
+import ./session
 import ./stage { Stage }
+import ./words
 
-var creature = Creature.mudpip
+live status = if session.refused is some(chamber) {
+  words.obstacle(session.heart, chamber)
+} else if session.sequence.is_empty() {
+  "Press a chamber to squeeze it."
+} else {
+  ""
+}
 
 view Page() {
-  <div class="page dark {@creature.name}">
+  <div class="page dark {session.creature.name}">
     <header class="masthead">
       <h1>"Hearts " <i>"of"</i> " Odd Creatures"</h1>
       <nav aria-label="Creatures">
         for other in Creature.all {
           <button
             aria-label={other.title}
-            aria-current={other == @creature}
-            on.click={@creature = other}
+            aria-current={other == session.creature}
+            on.click={session.visit(other)}
           >
             "{Int(other) + 1}"
           </button>
@@ -22,12 +30,14 @@ view Page() {
     </header>
     <main>
       <div class="tank">
-        <Stage
-          key={@creature}
-          anatomy={@creature.anatomy()}
-          pose={Playback(@creature.anatomy().heart()).pose()}
-        />
+        <Stage key={session.creature}/>
+        <p class="caption" role="status">{@status}</p>
       </div>
+      <aside>
+        <panel.Introduction/>
+        <panel.Appetites/>
+        <panel.Tools/>
+      </aside>
     </main>
   </div>
 }

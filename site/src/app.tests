@@ -1,4 +1,5 @@
-import test_tabs { css, open_tab }
+import test_tabs { css, open_tab, wait }
+import ./player { caption, contents, open_creature, squeeze, tallies }
 
 with test_tabs
 
@@ -14,4 +15,73 @@ test "each fork's valves are marked with their tie order" {
   tab = open_tab("/")
   tab.click("Parlor Jelly")
   expect tab.texts(css(".rank")) == ["1", "2", "3", "1", "2"]
+}
+
+test "squeezing drives beads through the gills and into the belly" {
+  tab = open_creature("Common Mudpip")
+  squeeze(tab, "A")
+  expect contents(tab, "A") == "Holds nothing. Room for 4."
+  expect contents(tab, "B") == "Holds red, red, red, red. Room for 0."
+  expect tallies(tab) == ["0 of 5"]
+  squeeze(tab, "B")
+  expect tallies(tab) == ["4 of 5"] and tab.count(css(".meter.filled")) == 4
+  expect (tab.count(css(".bead.red")), tab.count(css(".bead.blue"))) == (7, 15)
+}
+
+test "a squeeze that moves nothing says why, and isn't a move" {
+  tab = open_creature("Lantern Gulper")
+  squeeze(tab, "AA")
+  expect caption(tab) == "No valve out of A will open, because B is full."
+  tab.click("Undo")
+  expect tab.is_disabled("Undo") and contents(tab, "B") == "Holds red. Room for 1."
+  squeeze(tab, "BB")
+  expect caption(tab) == "B is empty."
+}
+
+test "a fork sends each bead to the most room, and breaks a tie as it's marked" {
+  tab = open_creature("Velvet Mothray")
+
+  // B has room for 4 and C for 2. Two beads go to B, and then B wins the tie for the third.
+  squeeze(tab, "A")
+  expect contents(tab, "B").ends_with("Room for 1.") and contents(tab, "C").ends_with("Room for 2.")
+  expect tallies(tab) == ["3 of 5", "0 of 5"]
+}
+
+test "a latch keeps its route shut until it's opened" {
+  tab = open_creature("Latchback Crab")
+  squeeze(tab, "ADA")
+  expect caption(tab)
+    == "No valve out of A will open, because C is full and the way to B is latched."
+  tab.press_in("Open the latch", "enter")
+  squeeze(tab, "A")
+  expect tallies(tab) == ["2 of 4", "2 of 4"] and tab.is_visible("Shut the latch")
+}
+
+test "quick squeezes are all shown, and no bead is lost on the way" {
+  tab = open_creature("Common Mudpip")
+  always(
+    () => tab.count(css(".bead")) == 22,
+    () => {
+      for letter in ["A", "B", "A"] { tab.click("Squeeze {letter}") }
+      wait(3s)
+    },
+  )
+  expect tallies(tab) == ["4 of 5"] and contents(tab, "A") == "Holds nothing. Room for 4."
+}
+
+test "undoing, restarting or leaving in the middle of a squeeze drops it" {
+  tab = open_creature("Grand Octarch")
+  tab.click("Squeeze D")
+  wait(400ms)
+  expect tab.count(css(".valve.open")) == 1
+  way_out = each("Undo", "Restart", "Common Mudpip")
+  tab.click(way_out)
+  wait(2s)
+  expect tab.count(css(".valve.open")) == 0 and tab.is_disabled("Undo")
+  expect contents(tab, "A")
+    == if way_out == "Common Mudpip" {
+      "Holds blue, blue, blue, blue. Room for 0."
+    } else {
+      "Holds red, red. Room for 3."
+    }
 }

@@ -1,14 +1,11 @@
 // The drawing of a creature, layer by layer from the back.
-import ./anatomy { Anatomy, ChamberPlan }
+import ./anatomy { TubePlan }
+import ./controls
 import ./layout { Track }
 import ./organs
-import ./playback { Pose }
-import ./words
+import ./session
 
-pub view Stage(anatomy: Anatomy, pose: Pose) {
-  live heart = pose.heart()
-  live tracks = List.filled_by(anatomy.tubes.size, index => layout.track(anatomy, index))
-
+pub view Stage() {
   <svg
     class="stage"
     viewBox="0 0 {layout.width} {layout.height}"
@@ -16,35 +13,63 @@ pub view Stage(anatomy: Anatomy, pose: Pose) {
     aria-label="Circulation"
   >
     <Paints/>
-    for index, track in @tracks key index {
-      lining = anatomy.tubes[index].lining
-      <g>
-        if lining is :organ(organ) { <organs.Stalk track={track} organ={organ}/> }
-        <path class="tube-wall" d={track.arc.svg()}/>
-        <path class="tube-bore" d={track.arc.svg()}/>
-        match lining {
-          :bare => {}
-          :gill(slot) => <organs.Gill track={track} slot={slot}/>
-          :organ(organ) => <organs.OrganBulb
-            track={track}
-            organ={organ}
-            meals={@heart.tubes[index].meals}
-          />
-        }
-        <Valve track={track} rank={@heart.tie_rank(index)}/>
+    for index, plan in session.anatomy.tubes key index { <Tube index={index} plan={plan}/> }
+    for index, plan in session.anatomy.chambers key index {
+      <controls.Chamber index={index} plan={plan}/>
+    }
+    for index, plan in session.anatomy.tubes key index {
+      if plan.latch != :missing {
+        <controls.Latch index={index} track={layout.track(session.anatomy, index)}/>
+      }
+    }
+    <Beads/>
+  </svg>
+}
+
+view Tube(index: Size, plan: TubePlan) {
+  live track = layout.track(session.anatomy, index)
+  live meals = session.pose.heart().tubes[index].meals
+
+  <g class="tube">
+    if plan.lining is :organ(organ) { <organs.Stalk track={@track} organ={organ}/> }
+    <path class="tube-wall" d={@track.arc.svg()}/>
+    <path class="tube-bore" d={@track.arc.svg()}/>
+    if plan.lining is :gill(slot) { <organs.Gill track={@track} slot={slot}/> }
+    if plan.lining is :organ(organ) {
+      <organs.OrganBulb track={@track} organ={organ} meals={@meals}/>
+    }
+    <Valve
+      track={@track}
+      rank={session.start.tie_rank(index)}
+      is_open={session.pose.route == index}
+    />
+  </g>
+}
+
+view Valve(track: Track, rank: Int?, is_open: Bool) {
+  <g class="valve" class.open={is_open} transform={track.placement(track.valve_distance())}>
+    for side in [1, -1] {
+      <g transform="scale(1 {side}) translate(-7 -13)">
+        <path class="flap" d="M 0 0 Q 4 9 14 13"/>
       </g>
     }
-    for index, plan in anatomy.chambers key index {
-      <Chamber index={index} plan={plan} count={@heart.chambers[index].beads.size}/>
-    }
-    for spot in layout.spots(anatomy, pose) {
-      <circle
-        class="bead {spot.color.name}"
-        transform="translate({spot.point.svg()})"
-        r={layout.bead_radius}
-      />
-    }
-  </svg>
+  </g>
+  if rank is some(number) {
+    <g class="rank" transform="translate({track.beside_valve(24.0).svg()})">
+      <circle r="11"/>
+      <text>"{number}"</text>
+    </g>
+  }
+}
+
+view Beads() {
+  for spot in layout.spots(session.anatomy, session.pose) {
+    <circle
+      class="bead {spot.color.name}"
+      transform="translate({spot.point.svg()})"
+      r={layout.bead_radius}
+    />
+  }
 }
 
 // Blue beads are dark in the middle and red ones are bright, so they differ in more than hue.
@@ -69,40 +94,4 @@ view Paints() {
       <stop offset="1" stop-color="#ffd27a" stop-opacity="0"/>
     </radialGradient>
   </defs>
-}
-
-view Valve(track: Track, rank: Int?) {
-  <g class="valve" transform={track.placement(track.valve_distance())}>
-    for side in [1, -1] {
-      <g transform="scale(1 {side}) translate(-7 -13)">
-        <path class="flap" d="M 0 0 Q 4 9 14 13"/>
-      </g>
-    }
-  </g>
-  if rank is some(number) {
-    <g class="rank" transform="translate({track.beside_valve(24.0).svg()})">
-      <circle r="11"/>
-      <text>"{number}"</text>
-    </g>
-  }
-}
-
-view Chamber(index: Size, plan: ChamberPlan, count: Int) {
-  live radius = layout.wall_radius(F64(count))
-
-  <g class="chamber">
-    <g transform="translate({plan.center.svg()})">
-      <circle class="limit" r={layout.full_radius(plan)}/>
-      <circle class="wall" r={@radius}/>
-      <path class="notch" d="M -7 {-@radius - 1.0} l 7 -9 l 7 9 z"/>
-      <text>{words.letter(index)}</text>
-    </g>
-    for place in count..plan.capacity {
-      <circle
-        class="socket"
-        transform="translate({layout.socket(plan, place, F64(count)).svg()})"
-        r="6"
-      />
-    }
-  </g>
 }

@@ -11,6 +11,8 @@
 .bead.blue { fill: url(#blue-bead) }
 
 .flap { stroke: var(--ink); stroke-width: 3.5 }
+.flap { transition: rotate 0.09s }
+.valve.open .flap { rotate: -42deg }
 .rank circle { fill: var(--ink) }
 .stage .rank text { fill: var(--sea); font-size: 15px }
 
@@ -19,6 +21,19 @@
 .chamber .notch { fill: var(--flesh) }
 .chamber text { font: 700 22px var(--font-heading) }
 .socket { fill: #0006; stroke: #ffffff8c; stroke-width: 1.5 }
+
+.chamber, .latch { cursor: pointer; outline: none }
+.chamber .muscle { transition: scale 0.25s cubic-bezier(0.3, 1.8, 0.6, 1) }
+.chamber.pressed .muscle { scale: 1.04 0.93 }
+.chamber:hover .wall, .chamber.pressed .wall { stroke: #ffdce7 }
+.chamber.refused .muscle { animation: strain 0.4s }
+.chamber:focus-visible .limit, .latch:focus-visible .reach { stroke: #fff; stroke-opacity: 1; stroke-width: 3; stroke-dasharray: none }
+.chamber:focus-visible .limit { scale: 1.14 }
+
+.latch .reach { fill: transparent }
+.latch .bolt { fill: #f2b544; stroke: #4a3008; stroke-width: 2; transition: translate 0.14s }
+.latch:hover .bolt { fill: #ffe3a6 }
+.latch.shut .bolt { translate: 0 -29px }
 
 .cuff { stroke-width: 2.5 }
 .gill .cuff { fill: #0f4a47; stroke: var(--gill) }
@@ -38,4 +53,5 @@
 .organ.fed .halo { opacity: 1 }
 
 @keyframes sway { from { rotate: -7deg } to { rotate: 7deg } }
+@keyframes strain { 25%, 75% { scale: 1.07 0.93 } 50% { scale: 0.95 1.05 } }
 @keyframes gulp { from { opacity: 0.9 } to { scale: 2.1 } }

@@ -1,0 +1,73 @@
+// The parts of the drawing that can be pressed: chambers and latches.
+import ./anatomy { ChamberPlan }
+import ./layout { Track }
+import ./moves { Move }
+import ./session
+import ./words
+
+// SVG has no buttons, so this gives a group of shapes the role and the keys of one.
+view Control(move: Move, label: Str, children: view(), ...g) {
+  <g
+    ...
+    role="button"
+    tabindex="0"
+    aria-label={label}
+    class.pressed={session.playback.pressed() == move}
+    on.click={session.play(move)}
+    on.keydown.enter.prevent={session.play(move)}
+    on.keydown.space.prevent={session.play(move)}
+  >
+    children()
+  </g>
+}
+
+pub view Chamber(index: Size, plan: ChamberPlan) {
+  live chamber = session.pose.heart().chambers[index]
+  live fill = session.pose.fill(index)
+  live radius = layout.wall_radius(@fill)
+
+  <Control
+    class="chamber"
+    class.refused={session.refused == index}
+    move={:squeeze(index)}
+    label="Squeeze {words.letter(index)}"
+    aria-description={words.contents(@chamber)}
+  >
+    <g transform="translate({plan.center.svg()})">
+      <circle class="limit" r={layout.full_radius(plan)}/>
+      <g class="muscle">
+        <circle class="wall" r={@radius.to_fixed(1)}/>
+        <path class="notch" d="M -7 {(-@radius - 1.0).to_fixed(1)} l 7 -9 l 7 9 z"/>
+      </g>
+      <text>{words.letter(index)}</text>
+    </g>
+    for place in @chamber.beads.size..plan.capacity {
+      <circle
+        class="socket"
+        transform="translate({layout.socket(plan, place, @fill).svg()})"
+        r="6"
+      />
+    }
+  </Control>
+}
+
+// A bolt that slides across the valve from the inside of the tube's bend.
+pub view Latch(index: Size, track: Track) {
+  live is_latched = session.pose.heart().tubes[index].is_latched
+
+  <Control
+    class="latch"
+    class.shut={@is_latched}
+    move={:snap(index)}
+    label={if @is_latched { "Open the latch" } else { "Shut the latch" }}
+  >
+    <g transform="{track.placement(track.valve_distance() + 5.0)} scale(1 {if track.arc.turn > 0.0 { 1 } else { -1 }})">
+      <rect class="reach" x="-14" y="-18" width="62" height="92" rx="16"/>
+      <g class="bolt">
+        <rect x="-4" y="15" width="8" height="36" rx="3"/>
+        <circle cx="6" cy="58" r="14"/>
+        <path class="knurl" d="M 0 54 h 12 M 0 62 h 12"/>
+      </g>
+    </g>
+  </Control>
+}

@@ -1,0 +1,25 @@
+// What the page tests do and read, in a player's terms.
+import test_tabs { BrowserTab, css, open_tab, wait }
+
+pub fn open_creature(title: Str) -> BrowserTab {
+  tab = open_tab("/")
+  tab.set_frame_rate(10)
+  tab.click(title)
+  tab
+}
+
+// Squeezes the chambers with these letters, and waits for each to be shown.
+pub fn squeeze(tab: BrowserTab, letters: Str) {
+  for letter in letters.chars {
+    tab.click("Squeeze {letter}")
+    wait(1200ms)
+  }
+}
+
+pub fn contents(tab: BrowserTab, letter: Str) -> Text {
+  tab.attribute("Squeeze {letter}", "aria-description") else ""
+}
+
+pub fn tallies(tab: BrowserTab) -> List<Text> { tab.texts(css(".tally")) }
+
+pub fn caption(tab: BrowserTab) -> Text { tab.texts(css(".caption")).join("") }

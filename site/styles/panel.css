@@ -1,0 +1,22 @@
+/* The notes beside the drawing. */
+aside { display: grid; align-content: center; gap: 18px }
+aside p, aside h2, aside h3, aside ul { margin: 0 }
+
+.introduction { display: grid; gap: 2px }
+.introduction h2 { font-size: 2.2rem; font-weight: 400; line-height: 1.1; letter-spacing: 0 }
+.introduction .plate { color: oklch(82% 0.1 var(--hue)); font-size: 0.75rem; letter-spacing: 0.18em; text-transform: uppercase }
+.introduction .latin { color: var(--faint); font: italic 1.1rem var(--font-heading) }
+.lesson { font-size: 1rem; line-height: 1.5 }
+
+.appetites { padding: 0; border-top: 1px solid var(--line); list-style: none }
+.appetites li { display: flex; align-items: center; gap: 10px; margin: 0; padding: 8px 0; border-bottom: 1px solid var(--line) }
+.appetites svg { width: 20px; height: 20px; color: #c9b58f }
+.appetites .name { flex: 1 }
+.appetites .tally { color: var(--faint); font-variant-numeric: tabular-nums }
+.appetites .fed :is(svg, .name, .tally) { color: var(--gold) }
+.pips { display: flex; gap: 4px }
+.pips i { width: 12px; height: 12px; border: 1.5px solid #ffffff59; border-radius: 50% }
+.pips i.filled { border-color: var(--blood); background: var(--blood) }
+
+.tools { display: flex; gap: 8px }
+.tools button { flex: 1; padding-inline: 8px }
