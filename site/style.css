@@ -1,6 +1,7 @@
 @import "stet/look";
 @import "./styles/page.css";
 @import "./styles/panel.css";
+@import "./styles/bodies.css";
 @import "./styles/stage.css";
 
 @palette { color: #f2b544; gray: cool }

@@ -85,3 +85,13 @@ test "undoing, restarting or leaving in the middle of a squeeze drops it" {
       "Holds red, red. Room for 3."
     }
 }
+
+test "a creature stirs at its first meal, and wakes when every organ is fed" {
+  tab = open_creature("Common Mudpip")
+  squeeze(tab, "A")
+  expect tab.count(css(".stage .asleep")) == 1
+  squeeze(tab, "BA")
+  expect tab.count(css(".stage .stirring")) == 1
+  squeeze(tab, "B")
+  expect tab.count(css(".stage .awake")) == 1
+}

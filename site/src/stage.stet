@@ -1,9 +1,18 @@
 // The drawing of a creature, layer by layer from the back.
 import ./anatomy { TubePlan }
+import ./bodies { Body, Mood }
 import ./controls
 import ./layout { Track }
 import ./organs
 import ./session
+
+live mood = if session.pose.heart().is_fed() {
+  Mood.awake
+} else if session.pose.heart().tubes.any(tube => tube.meals > 0) {
+  Mood.stirring
+} else {
+  Mood.asleep
+}
 
 pub view Stage() {
   <svg
@@ -13,6 +22,7 @@ pub view Stage() {
     aria-label="Circulation"
   >
     <Paints/>
+    <Body creature={session.creature} mood={@mood}/>
     for index, plan in session.anatomy.tubes key index { <Tube index={index} plan={plan}/> }
     for index, plan in session.anatomy.chambers key index {
       <controls.Chamber index={index} plan={plan}/>
