@@ -3,6 +3,7 @@
 @import "./styles/panel.css";
 @import "./styles/bodies.css";
 @import "./styles/stage.css";
+@import "./styles/trace.css";
 
 @palette { color: #f2b544; gray: cool }
 

@@ -2,10 +2,15 @@ import ./creatures { Creature }
 import ./panel
 import ./session
 import ./stage { Stage }
+import ./trace { Trace }
 import ./words
 
 live status = if session.refused is some(chamber) {
   words.obstacle(session.heart, chamber)
+} else if session.is_awake and session.is_beating {
+  "Every organ is fed. This is your rhythm, beating over and over."
+} else if session.is_awake {
+  "Add more moves to the rhythm, or set it beating."
 } else if session.sequence.is_empty() {
   "Press a chamber to squeeze it."
 } else {
@@ -32,10 +37,12 @@ view Page() {
       <div class="tank">
         <Stage key={session.creature}/>
         <p class="caption" role="status">{@status}</p>
+        <Trace/>
       </div>
       <aside>
         <panel.Introduction/>
         <panel.Appetites/>
+        if session.is_awake { <panel.RhythmButton/> }
         <panel.Tools/>
       </aside>
     </main>

@@ -12,6 +12,7 @@ view Control(move: Move, label: Str, children: view(), ...g) {
     role="button"
     tabindex="0"
     aria-label={label}
+    aria-disabled={session.is_beating}
     class.pressed={session.playback.pressed() == move}
     on.click={session.play(move)}
     on.keydown.enter.prevent={session.play(move)}

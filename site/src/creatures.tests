@@ -32,3 +32,7 @@ test "every gill and organ sits on a bead of the color that it makes" {
 
 expect Creature.mudpip.next() == some(:gulper)
 expect Creature.octopus.next() is none
+
+test "no creature has more than one latch" {
+  expect each(Creature.all).anatomy().heart().tubes.count(tube => tube.has_latch) <= 1
+}

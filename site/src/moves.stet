@@ -14,12 +14,16 @@ pub fn choices(heart: Heart) -> List<Move> {
   moves
 }
 
-pub fn play(edit heart: Heart, move: Move) {
+// Returns the number of beads that left a chamber.
+pub fn play(edit heart: Heart, move: Move) -> ignorable Int {
   claim heart.bead_count() == old heart.bead_count()
 
   match move {
-    :squeeze(chamber) => _ = heart.squeeze(chamber)
-    :snap(tube) => heart.snap(tube)
+    :squeeze(chamber) => heart.squeeze(chamber).size
+    :snap(tube) => {
+      heart.snap(tube)
+      0
+    }
   }
 }
 
@@ -29,6 +33,13 @@ pub fn after(take start: Heart, moves: [Move]) -> Heart {
   var heart = start
   for move in moves { play(edit heart, move) }
   heart
+}
+
+// How many beads each move of a sequence pushes out of its chamber.
+pub fn strengths(take start: Heart, moves: [Move]) -> List<Int> {
+  var heart = start, counts = List<Int>()
+  for move in moves { counts.push(play(edit heart, move)) }
+  counts
 }
 
 // Two hearts of one creature that have the same pattern answer every move in the same way.

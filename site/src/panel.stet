@@ -40,3 +40,13 @@ pub view Tools() {
     </button>
   </div>
 }
+
+pub view RhythmButton() {
+  <button on.click={session.toggle_rhythm()}>
+    if session.is_beating {
+      <Icon name={icons.square}/>"Stop"
+    } else {
+      <Icon name={icons.play}/>"Beat"
+    }
+  </button>
+}

@@ -23,3 +23,5 @@ pub fn contents(tab: BrowserTab, letter: Str) -> Text {
 pub fn tallies(tab: BrowserTab) -> List<Text> { tab.texts(css(".tally")) }
 
 pub fn caption(tab: BrowserTab) -> Text { tab.texts(css(".caption")).join("") }
+
+pub fn rhythm(tab: BrowserTab) -> Text { tab.texts(css(".trace .made")).join("") }

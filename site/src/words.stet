@@ -1,7 +1,13 @@
 // How the page names and explains things.
 import ./heart { Chamber, Heart }
+import ./moves { Move }
 
 pub fn letter(chamber: Size) -> Text { "{Char(u8(65 + chamber))}" }
+
+// No creature has more than one latch, so L is enough to name it.
+pub fn symbol(move: Move) -> Text {
+  if move is :squeeze(chamber) { letter(chamber) } else { "L" }
+}
 
 pub fn contents(chamber: Chamber) -> Text {
   held = chamber.beads.map(bead => "{bead.color.name}").join(", ")

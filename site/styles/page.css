@@ -16,5 +16,5 @@
 main { display: grid; grid-template-columns: minmax(0, 1fr) 320px; gap: 32px; width: 100%; max-width: 1560px; margin: 0 auto }
 
 .tank { display: grid; align-content: center; min-width: 0 }
-.stage { width: 100%; max-height: max(calc(100dvh - 200px), 320px); overflow: visible }
+.stage { width: 100%; max-height: max(calc(100dvh - 218px), 320px); overflow: visible }
 .caption { min-height: 1.6em; margin: 4px 0; text-align: center; font-size: 1.05rem }

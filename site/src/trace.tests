@@ -1,0 +1,57 @@
+import test_tabs { css, wait }
+import ./player { caption, contents, open_creature, rhythm, squeeze, tallies }
+
+with test_tabs
+
+test "the trace lists the moves, and each spike is as tall as the beads that moved" {
+  tab = open_creature("Latchback Crab")
+  expect tab.texts(css(".count > *")) == ["0 moves", "Par 7"] and tab.count(css(".trace li")) == 7
+  squeeze(tab, "AA")
+  tab.click("Open the latch")
+  squeeze(tab, "D")
+  expect rhythm(tab) == "ALD" and tab.texts(css(".count > *")) == ["3 moves", "Par 7"]
+
+  // A had two beads to give, and then had room for four.
+  expect tab.attribute(css(".made:nth-child(1) path"), "d") == spike(:squeeze(0), 2)
+  expect tab.attribute(css(".made:nth-child(3) path"), "d") == spike(:squeeze(3), 4)
+  expect spike(:squeeze(0), 2).contains("L 29 20") and spike(:squeeze(3), 4).contains("L 29 10")
+}
+
+test "once the creature is fed, the sequence beats over and over, in order" {
+  tab = open_creature("Lantern Gulper")
+  squeeze(tab, "BABAC")
+  expect caption(tab) == "Every organ is fed. This is your rhythm, beating over and over."
+  var heard = ""
+  while heard.size < 11 {
+    sounding = tab.texts(css(".sounding")).join("")
+    if not heard.ends_with(sounding) { heard.add(sounding) }
+    wait(200ms)
+  }
+
+  expect heard == "BABACBABACB" and rhythm(tab) == "BABAC" and tallies(tab) == ["5 of 5"]
+}
+
+test "presses are ignored while it beats, and stopping goes back to the end of the sequence" {
+  tab = open_creature("Common Mudpip")
+  for letter in ["A", "B", "A", "B"] { tab.click("Squeeze {letter}") }
+  tab.press_in("Squeeze A", "enter")
+  wait(5s)
+  tab.click("Stop")
+  wait(5s)
+  expect rhythm(tab) == "ABAB" and contents(tab, "A") == "Holds blue, blue, blue, blue. Room for 0."
+  expect tab.count(css(".sounding")) == 0
+  squeeze(tab, "A")
+  expect rhythm(tab) == "ABABA" and tab.count(css(".extra")) == 1
+  tab.click("Beat")
+  wait(1s)
+  expect tab.count(css(".sounding")) == 1
+}
+
+test "undoing the winning move stops the rhythm, and leaves the creature hungry" {
+  tab = open_creature("Common Mudpip")
+  squeeze(tab, "ABAB")
+  tab.click("Undo")
+  wait(3s)
+  expect tallies(tab) == ["4 of 5"] and tab.count(css(".sounding")) == 0
+  expect not tab.is_visible("Stop") and not tab.is_visible("Beat")
+}
