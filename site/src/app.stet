@@ -1,4 +1,5 @@
-import ./creatures { Creature }
+import widgets/tooltips
+import ./gallery { Gallery }
 import ./panel
 import ./session
 import ./stage { Stage }
@@ -7,10 +8,8 @@ import ./words
 
 live status = if session.refused is some(chamber) {
   words.obstacle(session.heart, chamber)
-} else if session.is_awake and session.is_beating {
-  "Every organ is fed. This is your rhythm, beating over and over."
 } else if session.is_awake {
-  "Add more moves to the rhythm, or set it beating."
+  words.verdict(session.anatomy, session.sequence.size, session.creature.par, session.lapse)
 } else if session.sequence.is_empty() {
   "Press a chamber to squeeze it."
 } else {
@@ -21,17 +20,7 @@ view Page() {
   <div class="page dark {session.creature.name}">
     <header class="masthead">
       <h1>"Hearts " <i>"of"</i> " Odd Creatures"</h1>
-      <nav aria-label="Creatures">
-        for other in Creature.all {
-          <button
-            aria-label={other.title}
-            aria-current={other == session.creature}
-            on.click={session.visit(other)}
-          >
-            "{Int(other) + 1}"
-          </button>
-        }
-      </nav>
+      <Gallery/>
     </header>
     <main>
       <div class="tank">
@@ -42,9 +31,11 @@ view Page() {
       <aside>
         <panel.Introduction/>
         <panel.Appetites/>
-        if session.is_awake { <panel.RhythmButton/> }
         <panel.Tools/>
+        <panel.Awards/>
+        if session.is_awake { <panel.Encore/> }
       </aside>
     </main>
+    <tooltips.Tooltips/>
   </div>
 }

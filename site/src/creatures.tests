@@ -1,13 +1,47 @@
 import ./heart { Heart }
 import ./moves
 import ./solver
+import ./words
 
-test "par is the fewest moves, and a steady rhythm can be that short" {
+test "par is the fewest moves, and the solver's answer goes on feeding every organ on repeat" {
   creature = each(Creature.all)
   start = creature.anatomy().heart()
   solution = solver.solve(start) else panic("{creature.name} can't be fed")
   expect solution.size == creature.par
-  expect moves.starved_by(start, solution) == []
+  warmed_up = moves.after(start, List.filled(20, solution).flat_map(round => round))
+  later = moves.after(warmed_up, List.filled(4, solution).flat_map(round => round))
+  for index, tube in later.tubes {
+    if tube.tissue is :organ(..) { expect tube.meals > warmed_up.tubes[index].meals }
+  }
+}
+
+table steady_rhythm(creature: Creature) -> Str {
+  :mudpip  => "ABAB"
+  :gulper  => "BABABCA"
+  :mothray => "BACACA"
+  :jelly   => "CDABADAD"
+  :crab    => "DCADBLAL"
+  :whelk   => "ABACDBABDC"
+  :whale   => "DLBABABACDCL"
+  :octopus => "CACDLACBDCEBCEBL"
+}
+
+test "every creature has a steady rhythm" {
+  creature = each(Creature.all)
+  var heart = creature.anatomy().heart()
+  rhythm = steady_rhythm(creature).bytes.map(letter => {
+    moves.choices(heart).first_where(move => words.symbol(move)[0] == letter)
+      else panic("no such move")
+  })
+
+  expect moves.first_lapse(heart, rhythm) is none
+
+  // This doesn't rely on patterns, as `first_lapse` does.
+  for _ in 0..30 {
+    heart = moves.after(heart, rhythm)
+    expect heart.is_fed()
+    heart.digest()
+  }
 }
 
 fn sorted_ids(heart: Heart) -> List<Int> {

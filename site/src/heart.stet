@@ -168,6 +168,15 @@ pub fn Heart.snap(edit self, index: Size) {
   if @tubes[index].has_latch { @tubes[index].is_latched = not @tubes[index].is_latched }
 }
 
+// Makes every organ hungry again, as it is at the start of each round of a rhythm.
+pub fn Heart.digest(edit self) {
+  claim @chambers == old @chambers and @tubes.size == old @tubes.size
+  claim every i in 0..@tubes.size { @tubes[i] == Tube { ..(old @tubes)[i], meals: 0 } }
+  claim @bead_count() == old @bead_count()
+
+  for edit tube in @tubes { tube.meals = 0 }
+}
+
 pub fn Heart.is_fed(self) -> Bool {
   claim result == every tube in @tubes {
     if tube.tissue is :organ(_, need) { tube.meals >= need }

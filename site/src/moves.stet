@@ -62,23 +62,30 @@ fn colors(beads: [Bead]) -> Text {
   text
 }
 
-// The tubes whose organs would sooner or later get their last meal, if a rhythm beat for ever.
-// A heart has only so many patterns, so it comes back to one, and from then on goes round and
-// round.
-pub fn starved_by(start: Heart, rhythm: [Move]) -> List<Size> {
-  var heart = start, seen = Map<Text, Heart>()
-  while not seen.has(pattern(heart)) {
-    seen[pattern(heart)] = heart
+// A round of a rhythm, counted from 1, and the tubes whose organs get less than they need in it.
+pub data Lapse { round: Int, tubes: List<Size> }
+
+// The first time that a rhythm, beating for ever, leaves an organ short. A steady one never does.
+// A heart has only so many patterns, and once a round begins on an old one, nothing new can happen.
+pub fn first_lapse(take start: Heart, rhythm: [Move]) -> Lapse? {
+  var heart = start, seen = Set<Text>()
+  while seen.add(pattern(heart)) {
     heart = after(heart, rhythm)
-  }
-
-  earlier = seen.get(pattern(heart)) else panic("the loop ends on a pattern that it has seen")
-  var starved = List<Size>()
-  for index, tube in heart.tubes {
-    if tube.tissue is :organ(..) and tube.meals == earlier.tubes[index].meals {
-      starved.push(index)
+    if not heart.is_fed() {
+      return Lapse { round: seen.size, tubes: hungry_tubes(heart) }
     }
+
+    heart.digest()
   }
 
-  starved
+  none
+}
+
+fn hungry_tubes(heart: Heart) -> List<Size> {
+  var hungry = List<Size>()
+  for index, tube in heart.tubes {
+    if tube.hunger() > 0 { hungry.push(index) }
+  }
+
+  hungry
 }

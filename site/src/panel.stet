@@ -1,8 +1,10 @@
 // The notes beside the drawing: who the creature is, and how hungry.
 import icons { Icon }
 import ./creatures
+import ./logbook { Award }
 import ./organs
 import ./session
+import ./words
 
 pub view Introduction() {
   <hgroup class="introduction">
@@ -41,12 +43,36 @@ pub view Tools() {
   </div>
 }
 
-pub view RhythmButton() {
-  <button on.click={session.toggle_rhythm()}>
-    if session.is_beating {
-      <Icon name={icons.square}/>"Stop"
-    } else {
-      <Icon name={icons.play}/>"Beat"
+pub view Awards() {
+  <ul class="awards" aria-label="Hearts to win">
+    for award in Award.all {
+      is_won = session.logbook.has(session.creature, award)
+      <li class.won={is_won}>
+        <Icon name={icons.heart} class="award" class.won={is_won}/>
+        <b>{award.label}</b>
+        <span>{words.goal(award, session.creature.par)}</span>
+        if is_won { <span class="sr-only">"Won."</span> }
+      </li>
     }
-  </button>
+  </ul>
+}
+
+// What can be done once the creature is awake.
+pub view Encore() {
+  <div class="tools encore">
+    <button on.click={session.toggle_rhythm()}>
+      if session.is_beating {
+        <Icon name={icons.square}/>"Stop"
+      } else {
+        <Icon name={icons.play}/>"Beat"
+      }
+    </button>
+    if session.logbook.creature_after(session.creature) is some(next) {
+      <button class="primary" on.click={session.visit(next)}>
+        "Next creature"<Icon name={icons.arrow_right}/>
+      </button>
+    } else {
+      <p class="finale">"You've woken them all."</p>
+    }
+  </div>
 }

@@ -8,10 +8,11 @@ pub fn open_creature(title: Str) -> BrowserTab {
   tab
 }
 
-// Squeezes the chambers with these letters, and waits for each to be shown.
+// Squeezes the chambers with these letters, or snaps the latch for L, and waits for each to be
+// shown.
 pub fn squeeze(tab: BrowserTab, letters: Str) {
   for letter in letters.chars {
-    tab.click("Squeeze {letter}")
+    if letter == 'L' { tab.click(css(".latch")) } else { tab.click("Squeeze {letter}") }
     wait(1200ms)
   }
 }

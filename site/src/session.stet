@@ -1,18 +1,26 @@
-// The game that's being played. All that it stores is a creature and a sequence of moves.
+// The game that's being played. Its heart is worked out afresh from the sequence of moves.
+import storage
 import ./creatures { Creature }
+import ./logbook { Logbook }
 import ./moves { Move }
 import ./playback { Playback }
 
 // A move is shown slowly enough to follow the first time, and more briskly as part of a rhythm.
 const move_ms = 850.0
-const rhythm_ms = 560.0
+const rhythm_ms = 540.0
+const rest_between_rounds = 560ms
 
-pub var creature = Creature.mudpip
+live saved = storage.slot("logbook", Logbook {})
+pub live logbook = @saved.value
+
+pub var creature = @logbook.first_hungry() else Creature.mudpip
 pub var sequence: List<Move> = []
-pub var playback = Playback(Creature.mudpip.anatomy().heart())
+pub var playback = Playback(@creature.anatomy().heart())
 
-// While the sequence is beating as a rhythm, this counts the beats that have been added to it.
-var repeats: Int? = none
+// A rhythm is beating from the move that feeds the creature, but isn't repeating until that move
+// has been shown.
+pub var is_beating = false
+var is_repeating = false
 
 // The chamber that was last squeezed, if nothing came of it.
 pub var refused: Size? = none
@@ -21,10 +29,11 @@ pub live anatomy = @creature.anatomy()
 pub live start = @anatomy.heart()
 pub live heart = moves.after(@start, @sequence)
 pub live pose = @playback.pose()
-pub live is_beating = @repeats is not none
 
 // The creature is fed, and the drawing has caught up with that.
-pub live is_awake = @heart.is_fed() and @pose.heart().is_fed()
+pub live is_awake = @heart.is_fed() and (@is_repeating or @pose.heart().is_fed())
+
+pub live lapse = moves.first_lapse(@start, @sequence)
 
 pub fn visit(other: Creature) {
   @creature = other
@@ -45,11 +54,12 @@ pub fn undo() {
 fn settle() {
   @playback = Playback(@heart)
   @refused = none
-  @repeats = none
+  @is_beating = false
+  @is_repeating = false
 }
 
 pub fn toggle_rhythm() {
-  if @is_beating { settle() } else if @heart.is_fed() { @repeats = 0 }
+  if @is_beating { settle() } else if @heart.is_fed() { @is_beating = true }
 }
 
 // A squeeze that would move nothing isn't counted. The move that feeds the creature starts its
@@ -65,27 +75,47 @@ pub fn play(move: Move) {
   @refused = none
   @playback.add(move, @sequence.size)
   @sequence.push(move)
-  if @heart.is_fed() and not was_fed { @repeats = 0 }
+  if not @heart.is_fed() { return }
+  record_success()
+  if not was_fed { @is_beating = true }
 }
 
-fn advance(elapsed_ms: F64) {
-  @playback.advance(elapsed_ms / if (@repeats else 0) > 0 { rhythm_ms } else { move_ms })
-  if @playback.is_idle() and @repeats is some(count) {
-    number = count % @sequence.size
-    @playback.add(@sequence[number], number)
-    @repeats = count + 1
+fn record_success() {
+  (fed, move_count, is_steady) = (@creature, @sequence.size, @lapse is none)
+  @saved.change(it => it.record(fed, move_count, is_steady))
+}
+
+task repeat_sequence {
+  run while @is_beating
+
+  await finish_beats()
+  loop {
+    await sleep(rest_between_rounds)
+    var hungry = @playback.settled
+    hungry.digest()
+    @playback = Playback(hungry)
+    @is_repeating = true
+    for number in 0..@sequence.size {
+      @playback.add(@sequence[number], number)
+      await finish_beats()
+    }
   }
 }
 
+fn finish_beats() {
+  while not @playback.is_idle() { _ = await Window.next_frame() }
+}
+
 task animate {
-  run while @is_beating or not @playback.is_idle()
+  run while not @playback.is_idle()
 
   var last_frame = await Window.next_frame()
   loop {
     now = await Window.next_frame()
 
     // A hidden tab gets no frames, so a long gap counts as a short one.
-    advance(min(now - last_frame, 100.0))
+    elapsed_ms = min(now - last_frame, 100.0)
+    @playback.advance(elapsed_ms / if @is_repeating { rhythm_ms } else { move_ms })
     last_frame = now
   }
 }

@@ -6,7 +6,7 @@ import ./layout { Track }
 import ./organs
 import ./session
 
-live mood = if session.pose.heart().is_fed() {
+live mood = if session.is_awake {
   Mood.awake
 } else if session.pose.heart().tubes.any(tube => tube.meals > 0) {
   Mood.stirring
@@ -17,6 +17,7 @@ live mood = if session.pose.heart().is_fed() {
 pub view Stage() {
   <svg
     class="stage"
+    class.lit={session.is_awake}
     viewBox="0 0 {layout.width} {layout.height}"
     role="group"
     aria-label="Circulation"

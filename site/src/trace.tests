@@ -1,4 +1,4 @@
-import test_tabs { css, wait }
+import test_tabs { becomes_true, css, wait }
 import ./player { caption, contents, open_creature, rhythm, squeeze, tallies }
 
 with test_tabs
@@ -20,7 +20,9 @@ test "the trace lists the moves, and each spike is as tall as the beads that mov
 test "once the creature is fed, the sequence beats over and over, in order" {
   tab = open_creature("Lantern Gulper")
   squeeze(tab, "BABAC")
-  expect caption(tab) == "Every organ is fed. This is your rhythm, beating over and over."
+  expect caption(tab)
+    == "Fed in 5 moves, the fewest possible. Round 2 of this rhythm leaves the lantern short, but more moves may steady it."
+  wait(400ms)
   var heard = ""
   while heard.size < 11 {
     sounding = tab.texts(css(".sounding")).join("")
@@ -28,7 +30,7 @@ test "once the creature is fed, the sequence beats over and over, in order" {
     wait(200ms)
   }
 
-  expect heard == "BABACBABACB" and rhythm(tab) == "BABAC" and tallies(tab) == ["5 of 5"]
+  expect heard == "BABACBABACB" and rhythm(tab) == "BABAC"
 }
 
 test "presses are ignored while it beats, and stopping goes back to the end of the sequence" {
@@ -43,7 +45,7 @@ test "presses are ignored while it beats, and stopping goes back to the end of t
   squeeze(tab, "A")
   expect rhythm(tab) == "ABABA" and tab.count(css(".extra")) == 1
   tab.click("Beat")
-  wait(1s)
+  wait(900ms)
   expect tab.count(css(".sounding")) == 1
 }
 
@@ -54,4 +56,15 @@ test "undoing the winning move stops the rhythm, and leaves the creature hungry"
   wait(3s)
   expect tallies(tab) == ["4 of 5"] and tab.count(css(".sounding")) == 0
   expect not tab.is_visible("Stop") and not tab.is_visible("Beat")
+}
+
+test "the meters start again with each round, and show the lapse that the caption foretells" {
+  tab = open_creature("Lantern Gulper")
+  squeeze(tab, "BABAC")
+  expect tallies(tab) == ["5 of 5"]
+  expect becomes_true(10s, () => tab.texts(css(".sounding")) == ["C"])
+  expect becomes_true(10s, () => tab.count(css(".sounding")) == 0)
+
+  // C starts round 2 empty, and B brings it only two beads in each of its two squeezes.
+  expect tallies(tab) == ["4 of 5"] and tab.count(css(".stage .awake")) == 1
 }

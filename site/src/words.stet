@@ -1,6 +1,8 @@
 // How the page names and explains things.
+import ./anatomy { Anatomy }
 import ./heart { Chamber, Heart }
-import ./moves { Move }
+import ./logbook { Award }
+import ./moves { Lapse, Move }
 
 pub fn letter(chamber: Size) -> Text { "{Char(u8(65 + chamber))}" }
 
@@ -27,7 +29,29 @@ pub fn obstacle(heart: Heart, chamber: Size) -> Text {
   "No valve out of {letter(chamber)} will open, because {listed(reasons)}."
 }
 
-pub fn listed(items: [Text]) -> Text {
+pub fn goal(award: Award, par: Int) -> Text {
+  match award {
+    :fed => "Feed every organ."
+    :brief => "Do it in {par} moves."
+    :steady => "Find a rhythm that feeds every organ on every round."
+  }
+}
+
+// What to say of a sequence that has fed the creature.
+pub fn verdict(anatomy: Anatomy, move_count: Int, par: Int, first_lapse: Lapse?) -> Text {
+  score = if move_count <= par { "the fewest possible" } else { "{move_count - par} over par" }
+  opening = "Fed in {move_count} moves, {score}."
+  lapse = first_lapse else return "{opening} This rhythm is steady, and could beat for ever."
+  organs = listed(lapse.tubes.filter_map(index => organ_name(anatomy, index)))
+  "{opening} Round {lapse.round} of this rhythm leaves {organs} short, but more moves may steady it."
+}
+
+fn organ_name(anatomy: Anatomy, tube: Size) -> Text? {
+  :organ(organ) = anatomy.tubes[tube].lining else return none
+  "the {organ.kind.label.lower_ascii()}"
+}
+
+fn listed(items: [Text]) -> Text {
   last = items.last() else return ""
   if items.size == 1 { last } else { "{items[..items.size - 1].join(", ")} and {last}" }
 }

@@ -8,13 +8,24 @@
   color: var(--ink);
 }
 
-.masthead { display: flex; flex-wrap: wrap; align-items: center; gap: 8px 24px; padding: 12px 0 }
+.masthead { display: flex; flex-wrap: wrap; align-items: center; gap: 8px 24px; padding: 8px 0 }
 .masthead h1 { margin: 0 auto 0 0; font-size: 1.6rem; font-weight: 400; letter-spacing: 0 }
 .masthead h1 i { color: var(--flesh) }
-.masthead nav { display: flex; gap: 6px }
+
+.gallery { display: flex; gap: 2px }
+.portrait { display: grid; justify-items: center; gap: 2px; width: 60px; padding: 5px 4px; border: 1px solid transparent; border-radius: 10px }
+.portrait:hover { background: #ffffff12 }
+.portrait[aria-current="true"] { border-color: #ffffff4d; background: #ffffff12 }
+.portrait .likeness { width: 100%; height: auto }
+.hearts { display: flex; gap: 1px }
+.hearts .award { width: 10px; height: 10px }
+
+/* An award lights up after a pause, when the move that won it has been shown. */
+.award { color: #ffffff66; fill: transparent }
+.award.won { color: var(--blood); fill: var(--blood); transition: color 0.4s 0.6s, fill 0.4s 0.6s }
 
 main { display: grid; grid-template-columns: minmax(0, 1fr) 320px; gap: 32px; width: 100%; max-width: 1560px; margin: 0 auto }
 
 .tank { display: grid; align-content: center; min-width: 0 }
-.stage { width: 100%; max-height: max(calc(100dvh - 218px), 320px); overflow: visible }
+.stage { width: 100%; max-height: max(calc(100dvh - 226px), 320px); overflow: visible }
 .caption { min-height: 1.6em; margin: 4px 0; text-align: center; font-size: 1.05rem }

@@ -1,5 +1,5 @@
 /* The notes beside the drawing. */
-aside { display: grid; align-content: center; gap: 18px }
+aside { display: grid; align-content: start; gap: 16px; padding-top: max(8px, 50dvh - 370px) }
 aside p, aside h2, aside h3, aside ul { margin: 0 }
 
 .introduction { display: grid; gap: 2px }
@@ -20,3 +20,14 @@ aside p, aside h2, aside h3, aside ul { margin: 0 }
 
 .tools { display: flex; gap: 8px }
 .tools button { flex: 1; padding-inline: 8px }
+
+.awards { display: grid; gap: 6px; padding: 0; list-style: none }
+.awards li { display: grid; grid-template-columns: 20px 3.6em 1fr; gap: 10px; margin: 0; color: var(--faint) }
+.awards .award { width: 20px; height: 20px }
+.awards b { color: var(--ink) }
+
+.encore { align-items: center; animation: rise 0.5s }
+.encore .primary, .finale { flex: 2 }
+.finale { color: var(--gold); font: italic 1.15rem var(--font-heading); text-align: center }
+
+@keyframes rise { from { opacity: 0; translate: 0 10px } }

@@ -49,9 +49,9 @@
 .organ svg { width: 32px; height: 32px }
 .meter { stroke: #ffffff38; stroke-width: 6; transition: stroke 0.2s }
 .meter.filled { stroke: var(--blood) }
-.organ.fed { color: #fff3d0 }
-.organ.fed .bulb { fill: #5c4210; stroke: var(--gold) }
-.organ.fed .halo { opacity: 1 }
+:is(.organ.fed, .lit .organ) { color: #fff3d0 }
+:is(.organ.fed, .lit .organ) .bulb { fill: #5c4210; stroke: var(--gold) }
+:is(.organ.fed, .lit .organ) .halo { opacity: 1 }
 
 @keyframes sway { from { rotate: -7deg } to { rotate: 7deg } }
 @keyframes strain { 25%, 75% { scale: 1.07 0.93 } 50% { scale: 0.95 1.05 } }

@@ -1,0 +1,36 @@
+// The row of portraits that leads to each creature, and shows the awards won there.
+import icons { Icon }
+import ./bodies { Body }
+import ./creatures { Creature }
+import ./layout
+import ./logbook { Award }
+import ./session
+
+pub view Gallery() {
+  <nav class="gallery" aria-label="Creatures">
+    for creature in Creature.all { <Portrait creature={creature}/> }
+  </nav>
+}
+
+view Portrait(creature: Creature) {
+  <button
+    class="plain portrait"
+    aria-label={creature.title}
+    aria-description="{session.logbook.award_count(creature)} of 3 hearts"
+    aria-current={creature == session.creature}
+    data-tip={creature.title}
+    on.click={if creature != session.creature { session.visit(creature) }}
+  >
+    <svg class="likeness" viewBox="0 0 {layout.width} {layout.height}">
+      <Body
+        creature={creature}
+        mood={if session.logbook.has(creature, :fed) { :awake } else { :asleep }}
+      />
+    </svg>
+    <span class="hearts">
+      for award in Award.all {
+        <Icon name={icons.heart} class="award" class.won={session.logbook.has(creature, award)}/>
+      }
+    </span>
+  </button>
+}

@@ -1,0 +1,69 @@
+import test_tabs { BrowserTab, css, open_tab }
+import ./player { caption, open_creature, rhythm, squeeze }
+
+with test_tabs
+
+fn awards(tab: BrowserTab) -> List<Text> { tab.texts(css(".awards li.won b")) }
+
+test "a win is kept after a reload, which opens the first creature that's still hungry" {
+  tab = open_creature("Common Mudpip")
+  expect awards(tab) == []
+  squeeze(tab, "ABAB")
+  expect awards(tab) == ["Fed", "Brief", "Steady"]
+  tab.reload()
+  expect tab.texts(css("h2")) == ["Lantern Gulper"] and awards(tab) == []
+  expect tab.attribute("Common Mudpip", "aria-description") == "3 of 3 hearts"
+  expect tab.count(css(".gallery .won")) == 3 and tab.count(css(".gallery .awake")) == 1
+}
+
+test "a long way round isn't brief, until a shorter one is found" {
+  tab = open_creature("Lantern Gulper")
+  squeeze(tab, "CBABCABC")
+  expect caption(tab)
+    == "Fed in 8 moves, 3 over par. Round 2 of this rhythm leaves the lantern short, but more moves may steady it."
+  expect awards(tab) == ["Fed"]
+  tab.click("Restart")
+  squeeze(tab, "BABAC")
+  expect awards(tab) == ["Fed", "Brief"]
+}
+
+test "a rhythm that lapses can be steadied by stopping it and adding a move" {
+  tab = open_creature("Parlor Jelly")
+  squeeze(tab, "CDABADA")
+  expect awards(tab) == ["Fed", "Brief"]
+  tab.click("Stop")
+  squeeze(tab, "D")
+  expect caption(tab)
+    == "Fed in 8 moves, 1 over par. This rhythm is steady, and could beat for ever."
+  expect awards(tab) == ["Fed", "Brief", "Steady"]
+}
+
+test "two tabs that each win keep both wins" {
+  first = open_creature("Common Mudpip")
+  second = open_creature("Lantern Gulper")
+  squeeze(first, "ABA")
+  squeeze(second, "BABAC")
+  squeeze(first, "B")
+  expect first.count(css(".gallery .won")) == 5 and second.count(css(".gallery .won")) == 5
+}
+
+test "a logbook that can't be read is treated as empty" {
+  tab = open_tab("/")
+  tab.store(:local, "logbook", "not a logbook")
+  tab.reload()
+  expect tab.texts(css("h2")) == ["Common Mudpip"] and awards(tab) == []
+}
+
+test "pressing the portrait of the creature in play keeps its moves" {
+  tab = open_creature("Common Mudpip")
+  squeeze(tab, "A")
+  tab.click("Common Mudpip")
+  expect rhythm(tab) == "A"
+}
+
+test "the last creature leads back to one that was skipped" {
+  tab = open_creature("Grand Octarch")
+  squeeze(tab, "CADCLACBEC")
+  tab.click("Next creature")
+  expect tab.texts(css("h2")) == ["Common Mudpip"] and rhythm(tab) == ""
+}
