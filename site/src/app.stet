@@ -6,14 +6,18 @@ import ./stage { Stage }
 import ./trace { Trace }
 import ./words
 
-live status = if session.refused is some(chamber) {
-  words.obstacle(session.heart, chamber)
-} else if session.is_awake {
-  words.verdict(session.anatomy, session.sequence.size, session.creature.par, session.lapse)
-} else if session.sequence.is_empty() {
-  "Press a chamber to squeeze it."
-} else {
-  ""
+// The one line under the drawing says whatever is most pressing.
+fn message() -> Text {
+  (move_count, par) = (session.sequence.size, session.creature.par)
+  if session.refused is some(chamber) { return words.obstacle(session.heart, chamber) }
+  if session.hint is some(hint) { return words.hint(hint, par - move_count) }
+  if not session.forecast.is_empty() { return words.forecast(session.forecast) }
+  if session.is_awake {
+    return words.verdict(session.anatomy, move_count, par, session.lapse)
+  }
+
+  if move_count == 0 { return "Press a chamber to squeeze it." }
+  words.hunger(session.anatomy, session.pose.heart())
 }
 
 view Page() {
@@ -25,7 +29,7 @@ view Page() {
     <main>
       <div class="tank">
         <Stage key={session.creature}/>
-        <p class="caption" role="status">{@status}</p>
+        <p class="caption" role="status">{message()}</p>
         <Trace/>
       </div>
       <aside>

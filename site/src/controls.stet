@@ -14,6 +14,7 @@ view Control(move: Move, label: Str, children: view(), ...g) {
     aria-label={label}
     aria-disabled={session.is_beating}
     class.pressed={session.playback.pressed() == move}
+    class.hinted={session.hint is some(:next(hinted, _)) and hinted == move}
     on.click={session.play(move)}
     on.keydown.enter.prevent={session.play(move)}
     on.keydown.space.prevent={session.play(move)}
@@ -33,8 +34,13 @@ pub view Chamber(index: Size, plan: ChamberPlan) {
     move={:squeeze(index)}
     label="Squeeze {words.letter(index)}"
     aria-description={words.contents(@chamber)}
+    on.pointerenter={session.consider(index)}
+    on.pointerleave={session.consider(none)}
+    on.focus={session.consider(index)}
+    on.blur={session.consider(none)}
   >
     <g transform="translate({plan.center.svg()})">
+      <circle class="beacon" r={layout.full_radius(plan)}/>
       <circle class="limit" r={layout.full_radius(plan)}/>
       <g class="muscle">
         <circle class="wall" r={@radius.to_fixed(1)}/>
@@ -66,6 +72,7 @@ pub view Latch(index: Size, track: Track) {
       <rect class="reach" x="-14" y="-18" width="62" height="92" rx="16"/>
       <g class="bolt">
         <rect x="-4" y="15" width="8" height="36" rx="3"/>
+        <g transform="translate(6 58)"><circle class="beacon" r="22"/></g>
         <circle cx="6" cy="58" r="14"/>
         <path class="knurl" d="M 0 54 h 12 M 0 62 h 12"/>
       </g>

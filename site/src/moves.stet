@@ -81,7 +81,7 @@ pub fn first_lapse(take start: Heart, rhythm: [Move]) -> Lapse? {
   none
 }
 
-fn hungry_tubes(heart: Heart) -> List<Size> {
+pub fn hungry_tubes(heart: Heart) -> List<Size> {
   var hungry = List<Size>()
   for index, tube in heart.tubes {
     if tube.hunger() > 0 { hungry.push(index) }

@@ -40,6 +40,9 @@ pub view Tools() {
     <button disabled={session.sequence.is_empty()} on.click={session.restart()}>
       <Icon name={icons.rotate_ccw}/>"Restart"
     </button>
+    <button disabled={session.heart.is_fed()} on.click={session.ask_for_hint()}>
+      <Icon name={icons.stethoscope}/>"Hint"
+    </button>
   </div>
 }
 

@@ -1,5 +1,6 @@
 // The game that's being played. Its heart is worked out afresh from the sequence of moves.
 import storage
+import ./advice { Flow, Hint }
 import ./creatures { Creature }
 import ./logbook { Logbook }
 import ./moves { Move }
@@ -24,6 +25,10 @@ var is_repeating = false
 
 // The chamber that was last squeezed, if nothing came of it.
 pub var refused: Size? = none
+pub var hint: Hint? = none
+
+// The chamber that has the pointer or the focus.
+pub var considered: Size? = none
 
 pub live anatomy = @creature.anatomy()
 pub live start = @anatomy.heart()
@@ -35,7 +40,22 @@ pub live is_awake = @heart.is_fed() and (@is_repeating or @pose.heart().is_fed()
 
 pub live lapse = moves.first_lapse(@start, @sequence)
 
+pub live forecast = if @considered is some(chamber) and @playback.is_idle() and not @is_beating {
+  advice.forecast(@heart, chamber)
+} else {
+  List<Flow>()
+}
+
+pub fn consider(chamber: Size?) { @considered = chamber }
+
+pub fn ask_for_hint() {
+  if @heart.is_fed() { return }
+  @refused = none
+  @hint = advice.hint(@heart)
+}
+
 pub fn visit(other: Creature) {
+  @considered = none
   @creature = other
   restart()
 }
@@ -54,6 +74,7 @@ pub fn undo() {
 fn settle() {
   @playback = Playback(@heart)
   @refused = none
+  @hint = none
   @is_beating = false
   @is_repeating = false
 }
@@ -73,6 +94,7 @@ pub fn play(move: Move) {
 
   was_fed = @heart.is_fed()
   @refused = none
+  @hint = none
   @playback.add(move, @sequence.size)
   @sequence.push(move)
   if not @heart.is_fed() { return }

@@ -34,6 +34,7 @@ pub view Stage() {
       }
     }
     <Beads/>
+    <Forecast/>
   </svg>
 }
 
@@ -41,7 +42,7 @@ view Tube(index: Size, plan: TubePlan) {
   live track = layout.track(session.anatomy, index)
   live meals = session.pose.heart().tubes[index].meals
 
-  <g class="tube">
+  <g class="tube" class.foreseen={session.forecast.any(flow => flow.tube == index)}>
     if plan.lining is :organ(organ) { <organs.Stalk track={@track} organ={organ}/> }
     <path class="tube-wall" d={@track.arc.svg()}/>
     <path class="tube-bore" d={@track.arc.svg()}/>
@@ -80,6 +81,20 @@ view Beads() {
       transform="translate({spot.point.svg()})"
       r={layout.bead_radius}
     />
+  }
+}
+
+// A badge at the far end of each tube that the considered squeeze would use.
+view Forecast() {
+  for flow in session.forecast key flow.tube {
+    track = layout.track(session.anatomy, flow.tube)
+    <g
+      class="forecast"
+      transform="translate({track.slot(session.start.tubes[flow.tube].beads.size).svg()})"
+    >
+      <circle r="17"/>
+      <text>"+{flow.beads}"</text>
+    </g>
   }
 }
 

@@ -1,4 +1,5 @@
 // How the page names and explains things.
+import ./advice { Flow, Hint }
 import ./anatomy { Anatomy }
 import ./heart { Chamber, Heart }
 import ./logbook { Award }
@@ -29,6 +30,22 @@ pub fn obstacle(heart: Heart, chamber: Size) -> Text {
   "No valve out of {letter(chamber)} will open, because {listed(reasons)}."
 }
 
+pub fn forecast(flows: [Flow]) -> Text {
+  "This would send {listed(flows.map(flow => "{flow.beads.with_noun("bead", "beads")} to {letter(flow.to)}"))}."
+}
+
+// `moves_to_spare` is what's left of par.
+pub fn hint(advice: Hint, moves_to_spare: Int) -> Text {
+  :next(move, remaining) = advice else return "Nothing will feed it from here. Undo, or restart."
+  order = if move is :squeeze(chamber) { "Squeeze {letter(chamber)}." } else { "Snap the latch." }
+  ending = if remaining > moves_to_spare { ", so undo to make par" } else { "" }
+  "{order} The shortest way from here takes {remaining.with_noun("move", "moves")}{ending}."
+}
+
+pub fn hunger(anatomy: Anatomy, heart: Heart) -> Text {
+  "Still hungry: {organ_names(anatomy, moves.hungry_tubes(heart))}."
+}
+
 pub fn goal(award: Award, par: Int) -> Text {
   match award {
     :fed => "Feed every organ."
@@ -42,8 +59,12 @@ pub fn verdict(anatomy: Anatomy, move_count: Int, par: Int, first_lapse: Lapse?)
   score = if move_count <= par { "the fewest possible" } else { "{move_count - par} over par" }
   opening = "Fed in {move_count} moves, {score}."
   lapse = first_lapse else return "{opening} This rhythm is steady, and could beat for ever."
-  organs = listed(lapse.tubes.filter_map(index => organ_name(anatomy, index)))
+  organs = organ_names(anatomy, lapse.tubes)
   "{opening} Round {lapse.round} of this rhythm leaves {organs} short, but more moves may steady it."
+}
+
+fn organ_names(anatomy: Anatomy, tubes: [Size]) -> Text {
+  listed(tubes.filter_map(tube => organ_name(anatomy, tube)))
 }
 
 fn organ_name(anatomy: Anatomy, tube: Size) -> Text? {

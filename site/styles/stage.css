@@ -6,6 +6,14 @@
 .tube-wall { stroke: #a8607f; stroke-width: 32; transition: stroke 0.2s }
 .tube-bore { stroke: #200f1d; stroke-width: 27 }
 
+.foreseen .tube-wall { stroke: #fff }
+.forecast { pointer-events: none }
+.forecast circle { fill: #fff; stroke: var(--sea); stroke-width: 2 }
+.stage .forecast text { fill: var(--sea); font-size: 17px }
+
+.beacon { display: none; fill: none; stroke: var(--gold); stroke-width: 5; pointer-events: none }
+.hinted .beacon { display: inline; animation: beckon 1.3s ease-out infinite }
+
 .bead { pointer-events: none }
 .bead.red { fill: url(#red-bead) }
 .bead.blue { fill: url(#blue-bead) }
@@ -55,4 +63,5 @@
 
 @keyframes sway { from { rotate: -7deg } to { rotate: 7deg } }
 @keyframes strain { 25%, 75% { scale: 1.07 0.93 } 50% { scale: 0.95 1.05 } }
+@keyframes beckon { to { opacity: 0; scale: 1.45 } }
 @keyframes gulp { from { opacity: 0.9 } to { scale: 2.1 } }

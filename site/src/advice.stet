@@ -1,0 +1,28 @@
+// What the page tells the player about moves that haven't been made yet.
+import ./heart { Heart }
+import ./moves { Move }
+import ./solver
+
+// `beads` would go down a tube, and as many would come out into the chamber `to`.
+pub data Flow { tube: Size, to: Size, beads: Int }
+
+// Where a squeeze would send beads, in the tie order.
+pub fn forecast(take heart: Heart, chamber: Size) -> List<Flow> {
+  var trial = heart, flows = List<Flow>()
+  routes = trial.squeeze(chamber)
+  for index, tube in trial.tubes {
+    beads = routes.count(route => route == index)
+    if beads > 0 { flows.push(Flow { tube: index, to: tube.to, beads }) }
+  }
+
+  flows
+}
+
+// The first move of a shortest way to feed the creature from here, and how many moves that way
+// takes.
+pub type Hint = next(move: Move, remaining: Int) | dead_end
+
+pub fn hint(heart: Heart) -> Hint {
+  solution = solver.solve(heart) else return :dead_end
+  :next(solution.first() else panic("a creature that's fed needs no hint"), solution.size)
+}

@@ -1,0 +1,50 @@
+import test_tabs { css }
+import ./creatures { Creature }
+import ./player { caption, open_creature, rhythm, squeeze }
+
+test "no creature can be played into a dead end" (creature: Creature, picks: List<u8>) {
+  start = creature.anatomy().heart()
+  choices = moves.choices(start)
+  heart = moves.after(start, picks.map(pick => choices[Int(pick) % choices.size]))
+  expect heart.is_fed() or hint(heart) is :next(..)
+}
+
+test "pointing at a chamber shows where its beads would go" with test_tabs {
+  tab = open_creature("Parlor Jelly")
+
+  // D has room for 4, B for 2 and C for 1. D takes three beads, the last on a tie, and then B one.
+  tab.hover("Squeeze A")
+  expect caption(tab) == "This would send 3 beads to D and 1 bead to B."
+  expect tab.texts(css(".forecast")) == ["+3", "+1"] and tab.count(css(".foreseen")) == 2
+  tab.hover("Hint")
+  expect tab.count(css(".forecast")) == 0 and caption(tab) == "Press a chamber to squeeze it."
+}
+
+test "the focus shows a forecast too, which doesn't outlast its creature" with test_tabs {
+  tab = open_creature("Grand Octarch")
+  tab.focus("Squeeze D")
+  expect caption(tab) == "This would send 3 beads to A."
+  tab.click("Common Mudpip")
+  expect caption(tab) == "Press a chamber to squeeze it."
+}
+
+test "following the hints feeds each creature in par" with test_tabs {
+  creature = each(Creature.all)
+  tab = open_creature(creature.title)
+  for _ in 0..creature.par {
+    tab.click("Hint")
+    tab.click(css(".hinted"))
+  }
+
+  expect tab.is_disabled("Hint") and rhythm(tab).size == creature.par
+}
+
+test "a hint names its move, and says when par is out of reach" with test_tabs {
+  tab = open_creature("Lantern Gulper")
+  tab.click("Hint")
+  expect caption(tab) == "Squeeze B. The shortest way from here takes 5 moves."
+  squeeze(tab, "A")
+  expect caption(tab) == "Still hungry: the lantern." and tab.count(css(".hinted")) == 0
+  tab.click("Hint")
+  expect caption(tab) == "Squeeze B. The shortest way from here takes 5 moves, so undo to make par."
+}
