@@ -1,5 +1,8 @@
+import icons { Icon }
 import widgets/tooltips
+import ./commands
 import ./gallery { Gallery }
+import ./help { Help }
 import ./panel
 import ./session
 import ./stage { Stage }
@@ -21,10 +24,22 @@ fn message() -> Text {
 }
 
 view Page() {
-  <div class="page dark {session.creature.name}">
+  var shows_help = false
+
+  <div class="page dark {session.creature.name}" on.keydown={commands.press(event)}>
     <header class="masthead">
       <h1>"Hearts " <i>"of"</i> " Odd Creatures"</h1>
       <Gallery/>
+      <div class="settings">
+        <button
+          class="ghost icon"
+          aria-label="How to play"
+          data-tip="How to play"
+          on.click={@shows_help = true}
+        >
+          <Icon name={icons.circle_question_mark}/>
+        </button>
+      </div>
     </header>
     <main>
       <div class="tank">
@@ -40,6 +55,7 @@ view Page() {
         if session.is_awake { <panel.Encore/> }
       </aside>
     </main>
+    if @shows_help { <Help on.close={@shows_help = false}/> }
     <tooltips.Tooltips/>
   </div>
 }

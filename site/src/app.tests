@@ -1,5 +1,5 @@
 import test_tabs { css, open_tab, wait }
-import ./player { caption, contents, open_creature, squeeze, tallies }
+import ./player { caption, contents, open_creature, rhythm, squeeze, tallies }
 
 with test_tabs
 
@@ -94,4 +94,40 @@ test "a creature stirs at its first meal, and wakes when every organ is fed" {
   expect tab.count(css(".stage .stirring")) == 1
   squeeze(tab, "B")
   expect tab.count(css(".stage .awake")) == 1
+}
+
+test "the keys squeeze, snap, undo, hint and restart" {
+  tab = open_creature("Latchback Crab")
+  for key in ["d", "c", "e", "l", "s", "a", "z"] { tab.press(key) }
+  expect rhythm(tab) == "DCL"
+  tab.press("h")
+  expect tab.count(css(".hinted")) == 1
+  tab.press("r")
+  expect rhythm(tab) == "" and tab.is_visible("Open the latch")
+}
+
+test "S stops and starts a rhythm, and a hint isn't offered once the creature is fed" {
+  tab = open_creature("Common Mudpip")
+  squeeze(tab, "ABAB")
+  tab.press("s")
+  tab.press("h")
+  expect tab.is_visible("Beat") and tab.count(css(".hinted")) == 0
+  tab.press("s")
+  expect tab.is_visible("Stop")
+}
+
+test "keys don't reach the heart while the rules are open" {
+  tab = open_creature("Common Mudpip")
+  tab.click("How to play")
+  tab.press("a")
+  expect tab.is_visible("At a fork,") and rhythm(tab) == ""
+  tab.press("escape")
+  tab.press("a")
+  expect not tab.is_visible("At a fork,") and rhythm(tab) == "A"
+}
+
+test "pressing things at random breaks nothing" {
+  set_time_limit(120s)
+  tab = open_creature("Latchback Crab")
+  tab.run_random_steps(40)
 }

@@ -2,6 +2,7 @@
 import ./anatomy { TubePlan }
 import ./bodies { Body, Mood }
 import ./controls
+import ./help
 import ./layout { Track }
 import ./organs
 import ./session
@@ -24,6 +25,7 @@ pub view Stage() {
   >
     <Paints/>
     <Body creature={session.creature} mood={@mood}/>
+    if session.creature == :mudpip { <help.MudpipLabels/> }
     for index, plan in session.anatomy.tubes key index { <Tube index={index} plan={plan}/> }
     for index, plan in session.anatomy.chambers key index {
       <controls.Chamber index={index} plan={plan}/>

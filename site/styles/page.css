@@ -29,3 +29,12 @@ main { display: grid; grid-template-columns: minmax(0, 1fr) 320px; gap: 32px; wi
 .tank { display: grid; align-content: center; min-width: 0 }
 .stage { width: 100%; max-height: max(calc(100dvh - 226px), 320px); overflow: visible }
 .caption { min-height: 1.6em; margin: 4px 0; text-align: center; font-size: 1.05rem }
+
+.settings { display: flex; gap: 2px }
+.settings svg { width: 22px; height: 22px }
+
+.help { width: min(780px, 100vw - 24px); max-width: none }
+.help h2 { font: 400 1.8rem var(--font-heading); outline: none }
+.help-columns { display: grid; grid-template-columns: 1fr 220px; gap: 16px 36px; align-items: start }
+.help ul { display: grid; gap: 10px; margin: 0; padding: 0; font-size: 0.95rem; list-style: none }
+.help li b { color: var(--gold) }

@@ -11,6 +11,9 @@
 .forecast circle { fill: #fff; stroke: var(--sea); stroke-width: 2 }
 .stage .forecast text { fill: var(--sea); font-size: 17px }
 
+.stage .labels text { font: italic 400 24px var(--font-heading); opacity: 0.85 }
+.labels path { fill: none; stroke: var(--ink); stroke-opacity: 0.5; stroke-width: 1.5 }
+
 .beacon { display: none; fill: none; stroke: var(--gold); stroke-width: 5; pointer-events: none }
 .hinted .beacon { display: inline; animation: beckon 1.3s ease-out infinite }
 

@@ -1,0 +1,40 @@
+// The keyboard's shortcuts.
+import widgets/shortcuts { Command }
+import ./moves { Move }
+import ./session
+import ./words
+
+pub type Order = play(Move) | undo | restart | hint | toggle_rhythm
+
+const chamber_keys: List<shortcuts.Keys> = ["a", "b", "c", "d", "e"]
+
+var listener = shortcuts.Listener()
+
+pub live commands = moves.choices(session.start).map(move => command_for(move)) + [
+  Command { id: Order.undo, label: "Undo", keys: "z" },
+  Command { id: Order.restart, label: "Restart", keys: "r" },
+  Command { id: Order.hint, label: "Hint", keys: "h" },
+  Command { id: Order.toggle_rhythm, label: "Stop or beat the rhythm", keys: "s" },
+]
+
+fn command_for(move: Move) -> Command<Order> {
+  match move {
+    :squeeze(chamber) => Command {
+      id: :play(move),
+      label: "Squeeze {words.letter(chamber)}",
+      keys: chamber_keys[chamber],
+    }
+    :snap(_) => Command { id: :play(move), label: "Snap the latch", keys: "l" }
+  }
+}
+
+pub fn press(event: KeyEvent) {
+  order = @listener.press(event, @commands) else return
+  match order {
+    :play(move) => session.play(move)
+    :undo => session.undo()
+    :restart => session.restart()
+    :hint => session.ask_for_hint()
+    :toggle_rhythm => session.toggle_rhythm()
+  }
+}

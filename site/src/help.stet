@@ -1,0 +1,50 @@
+// The rules in full, and the labels that introduce the parts of the first creature.
+import widgets/dialog
+import widgets/shortcuts
+import ./commands
+
+pub view Help(on.close) {
+  <dialog.Dialog class="help" aria-label="How to play" on.close={on.close()}>
+    <h2 tabindex="-1" autofocus>"How to play"</h2>
+    <div class="help-columns">
+      <ul>
+        <li>
+          <b>"Squeeze a chamber"</b>
+          " and its beads leave one by one, starting from the notch, until it's empty or no valve will open. Its empty sockets show how much room it has."
+        </li>
+        <li>
+          <b>"Tubes are always full."</b>
+          " Each bead that goes in pushes one out at the far end, and none can overtake."
+        </li>
+        <li>
+          <b>"Valves open one way,"</b>
+          " and only if there's room at the end of the tube. A brass latch can hold one shut, and snapping it takes a move."
+        </li>
+        <li>
+          <b>"At a fork,"</b>
+          " each bead takes the open route with the most room at its end. On a tie, the lowest number wins."
+        </li>
+        <li>
+          <b>"Gills turn beads red."</b>
+          " A red bead that reaches an organ's gold cuff feeds it and turns blue, even if the organ has had enough."
+        </li>
+        <li>
+          <b>"Feed every organ,"</b>
+          " and your moves repeat as a rhythm. The organs are hungry again in each round. If one goes short, stop the rhythm and add moves that set the heart up for the next round."
+        </li>
+      </ul>
+      <shortcuts.Sheet commands={commands.commands}/>
+    </div>
+    <footer><button class="primary" on.click={on.close()}>"Back to the creature"</button></footer>
+  </dialog.Dialog>
+}
+
+pub view MudpipLabels() {
+  <g class="labels" aria-hidden="true">
+    <text x="445" y="148">"gills"</text>
+    <text x="412" y="502">"belly"</text>
+    <text x="428" y="290">"valve"</text>
+    <text x="462" y="345">"chambers"</text>
+    <path d="M 396 288 Q 362 288 344 276 M 408 344 Q 382 344 360 336 M 516 344 l 18 -5"/>
+  </g>
+}
