@@ -5,6 +5,7 @@ import ./gallery { Gallery }
 import ./help { Help }
 import ./panel
 import ./session
+import ./sound
 import ./stage { Stage }
 import ./trace { Trace }
 import ./words
@@ -31,6 +32,15 @@ view Page() {
       <h1>"Hearts " <i>"of"</i> " Odd Creatures"</h1>
       <Gallery/>
       <div class="settings">
+        <button
+          class="ghost icon"
+          aria-label="Sound"
+          data-tip="Sound"
+          aria-pressed={not sound.is_muted}
+          on.click={sound.toggle_mute()}
+        >
+          <Icon name={if sound.is_muted { icons.volume_x } else { icons.volume_2 }}/>
+        </button>
         <button
           class="ghost icon"
           aria-label="How to play"

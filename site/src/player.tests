@@ -4,6 +4,9 @@ import test_tabs { BrowserTab, css, open_tab, wait }
 pub fn open_creature(title: Str) -> BrowserTab {
   tab = open_tab("/")
   tab.set_frame_rate(10)
+
+  // The simulated browser has no sound, and a test that made any would move to Chromium.
+  tab.store(:local, "is_muted", "true")
   tab.click(title)
   tab
 }
