@@ -18,10 +18,9 @@ pub var creature = @logbook.first_hungry() else Creature.mudpip
 pub var sequence: List<Move> = []
 pub var playback = Playback(@creature.anatomy().heart())
 
-// A rhythm is beating from the move that feeds the creature, but isn't repeating until that move
-// has been shown.
+// A rhythm starts beating at the move that feeds the creature. The player's own moves are round 1.
 pub var is_beating = false
-var is_repeating = false
+pub var round = 1
 
 // The chamber that was last squeezed, if nothing came of it.
 pub var refused: Size? = none
@@ -36,7 +35,7 @@ pub live heart = moves.after(@start, @sequence)
 pub live pose = @playback.pose()
 
 // The creature is fed, and the drawing has caught up with that.
-pub live is_awake = @heart.is_fed() and (@is_repeating or @pose.heart().is_fed())
+pub live is_awake = @heart.is_fed() and (@round > 1 or @pose.heart().is_fed())
 
 pub live lapse = moves.first_lapse(@start, @sequence)
 
@@ -76,7 +75,7 @@ fn settle() {
   @refused = none
   @hint = none
   @is_beating = false
-  @is_repeating = false
+  @round = 1
 }
 
 pub fn toggle_rhythm() {
@@ -116,7 +115,7 @@ task repeat_sequence {
     var hungry = @playback.settled
     hungry.digest()
     @playback = Playback(hungry)
-    @is_repeating = true
+    @round += 1
     for number in 0..@sequence.size {
       @playback.add(@sequence[number], number)
       await finish_beats()
@@ -137,7 +136,7 @@ task animate {
 
     // A hidden tab gets no frames, so a long gap counts as a short one.
     elapsed_ms = min(now - last_frame, 100.0)
-    @playback.advance(elapsed_ms / if @is_repeating { rhythm_ms } else { move_ms })
+    @playback.advance(elapsed_ms / if @round > 1 { rhythm_ms } else { move_ms })
     last_frame = now
   }
 }

@@ -10,7 +10,12 @@ pub view Trace() {
   live sounding = session.playback.beats.first()?.number
 
   <section class="trace" aria-label="Your rhythm">
-    <p class="count"><b>{@count.with_noun("move", "moves")}</b> <span>"Par {@par}"</span></p>
+    <p class="count">
+      <b>{@count.with_noun("move", "moves")}</b>
+      <span>
+        if session.round > 1 { "Round {session.round}" } else { "Par {@par}" }
+      </span>
+    </p>
     <ol>
       for number, move in session.sequence key number {
         <li class="made" class.extra={number >= @par} class.sounding={@sounding == number}>

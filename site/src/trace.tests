@@ -67,4 +67,5 @@ test "the meters start again with each round, and show the lapse that the captio
 
   // C starts round 2 empty, and B brings it only two beads in each of its two squeezes.
   expect tallies(tab) == ["4 of 5"] and tab.count(css(".stage .awake")) == 1
+  expect tab.texts(css(".count > *")) == ["5 moves", "Round 2"]
 }
