@@ -4,6 +4,7 @@
 @import "./styles/bodies.css";
 @import "./styles/stage.css";
 @import "./styles/trace.css";
+@import "./styles/narrow.css";
 
 @palette { color: #f2b544; gray: cool }
 
@@ -32,3 +33,7 @@ body { background: var(--sea); color: var(--ink) }
 .whelk   { --hue: 175 }
 .whale   { --hue: 245 }
 .octopus { --hue: 340 }
+
+@media (prefers-reduced-motion: reduce) {
+  .page * { animation: none !important }
+}

@@ -1,4 +1,4 @@
-import test_tabs { css, open_tab, wait }
+import test_tabs { css, open_blank_tab, open_tab, wait }
 import ./player { caption, contents, open_creature, rhythm, squeeze, tallies }
 
 with test_tabs
@@ -142,4 +142,16 @@ test "a creature can be fed with the sound on, and once it's off it stays off" {
   tab.click("Sound")
   tab.reload()
   expect tab.attribute("Sound", "aria-pressed") == "false"
+}
+
+test "the page fits a phone, where a chamber can be tapped" {
+  set_time_limit(120s)
+  tab = open_blank_tab()
+  tab.add_touch_screen()
+  tab.resize(360, 740)
+  tab.visit("/")
+  tab.click("Latchback Crab")
+  tab.tap("Squeeze D")
+  tab.tap("Open the latch")
+  expect rhythm(tab) == "DL" and not tab.overflows_horizontally(css("html"))
 }

@@ -129,7 +129,7 @@ view Jelly() {
     }
     <path
       class="fin"
-      d="M 80 490 q -25 62 42 52 q 22 44 78 14 q 36 40 84 8 q 40 38 84 6 q 42 34 82 2 V 490 Z"
+      d="M 450 490 H 80 q -25 62 42 52 q 22 44 78 14 q 36 40 84 8 q 40 38 84 6 q 42 34 82 2"
     />
   </Paired>
   <circle class="fin" cx="450" cy="28" r="16"/>
@@ -197,17 +197,17 @@ view Whale() {
       d="M 235 135 C 232 80 200 45 158 62 C 165 20 228 15 240 78 C 250 10 322 12 330 55 C 280 38 250 80 245 135 Z"
     />
   </Waving>
+  <path
+    class="skin"
+    d="M 36 360 C 26 190 170 108 400 108 C 600 108 700 220 765 285 C 800 295 812 250 810 212 L 838 214 C 868 320 852 435 770 505 C 680 582 520 598 380 592 C 180 587 42 520 36 360 Z"
+  />
+  <path class="line" d="M 72 474 Q 150 520 262 520 M 122 524 Q 200 556 310 556"/>
   <Waving x={822} y={230}>
     <path
       class="fin"
       d="M 815 235 C 755 215 730 155 740 105 C 785 112 812 135 824 162 C 840 130 866 115 892 115 C 898 175 872 215 832 238 Z"
     />
   </Waving>
-  <path
-    class="skin"
-    d="M 36 360 C 26 190 170 108 400 108 C 600 108 700 220 765 285 C 800 295 812 250 810 212 L 838 214 C 868 320 852 435 770 505 C 680 582 520 598 380 592 C 180 587 42 520 36 360 Z"
-  />
-  <path class="line" d="M 72 474 Q 150 520 262 520 M 122 524 Q 200 556 310 556"/>
   <Waving x={560} y={555}>
     <path
       class="fin"

@@ -30,6 +30,7 @@ pub view Chamber(index: Size, plan: ChamberPlan) {
 
   <Control
     class="chamber"
+    class.inviting={session.creature == :mudpip and session.sequence.is_empty() and index == 0}
     class.refused={session.refused == index}
     move={:squeeze(index)}
     label="Squeeze {words.letter(index)}"

@@ -3,7 +3,7 @@ aside { display: grid; align-content: start; gap: 16px; padding-top: max(8px, 50
 aside p, aside h2, aside h3, aside ul { margin: 0 }
 
 .introduction { display: grid; gap: 2px }
-.introduction h2 { font-size: 2.2rem; font-weight: 400; line-height: 1.1; letter-spacing: 0 }
+.introduction h2 { font: 400 2.3rem/1.1 var(--font-heading); letter-spacing: 0 }
 .introduction .plate { color: oklch(82% 0.1 var(--hue)); font-size: 0.75rem; letter-spacing: 0.18em; text-transform: uppercase }
 .introduction .latin { color: var(--faint); font: italic 1.1rem var(--font-heading) }
 .lesson { font-size: 1rem; line-height: 1.5 }

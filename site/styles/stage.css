@@ -15,7 +15,7 @@
 .labels path { fill: none; stroke: var(--ink); stroke-opacity: 0.5; stroke-width: 1.5 }
 
 .beacon { display: none; fill: none; stroke: var(--gold); stroke-width: 5; pointer-events: none }
-.hinted .beacon { display: inline; animation: beckon 1.3s ease-out infinite }
+:is(.hinted, .inviting) .beacon { display: inline; animation: beckon 1.3s ease-out infinite }
 
 .bead { pointer-events: none }
 .bead.red { fill: url(#red-bead) }
@@ -38,6 +38,7 @@
 .chamber .muscle { transition: scale 0.25s cubic-bezier(0.3, 1.8, 0.6, 1) }
 .chamber.pressed .muscle { scale: 1.04 0.93 }
 .chamber:hover .wall, .chamber.pressed .wall { stroke: #ffdce7 }
+.chamber.hinted .wall { stroke: var(--gold) }
 .chamber.refused .muscle { animation: strain 0.4s }
 .chamber:focus-visible .limit, .latch:focus-visible .reach { stroke: #fff; stroke-opacity: 1; stroke-width: 3; stroke-dasharray: none }
 .chamber:focus-visible .limit { scale: 1.14 }

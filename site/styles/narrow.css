@@ -1,0 +1,31 @@
+/* On a phone everything is in one column, with the buttons close under the drawing. */
+@media (max-width: 900px) {
+  .page { padding: 0 14px 20px; overflow-x: clip }
+  .masthead { gap: 4px 8px }
+  .masthead h1 { font-size: 1.3rem }
+  .gallery { order: 1; width: 100% }
+  .portrait { flex: 1; width: auto; min-width: 0; padding-inline: 2px }
+  .portrait .likeness { max-width: 60px }
+
+  main { display: flex; flex-direction: column; gap: 12px }
+  aside { display: contents }
+  .introduction { order: -4 }
+  .introduction h2 { font-size: 1.7rem }
+  .introduction .plate { display: none }
+  .tank { order: -3 }
+  .tools { order: -2 }
+  .tools button { min-height: 44px }
+  .lesson { order: -1 }
+
+  .stage { width: calc(100% + 28px); max-width: none; max-height: 75dvh; margin: 0 -14px }
+  .caption { display: grid; align-content: center; min-height: 4.2em; font-size: 0.95rem; line-height: 1.35 }
+  .help-columns { grid-template-columns: 1fr }
+  .trace { gap: 4px; padding-inline: 12px }
+}
+
+/* The drawing is less than half size here, so its lettering is made larger. */
+@media (max-width: 560px) {
+  .chamber text { font-size: 28px }
+  .rank > * { scale: 1.45 }
+  .stage .labels text { font-size: 27px }
+}
