@@ -12,7 +12,6 @@ view Control(move: Move, label: Str, children: view(), ...g) {
     role="button"
     tabindex="0"
     aria-label={label}
-    aria-disabled={session.is_beating}
     class.pressed={session.playback.pressed() == move}
     class.hinted={session.hint is some(:next(hinted, _)) and hinted == move}
     on.click={session.play(move)}

@@ -85,7 +85,12 @@ pub fn toggle_rhythm() {
 // A squeeze that would move nothing isn't counted. The move that feeds the creature starts its
 // rhythm.
 pub fn play(move: Move) {
-  if @is_beating { return }
+  // A stray press just after the winning move is ignored, and a later one stops the rhythm.
+  if @is_beating {
+    if @round > 1 { settle() }
+    return
+  }
+
   if move is :squeeze(chamber) and moves.after(@heart, [move]) == @heart {
     @refused = chamber
     return

@@ -33,7 +33,7 @@ test "once the creature is fed, the sequence beats over and over, in order" {
   expect heard == "BABACBABACB" and rhythm(tab) == "BABAC"
 }
 
-test "presses are ignored while it beats, and stopping goes back to the end of the sequence" {
+test "a press just after the win is ignored, and stopping goes back to the end of the sequence" {
   tab = open_creature("Common Mudpip")
   for letter in ["A", "B", "A", "B"] { tab.click("Squeeze {letter}") }
   tab.press_in("Squeeze A", "enter")
@@ -68,4 +68,12 @@ test "the meters start again with each round, and show the lapse that the captio
   // C starts round 2 empty, and B brings it only two beads in each of its two squeezes.
   expect tallies(tab) == ["4 of 5"] and tab.count(css(".stage .awake")) == 1
   expect tab.texts(css(".count > *")) == ["5 moves", "Round 2"]
+}
+
+test "pressing a chamber while the rhythm repeats stops it, without making a move" {
+  tab = open_creature("Common Mudpip")
+  squeeze(tab, "ABAB")
+  wait(1s)
+  squeeze(tab, "B")
+  expect tab.is_visible("Beat") and rhythm(tab) == "ABAB"
 }

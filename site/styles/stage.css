@@ -34,7 +34,6 @@
 .socket { fill: #0006; stroke: #ffffff8c; stroke-width: 1.5 }
 
 .chamber, .latch { cursor: pointer; outline: none }
-.stage [aria-disabled="true"] { cursor: default; opacity: 1 }
 .chamber .muscle { transition: scale 0.25s cubic-bezier(0.3, 1.8, 0.6, 1) }
 .chamber.pressed .muscle { scale: 1.04 0.93 }
 .chamber:hover .wall, .chamber.pressed .wall { stroke: #ffdce7 }
