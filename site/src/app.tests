@@ -155,3 +155,25 @@ test "the page fits a phone, where a chamber can be tapped" {
   tab.tap("Open the latch")
   expect rhythm(tab) == "DL" and not tab.overflows_horizontally(css("html"))
 }
+
+test "a squeezed chamber shrinks, a far one swells, and each bead is drawn where it has got to" {
+  tab = open_creature("Common Mudpip")
+  squeeze(tab, "A")
+  expect tab.attribute(css("[aria-label='Squeeze A'] .wall"), "r") == "35.0"
+  expect tab.attribute(css("[aria-label='Squeeze B'] .wall"), "r") == "51.8"
+
+  // B is centered at (590, 320), and its four beads sit in a ring of radius 34.
+  for place in ["590.0 286.0", "624.0 320.0", "590.0 354.0", "556.0 320.0"] {
+    expect tab.count(css(".bead.red[transform='translate({place})']")) == 1
+  }
+}
+
+test "the latch is drawn shut or open, and only the valve that's in use opens" {
+  tab = open_creature("Latchback Crab")
+  expect tab.count(css(".latch.shut")) == 1
+  squeeze(tab, "L")
+  expect tab.count(css(".latch.shut")) == 0
+  tab.click("Squeeze D")
+  wait(400ms)
+  expect tab.count(css(".valve.open")) == 1 and tab.count(css(".tube:has(.gill) .valve.open")) == 1
+}

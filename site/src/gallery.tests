@@ -67,3 +67,18 @@ test "the last creature leads back to one that was skipped" {
   tab.click("Next creature")
   expect tab.texts(css("h2")) == ["Common Mudpip"] and rhythm(tab) == ""
 }
+
+test "feeding every creature in turn reaches the end" {
+  set_time_limit(120s)
+  tab = open_creature("Common Mudpip")
+  for solution in ["ABAB", "BABAC", "CACBA", "CDABADA", "DCADBLA", "BADBACBD", "BDLBABCDC"] {
+    squeeze(tab, solution)
+    tab.click("Next creature")
+  }
+
+  squeeze(tab, "CADCLACBEC")
+  expect tab.is_visible("You've woken them all.") and not tab.is_visible("Next creature")
+
+  // Each was fed in par, and only the first rhythm was steady.
+  expect tab.count(css(".gallery .won")) == 17
+}
