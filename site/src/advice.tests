@@ -28,6 +28,22 @@ test "the focus shows a forecast too, which doesn't outlast its creature" with t
   expect caption(tab) == "Press a chamber to squeeze it."
 }
 
+test "a forecast is dropped when the keyboard changes the creature under the pointer"
+    with test_tabs {
+  tab = open_creature("Grand Octarch")
+  tab.hover("Squeeze D")
+  tab.press_in("Common Mudpip", "enter")
+  expect caption(tab) == "Press a chamber to squeeze it."
+}
+
+test "a forecast's badge is on the chamber that would get the beads" with test_tabs {
+  set_time_limit(120s)
+  tab = open_creature("Common Mudpip")
+  tab.hover("Squeeze A")
+  (badge, chamber) = (tab.bounding_box(css(".forecast")), tab.bounding_box("Squeeze B"))
+  expect chamber.x < badge.x + badge.width / 2.0 < chamber.x + chamber.width
+}
+
 test "following the hints feeds each creature in par" with test_tabs {
   creature = each(Creature.all)
   tab = open_creature(creature.title)
@@ -47,4 +63,6 @@ test "a hint names its move, and says when par is out of reach" with test_tabs {
   expect caption(tab) == "Still hungry: the lantern." and tab.count(css(".hinted")) == 0
   tab.click("Hint")
   expect caption(tab) == "Squeeze B. The shortest way from here takes 5 moves, so undo to make par."
+  tab.click("Undo")
+  expect tab.count(css(".hinted")) == 0
 }

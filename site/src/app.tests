@@ -25,6 +25,7 @@ test "squeezing drives beads through the gills and into the belly" {
   expect tallies(tab) == ["0 of 5"]
   squeeze(tab, "B")
   expect tallies(tab) == ["4 of 5"] and tab.count(css(".meter.filled")) == 4
+  expect tab.count(css(".pips .filled")) == 4 and tab.count(css(".organ.fed")) == 0
   expect (tab.count(css(".bead.red")), tab.count(css(".bead.blue"))) == (7, 15)
 }
 
@@ -36,6 +37,8 @@ test "a squeeze that moves nothing says why, and isn't a move" {
   expect tab.is_disabled("Undo") and contents(tab, "B") == "Holds red. Room for 1."
   squeeze(tab, "BB")
   expect caption(tab) == "B is empty."
+  squeeze(tab, "A")
+  expect caption(tab) == "Still hungry: the lantern."
 }
 
 test "a fork sends each bead to the most room, and breaks a tie as it's marked" {
@@ -45,6 +48,16 @@ test "a fork sends each bead to the most room, and breaks a tie as it's marked" 
   squeeze(tab, "A")
   expect contents(tab, "B").ends_with("Room for 1.") and contents(tab, "C").ends_with("Room for 2.")
   expect tallies(tab) == ["3 of 5", "0 of 5"]
+}
+
+test "an organ lights up at its last bead, while the others are still hungry" {
+  tab = open_creature("Velvet Mothray")
+  squeeze(tab, "CAC")
+  expect tab.count(css(".organ.fed")) == 0
+
+  // C is now empty and B has room for one, so all three of A's beads go by the moon wing.
+  squeeze(tab, "A")
+  expect tallies(tab) == ["3 of 5", "5 of 5"] and tab.count(css(".organ.fed")) == 1
 }
 
 test "a latch keeps its route shut until it's opened" {
