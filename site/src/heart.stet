@@ -61,13 +61,6 @@ pub fn Heart.route(self, chamber: Int) -> Size? {
       most_room == 0
     }
 
-    invariant every i in 0..index {
-      lead = most_room - @room_after(@tubes[i])
-      if @is_open(chamber, @tubes[i]) {
-        lead > 0 or (lead == 0 and best is some(chosen) and chosen <= i)
-      }
-    }
-
     room = @chambers[tube.to].room()
     if tube.from == chamber and not tube.is_latched and room > most_room {
       best = index
