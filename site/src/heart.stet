@@ -1,4 +1,5 @@
 // A heart is chambers joined by tubes. Only this file can move a bead from one to another.
+import ./rules { Model, Pool }
 import ./tube { Bead, Tube }
 
 // Beads leave a chamber in the order that they came in, so the first is the next to go.
@@ -23,6 +24,14 @@ fn is_sound(chambers: [Chamber], tubes: [Tube]) -> Bool {
 pub fn Heart.of(take chambers: List<Chamber>, take tubes: List<Tube>) -> Heart? {
   if not is_sound(chambers, tubes) { return none }
   Heart { chambers, tubes }
+}
+
+// The heart as the rules see it.
+pub spec fn Heart.model(self) -> Model {
+  Model {
+    chambers: @chambers.map(chamber => Pool { capacity: chamber.capacity, beads: chamber.beads }),
+    tubes: @tubes.map(tube => tube.model()),
+  }
 }
 
 pub spec fn Heart.bead_count(self) -> Int {
@@ -79,6 +88,11 @@ pub fn Heart.pump(edit self, chamber: Size) -> Size? {
   claim if result is some(index) { has_pumped(old self, self, index) } else { self == old self }
   claim @bead_count() == old @bead_count()
 
+  // Colors and meals are as the rules say too.
+  spec before = (old self).model()
+  claim before.route(chamber) == if result is some(index) { some(Int(index)) } else { none }
+  claim if result is some(index) { @model() == before.pumped(chamber, index) }
+
   if @chambers[chamber].beads.is_empty() { return none }
   index = try @route(chamber)
   leaving = @chambers[chamber].beads.remove(0)
@@ -114,8 +128,19 @@ pub fn Heart.squeeze(edit self, chamber: Size) -> List<Size> {
   claim @chambers[chamber].beads.is_empty() or @route(chamber) is none
   claim result.size == (old @chambers)[chamber].beads.size - @chambers[chamber].beads.size
 
+  // Every bead goes by the fork rule, and the routes that are returned are the ones that it took.
+  spec before = (old self).model()
+  claim @model() == before.squeezed(chamber)
+  claim result.map(index => Int(index)) == before.routes(chamber)
+
   var taken = List<Size>()
-  while @pump(chamber) is some(index) { taken.push(index) }
+  while @pump(chamber) is some(index) {
+    invariant @model().squeezed(chamber) == before.squeezed(chamber)
+    invariant taken.map(index => Int(index)) + @model().routes(chamber) == before.routes(chamber)
+
+    taken.push(index)
+  }
+
   taken
 }
 

@@ -1,4 +1,5 @@
 // A tube is always full, so each bead that's pushed in at its valve pushes one out at its far end.
+import ./rules { Pipe }
 
 pub type Color = red | blue
 
@@ -21,6 +22,18 @@ pub data Tube {
   passed: Int = 0,
   // How many red beads the tube's organ has been fed.
   meals: Int = 0,
+}
+
+pub spec fn Tube.model(self) -> Pipe {
+  Pipe {
+    from: @from,
+    to: @to,
+    beads: @beads,
+    tissue: @tissue,
+    has_latch: @has_latch,
+    is_latched: @is_latched,
+    meals: @meals,
+  }
 }
 
 // The color that a bead has once it has moved into a slot.
@@ -53,6 +66,7 @@ pub fn Tube.push(edit self, bead: Bead) -> Bead {
     (old @tissue) is :organ(slot, _) and 0 <= slot < line.size - 1 and line[slot].color == :red
   claim @meals == old @meals + if is_meal { 1 } else { 0 }
   claim self == Tube { ..old self, beads: @beads, meals: @meals, passed: old @passed + 1 }
+  claim @model() == (old self).model().pushed(bead)
 
   @beads.insert(0, bead)
   leaving = @beads.remove(@beads.size - 1)

@@ -1,0 +1,118 @@
+// The rules of the game, written to be read and never run. The claims in the other files say that
+// the code does just what's here. So this file must not share their helpers, or a slip in one would
+// change both sides of a claim.
+import ./tube { Bead, Tissue }
+
+// These mirror Chamber, Tube and Heart, but their numbers and lists have no limit.
+pub spec data Pool { capacity: Int, beads: [Bead] }
+
+pub spec data Pipe {
+  from: Int,
+  to: Int,
+  beads: [Bead],
+  tissue: Tissue,
+  has_latch: Bool,
+  is_latched: Bool,
+  meals: Int,
+}
+
+pub spec data Model { chambers: [Pool], tubes: [Pipe] }
+
+// A bead as it is once it has moved into a slot. It turns red in a gill and blue in an organ.
+pub spec fn Pipe.moved_into(self, slot: Int, bead: Bead) -> Bead {
+  match @tissue {
+    :gill(at) if at == slot => Bead { ..bead, color: :red }
+    :organ(at, _) if at == slot => Bead { ..bead, color: :blue }
+    else => bead
+  }
+}
+
+// A tube after a bead has come in. Each bead moves on a slot, and a red one feeds an organ that it
+// moves into.
+pub spec fn Pipe.pushed(self, bead: Bead) -> Pipe {
+  line = [bead] + @beads
+  is_meal = @tissue is :organ(slot, _) and 0 <= slot < @beads.size and line[slot].color == :red
+  Pipe {
+    ..self,
+    beads: range_list(0, @beads.size).map(slot => @moved_into(slot, line[slot])),
+    meals: @meals + if is_meal { 1 } else { 0 },
+  }
+}
+
+pub spec fn Pipe.hunger(self) -> Int {
+  if @tissue is :organ(_, need) and @meals < need { need - @meals } else { 0 }
+}
+
+pub spec fn Model.has_chamber(self, chamber: Int) -> Bool { 0 <= chamber < @chambers.size }
+
+pub spec fn Model.room(self, chamber: Int) -> Int {
+  if @has_chamber(chamber) {
+    @chambers[chamber].capacity - @chambers[chamber].beads.size
+  } else {
+    0
+  }
+}
+
+// A bead is waiting in the chamber, and could leave by this tube.
+pub spec fn Model.is_open(self, chamber: Int, index: Int) -> Bool {
+  @has_chamber(chamber)
+    and @chambers[chamber].beads.size > 0
+    and 0 <= index < @tubes.size
+    and @tubes[index].from == chamber
+    and @tubes[index].to != chamber
+    and not @tubes[index].is_latched
+    and @room(@tubes[index].to) > 0
+}
+
+// At a fork, flow takes the open route with the most room at its end, and the earliest in a tie.
+pub spec fn Model.wins(self, chamber: Int, index: Int) -> Bool {
+  @is_open(chamber, index) and every other in 0..@tubes.size {
+    lead = @room(@tubes[index].to) - @room(@tubes[other].to)
+    if @is_open(chamber, other) { lead > 0 or (lead == 0 and index <= other) }
+  }
+}
+
+pub spec fn Model.route(self, chamber: Int) -> Int? {
+  claim if result is some(index) { @wins(chamber, index) }
+  claim every index in 0..@tubes.size {
+    if @wins(chamber, index) { result == some(index) }
+  }
+
+  range_list(0, @tubes.size).first_where(index => @wins(chamber, index))
+}
+
+// The chamber's first bead goes into the tube, and the tube's last joins the back of the far
+// chamber.
+pub spec fn Model.pumped(self, chamber: Int, index: Int) -> Model {
+  require @is_open(chamber, index)
+
+  tube = @tubes[index]
+  (source, sink) = (@chambers[chamber], @chambers[tube.to])
+  line = [source.beads[0]] + tube.beads
+  Model {
+    chambers: @chambers
+      .with_item_at(chamber, Pool { ..source, beads: source.beads[1..] })
+      .with_item_at(tube.to, Pool { ..sink, beads: sink.beads + [line[tube.beads.size]] }),
+    tubes: @tubes.with_item_at(index, tube.pushed(source.beads[0])),
+  }
+}
+
+pub spec fn Model.waiting(self, chamber: Int) -> Int {
+  if @has_chamber(chamber) { @chambers[chamber].beads.size } else { 0 }
+}
+
+// A squeeze pumps one bead after another, for as long as there's a route.
+pub spec fn Model.squeezed(self, chamber: Int) -> Model {
+  decreases @waiting(chamber)
+
+  index = @route(chamber) else return self
+  @pumped(chamber, index).squeezed(chamber)
+}
+
+// The tube that each of those beads takes.
+pub spec fn Model.routes(self, chamber: Int) -> [Int] {
+  decreases @waiting(chamber)
+
+  index = @route(chamber) else return []
+  [index] + @pumped(chamber, index).routes(chamber)
+}
