@@ -200,6 +200,8 @@ pub fn Heart.is_fed(self) -> Bool {
     if tube.tissue is :organ(_, need) { tube.meals >= need }
   }
 
+  claim result == @model().is_fed()
+
   @tubes.all(tube => tube.hunger() == 0)
 }
 

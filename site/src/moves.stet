@@ -17,6 +17,8 @@ pub fn choices(heart: Heart) -> List<Move> {
 // Returns the number of beads that left a chamber.
 pub fn play(edit heart: Heart, move: Move) -> ignorable Int {
   claim heart.bead_count() == old heart.bead_count()
+  claim heart.model() == (old heart).model().played(move)
+  claim result == (old heart).model().strength(move)
 
   match move {
     :squeeze(chamber) => heart.squeeze(chamber).size
@@ -29,6 +31,7 @@ pub fn play(edit heart: Heart, move: Move) -> ignorable Int {
 
 pub fn after(take start: Heart, moves: [Move]) -> Heart {
   claim result.bead_count() == start.bead_count()
+  claim result.model() == start.model().after(moves)
 
   var heart = start
   for move in moves { play(edit heart, move) }
@@ -37,8 +40,20 @@ pub fn after(take start: Heart, moves: [Move]) -> Heart {
 
 // How many beads each move of a sequence pushes out of its chamber.
 pub fn strengths(take start: Heart, moves: [Move]) -> List<Int> {
+  claim result.size == moves.size
+  claim every at, move in moves {
+    result[at] == start.model().after(moves[..at]).strength(move)
+  }
+
+  spec first = start.model()
   var heart = start, counts = List<Int>()
-  for move in moves { counts.push(play(edit heart, move)) }
+  for done, move in moves {
+    invariant counts.size == done and heart.model() == first.after(moves[..done])
+    invariant every at in 0..done { counts[at] == first.after(moves[..at]).strength(moves[at]) }
+
+    counts.push(play(edit heart, move))
+  }
+
   counts
 }
 
@@ -82,6 +97,8 @@ pub fn first_lapse(take start: Heart, rhythm: [Move]) -> Lapse? {
 }
 
 pub fn hungry_tubes(heart: Heart) -> List<Size> {
+  claim result.map(index => Int(index)) == heart.model().hungry_tubes()
+
   var hungry = List<Size>()
   for index, tube in heart.tubes {
     if tube.hunger() > 0 { hungry.push(index) }

@@ -1,6 +1,7 @@
 // The rules of the game, written to be read and never run. The claims in the other files say that
 // the code does just what's here. So this file must not share their helpers, or a slip in one would
 // change both sides of a claim.
+import ./moves { Move }
 import ./tube { Bead, Tissue }
 
 // These mirror Chamber, Tube and Heart, but their numbers and lists have no limit.
@@ -111,8 +112,42 @@ pub spec fn Model.squeezed(self, chamber: Int) -> Model {
 
 // The tube that each of those beads takes.
 pub spec fn Model.routes(self, chamber: Int) -> [Int] {
+  claim every index in result { 0 <= index < @tubes.size }
   decreases @waiting(chamber)
 
   index = @route(chamber) else return []
   [index] + @pumped(chamber, index).routes(chamber)
+}
+
+// A move that names no chamber, or a tube that has no latch, does nothing.
+pub spec fn Model.played(self, move: Move) -> Model {
+  match move {
+    :squeeze(chamber) => @squeezed(chamber)
+    :snap(index) if index < @tubes.size and @tubes[index].has_latch => Model {
+      ..self,
+      tubes: @tubes.with_item_at(index, Pipe {
+        ..@tubes[index],
+        is_latched: not @tubes[index].is_latched,
+      }),
+    }
+    :snap(_) => self
+  }
+}
+
+pub spec fn Model.after(self, moves: [Move]) -> Model {
+  last = moves.last() else return self
+  @after(moves[..moves.size - 1]).played(last)
+}
+
+// How many beads a move pushes out of its chamber.
+pub spec fn Model.strength(self, move: Move) -> Int {
+  if move is :squeeze(chamber) { @routes(chamber).size } else { 0 }
+}
+
+pub spec fn Model.is_fed(self) -> Bool {
+  every tube in @tubes { tube.hunger() == 0 }
+}
+
+pub spec fn Model.hungry_tubes(self) -> [Int] {
+  range_list(0, @tubes.size).filter(index => @tubes[index].hunger() > 0)
 }
