@@ -1,5 +1,7 @@
 import test_tabs { css, open_blank_tab, open_tab, wait }
-import ./player { caption, contents, open_creature, rhythm, squeeze, tallies }
+import ./creatures { Creature }
+import ./layout
+import ./player { caption, contents, open_creature, place_of, rhythm, squeeze, tallies }
 
 with test_tabs
 
@@ -15,6 +17,23 @@ test "each fork's valves are marked with their tie order" {
   tab = open_tab("/")
   tab.click("Parlor Jelly")
   expect tab.texts(css(".rank")) == ["1", "2", "3", "1", "2"]
+}
+
+test "each mark is on its own tube, and is nearer to that tube's valve than to any other" {
+  creature = each(Creature.all)
+  (tab, anatomy) = (open_creature(creature.title), creature.anatomy())
+  tracks = List.filled_by(anatomy.tubes.size, index => layout.track(anatomy, index))
+  valves = tracks.map(track => track.arc.point(track.valve_distance()))
+  for index, track in tracks {
+    mark = css(".tube:has(.tube-bore[d='{track.arc.svg()}']) .rank")
+    rank = anatomy.heart().tie_rank(index) else {
+      expect tab.count(mark) == 0
+      continue
+    }
+
+    expect tab.texts(mark) == ["{rank}"]
+    expect valves.min_by(valve => valve.distance_to(place_of(tab, mark))) == valves[index]
+  }
 }
 
 test "squeezing drives beads through the gills and into the belly" {

@@ -207,6 +207,12 @@ pub fn Heart.is_fed(self) -> Bool {
 
 // A tube's place in the tie order of its fork, from 1. It's none if the tube is the only way out.
 pub fn Heart.tie_rank(self, index: Size) -> Int? {
+  require index < @tubes.size
+  spec exits = @tubes.count(tube => tube.from == @tubes[index].from)
+  claim (result is none)
+    == every other, tube in @tubes { other == index or tube.from != @tubes[index].from }
+  claim if result is some(rank) { 1 <= rank <= exits }
+
   source = @tubes[index].from
   if @tubes.count(tube => tube.from == source) == 1 { return none }
   @tubes[..index].count(tube => tube.from == source) + 1

@@ -1,5 +1,6 @@
 // What the page tests do and read, in a player's terms.
 import test_tabs { BrowserTab, css, open_tab, wait }
+import ./geometry { Point, at }
 
 pub fn open_creature(title: Str) -> BrowserTab {
   tab = open_tab("/")
@@ -29,3 +30,11 @@ pub fn tallies(tab: BrowserTab) -> List<Text> { tab.texts(css(".tally")) }
 pub fn caption(tab: BrowserTab) -> Text { tab.texts(css(".caption")).join("") }
 
 pub fn rhythm(tab: BrowserTab) -> Text { tab.texts(css(".trace .made")).join("") }
+
+// Where something is on the drawing, going by its `transform`.
+pub fn place_of(tab: BrowserTab, target: Str) -> Point {
+  transform = tab.attribute(target, "transform") else panic("{target} has no transform")
+  numbers = transform.replace("translate(", "").replace(")", "").words().list()
+  [x, y] = numbers.filter_map(number => number.to_float()) else panic("can't read {transform}")
+  at(x, y)
+}
