@@ -1,5 +1,6 @@
 // What a player can do to a heart, and what comes of doing it over and over.
 import ./heart { Heart }
+import ./likeness
 import ./tube { Bead }
 
 pub type Move = squeeze(chamber: Size) | snap(tube: Size)
@@ -58,7 +59,10 @@ pub fn strengths(take start: Heart, moves: [Move]) -> List<Int> {
 }
 
 // Two hearts of one creature that have the same pattern answer every move in the same way.
+// likeness.stet proves that.
 pub fn pattern(heart: Heart) -> Text {
+  claim result == likeness.spelled(heart.model())
+
   var text = ""
   for chamber in heart.chambers { text.add("{colors(chamber.beads)} ") }
   for tube in heart.tubes {
@@ -69,6 +73,8 @@ pub fn pattern(heart: Heart) -> Text {
 }
 
 fn colors(beads: [Bead]) -> Text {
+  claim result == likeness.letters(beads)
+
   var text = ""
   for bead in beads {
     text.add(if bead.color == :red { "r" } else { "b" })

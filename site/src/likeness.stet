@@ -1,0 +1,147 @@
+// Why a search may skip a heart whose pattern it has seen. Hearts with one pattern look alike, and
+// hearts that look alike stay that way, and are fed together, whatever is played.
+import ./moves { Move }
+import ./promises { has_same_plumbing }
+import ./rules { Model, Pipe, Pool }
+import ./tube { Bead, Color }
+
+// The same creature, with the same color in each place and the same latches shut. Which bead is
+// which doesn't matter.
+pub spec fn look_alike(a: Model, b: Model) -> Bool {
+  has_same_plumbing(a, b)
+    and (every i in 0..a.chambers.size {
+      have_same_colors(a.chambers[i].beads, b.chambers[i].beads)
+    })
+    and (every i in 0..a.tubes.size { tubes_look_alike(a.tubes[i], b.tubes[i]) })
+}
+
+spec fn tubes_look_alike(a: Pipe, b: Pipe) -> Bool {
+  have_same_colors(a.beads, b.beads) and a.is_latched == b.is_latched
+}
+
+spec fn have_same_colors(a: [Bead], b: [Bead]) -> Bool {
+  a.size == b.size and every i in 0..a.size { a[i].color == b[i].color }
+}
+
+// They look alike, and each organ is as hungry in one as in the other.
+pub spec fn are_twins(a: Model, b: Model) -> Bool {
+  look_alike(a, b) and every i in 0..a.tubes.size { a.tubes[i].hunger() == b.tubes[i].hunger() }
+}
+
+pub proof fn twins_stay_twins(a: Model, b: Model, moves: [Move]) {
+  require are_twins(a, b)
+  claim are_twins(a.after(moves), b.after(moves))
+
+  if moves.last() is some(last) {
+    earlier = moves[..moves.size - 1]
+    twins_stay_twins(a, b, earlier)
+    move_keeps_twins(a.after(earlier), b.after(earlier), last)
+  }
+}
+
+pub proof fn move_keeps_twins(a: Model, b: Model, move: Move) {
+  require are_twins(a, b)
+  claim are_twins(a.played(move), b.played(move))
+
+  if move is :squeeze(chamber) { squeeze_keeps_twins(a, b, chamber) }
+}
+
+proof fn squeeze_keeps_twins(a: Model, b: Model, chamber: Int) {
+  require are_twins(a, b)
+  claim are_twins(a.squeezed(chamber), b.squeezed(chamber))
+  decreases a.waiting(chamber)
+
+  twins_take_one_route(a, b, chamber)
+  if a.route(chamber) is some(index) {
+    pump_keeps_twins(a, b, chamber, index)
+    squeeze_keeps_twins(a.pumped(chamber, index), b.pumped(chamber, index), chamber)
+  }
+}
+
+proof fn twins_take_one_route(a: Model, b: Model, chamber: Int) {
+  require are_twins(a, b)
+  claim a.route(chamber) == b.route(chamber)
+}
+
+proof fn pump_keeps_twins(a: Model, b: Model, chamber: Int, index: Int) {
+  require are_twins(a, b), a.is_open(chamber, index), b.is_open(chamber, index)
+  claim are_twins(a.pumped(chamber, index), b.pumped(chamber, index))
+}
+
+// The text that `moves.pattern` writes.
+pub spec fn spelled(heart: Model) -> [u8] {
+  heart.chambers.flat_map(chamber => chamber_word(chamber))
+    + heart.tubes.flat_map(tube => tube_word(tube))
+}
+
+pub spec fn chamber_word(chamber: Pool) -> [u8] { letters(chamber.beads) + [' '] }
+
+pub spec fn tube_word(tube: Pipe) -> [u8] {
+  letters(tube.beads) + [if tube.is_latched { '|' } else { ' ' }]
+}
+
+pub spec fn letters(beads: [Bead]) -> [u8] {
+  beads.map(bead => if bead.color == :red { u8('r') } else { u8('b') })
+}
+
+pub proof fn one_pattern_looks_alike(a: Model, b: Model) {
+  require has_same_plumbing(a, b), spelled(a) == spelled(b)
+  claim look_alike(a, b)
+
+  chambers_read_back(
+    a.chambers,
+    b.chambers,
+    a.tubes.flat_map(tube => tube_word(tube)),
+    b.tubes.flat_map(tube => tube_word(tube)),
+  )
+  tubes_read_back(a.tubes, b.tubes)
+}
+
+proof fn chambers_read_back(a: [Pool], b: [Pool], a_rest: [u8], b_rest: [u8]) {
+  require a.size == b.size
+  require a.flat_map(chamber => chamber_word(chamber)) + a_rest
+    == b.flat_map(chamber => chamber_word(chamber)) + b_rest
+  claim a_rest == b_rest and every i in 0..a.size { have_same_colors(a[i].beads, b[i].beads) }
+
+  if a.size > 0 {
+    word_reads_back(
+      a[0].beads,
+      b[0].beads,
+      ' ',
+      ' ',
+      a[1..].flat_map(chamber => chamber_word(chamber)) + a_rest,
+      b[1..].flat_map(chamber => chamber_word(chamber)) + b_rest,
+    )
+    chambers_read_back(a[1..], b[1..], a_rest, b_rest)
+  }
+}
+
+proof fn tubes_read_back(a: [Pipe], b: [Pipe]) {
+  require a.size == b.size
+  require a.flat_map(tube => tube_word(tube)) == b.flat_map(tube => tube_word(tube))
+  claim every i in 0..a.size { tubes_look_alike(a[i], b[i]) }
+
+  if a.size > 0 {
+    word_reads_back(
+      a[0].beads,
+      b[0].beads,
+      if a[0].is_latched { '|' } else { ' ' },
+      if b[0].is_latched { '|' } else { ' ' },
+      a[1..].flat_map(tube => tube_word(tube)),
+      b[1..].flat_map(tube => tube_word(tube)),
+    )
+    tubes_read_back(a[1..], b[1..])
+  }
+}
+
+// A word ends at the first byte that isn't a color's letter, so there's one way to read it.
+proof fn word_reads_back(a: [Bead], b: [Bead], a_end: u8, b_end: u8, a_rest: [u8], b_rest: [u8]) {
+  require a_end is ' ' | '|', b_end is ' ' | '|'
+  require letters(a) + [a_end] + a_rest == letters(b) + [b_end] + b_rest
+  claim have_same_colors(a, b) and a_end == b_end and a_rest == b_rest
+
+  text = letters(a) + [a_end] + a_rest
+  prove text[a.size] == a_end and text[b.size] == b_end
+  prove a.size == b.size
+  prove letters(a) == letters(b)
+}
