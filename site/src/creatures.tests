@@ -1,7 +1,7 @@
 import ./heart { Heart }
 import ./moves
+import ./samples { spell }
 import ./solver
-import ./words
 
 test "par is the fewest moves, and the solver's answer goes on feeding every organ on repeat" {
   creature = each(Creature.all)
@@ -29,11 +29,7 @@ table steady_rhythm(creature: Creature) -> Str {
 test "every creature has a steady rhythm" {
   creature = each(Creature.all)
   var heart = creature.anatomy().heart()
-  rhythm = steady_rhythm(creature).bytes.map(letter => {
-    moves.choices(heart).first_where(move => words.symbol(move)[0] == letter)
-      else panic("no such move")
-  })
-
+  rhythm = spell(heart, steady_rhythm(creature))
   expect moves.first_lapse(heart, rhythm) is none
 
   // This doesn't rely on patterns, as `first_lapse` does.

@@ -38,6 +38,14 @@ test "a rhythm that lapses can be steadied by stopping it and adding a move" {
   expect awards(tab) == ["Fed", "Brief", "Steady"]
 }
 
+test "a rhythm that only lapses in its third round isn't steady" {
+  tab = open_creature("Lantern Gulper")
+  squeeze(tab, "ABABAC")
+  expect caption(tab)
+    == "Fed in 6 moves, 1 over par. Round 3 of this rhythm leaves the lantern short, but more moves may steady it."
+  expect awards(tab) == ["Fed"]
+}
+
 test "two tabs that each win keep both wins" {
   first = open_creature("Common Mudpip")
   second = open_creature("Lantern Gulper")

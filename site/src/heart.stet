@@ -190,6 +190,7 @@ pub fn Heart.snap(edit self, index: Size) {
 pub fn Heart.digest(edit self) {
   claim @chambers == old @chambers and @tubes.size == old @tubes.size
   claim every i in 0..@tubes.size { @tubes[i] == Tube { ..(old @tubes)[i], meals: 0 } }
+  claim @model() == (old self).model().digested()
   claim @bead_count() == old @bead_count()
 
   for edit tube in @tubes { tube.meals = 0 }

@@ -68,6 +68,60 @@ proof fn pump_keeps_twins(a: Model, b: Model, chamber: Int, index: Int) {
   claim are_twins(a.pumped(chamber, index), b.pumped(chamber, index))
 }
 
+// Once a round begins on an earlier round's pattern, the rounds between them repeat for ever.
+pub proof fn old_pattern_feeds_for_ever(heart: Model, rhythm: [Move], earlier: Int, round: Int) {
+  require 1 <= earlier < round, heart.feeds_before(rhythm, round)
+  require spelled(heart.start_of_round(rhythm, earlier))
+    == spelled(heart.start_of_round(rhythm, round))
+  claim heart.feeds_for_ever(rhythm)
+
+  rounds_keep_plumbing(heart, rhythm, earlier)
+  rounds_keep_plumbing(heart, rhythm, round)
+  one_pattern_looks_alike(
+    heart.start_of_round(rhythm, earlier),
+    heart.start_of_round(rhythm, round),
+  )
+  prove every later: Int {
+    if later >= 1 { heart.end_of_round(rhythm, later).is_fed() }
+  } by {
+    cycle_feeds(heart, rhythm, earlier, round, later)
+  }
+}
+
+proof fn rounds_keep_plumbing(heart: Model, rhythm: [Move], round: Int) {
+  claim has_same_plumbing(heart, heart.start_of_round(rhythm, round))
+
+  if round > 1 {
+    rounds_keep_plumbing(heart, rhythm, round - 1)
+    promises.plumbing_is_kept(heart.start_of_round(rhythm, round - 1), rhythm)
+  }
+}
+
+proof fn cycle_feeds(heart: Model, rhythm: [Move], from: Int, to: Int, round: Int) {
+  require 1 <= from < to, heart.feeds_before(rhythm, to)
+  require look_alike(heart.start_of_round(rhythm, from), heart.start_of_round(rhythm, to))
+  claim if round >= 1 { heart.end_of_round(rhythm, round).is_fed() }
+  decreases max(round, 0)
+
+  if round >= to {
+    rounds_repeat(heart, rhythm, from, to, round - to)
+    cycle_feeds(heart, rhythm, from, to, from + round - to)
+  }
+}
+
+proof fn rounds_repeat(heart: Model, rhythm: [Move], from: Int, to: Int, gone: Int) {
+  require 1 <= from < to, gone >= 0
+  require look_alike(heart.start_of_round(rhythm, from), heart.start_of_round(rhythm, to))
+  claim are_twins(heart.end_of_round(rhythm, from + gone), heart.end_of_round(rhythm, to + gone))
+
+  if gone > 0 { rounds_repeat(heart, rhythm, from, to, gone - 1) }
+  twins_stay_twins(
+    heart.start_of_round(rhythm, from + gone),
+    heart.start_of_round(rhythm, to + gone),
+    rhythm,
+  )
+}
+
 // The text that `moves.pattern` writes.
 pub spec fn spelled(heart: Model) -> [u8] {
   heart.chambers.flat_map(chamber => chamber_word(chamber))

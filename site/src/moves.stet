@@ -89,14 +89,35 @@ pub data Lapse { round: Int, tubes: List<Size> }
 // The first time that a rhythm, beating for ever, leaves an organ short. A steady one never does.
 // A heart has only so many patterns, and once a round begins on an old one, nothing new can happen.
 pub fn first_lapse(take start: Heart, rhythm: [Move]) -> Lapse? {
+  spec first = (old start).model()
+  claim (result is none) == first.feeds_for_ever(rhythm)
+  claim if result is some(lapse) {
+    end = first.end_of_round(rhythm, lapse.round)
+    lapse.round >= 1
+      and first.feeds_before(rhythm, lapse.round)
+      and not end.is_fed()
+      and lapse.tubes.map(index => Int(index)) == end.hungry_tubes()
+  }
+
   var heart = start, seen = Set<Text>()
+  heart.digest()
   while seen.add(pattern(heart)) {
+    invariant heart.model() == first.start_of_round(rhythm, seen.size + 1)
+    invariant first.feeds_before(rhythm, seen.size + 1)
+    invariant every at, text in seen.keys() {
+      text == likeness.spelled(first.start_of_round(rhythm, at + 1))
+    }
+
     heart = after(heart, rhythm)
     if not heart.is_fed() {
       return Lapse { round: seen.size, tubes: hungry_tubes(heart) }
     }
 
     heart.digest()
+  }
+
+  proof if seen.keys().find_where(text => text == likeness.spelled(heart.model())) is some(at) {
+    likeness.old_pattern_feeds_for_ever(first, rhythm, at + 1, seen.size + 1)
   }
 
   none

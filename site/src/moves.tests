@@ -1,4 +1,5 @@
-import ./samples { twin_organs }
+import ./creatures { Creature }
+import ./samples { spell, twin_organs }
 
 expect choices(twin_organs(2)) == [:squeeze(0), :squeeze(1), :snap(0)]
 
@@ -15,6 +16,16 @@ test "a rhythm that feeds both organs once, but doesn't refill its chamber, laps
 test "a rhythm that feeds both organs in either order is steady" {
   rhythm: List<Move> = [:squeeze(0), :squeeze(1), :snap(0), :squeeze(0), :squeeze(1)]
   expect first_lapse(twin_organs(2), rhythm) is none
+}
+
+test "a rhythm can feed two rounds and lapse in the third" {
+  gulper = Creature.gulper.anatomy().heart()
+  expect first_lapse(gulper, spell(gulper, "ABABAC")) == Lapse { round: 3, tubes: [2] }
+}
+
+test "meals from before a rhythm began don't count toward it" {
+  fed = after(twin_organs(2), [:squeeze(0), :squeeze(1), :snap(0), :squeeze(0)])
+  expect fed.is_fed() and first_lapse(fed, []) == Lapse { round: 1, tubes: [0, 1] }
 }
 
 expect strengths(twin_organs(2), [:squeeze(0), :squeeze(0), :snap(0), :squeeze(1)]) == [2, 0, 0, 2]

@@ -151,3 +151,27 @@ pub spec fn Model.is_fed(self) -> Bool {
 pub spec fn Model.hungry_tubes(self) -> [Int] {
   range_list(0, @tubes.size).filter(index => @tubes[index].hunger() > 0)
 }
+
+pub spec fn Model.digested(self) -> Model {
+  Model { ..self, tubes: @tubes.map(tube => Pipe { ..tube, meals: 0 }) }
+}
+
+// Each round of a rhythm, counted from 1, begins where the last one ended, with every organ hungry.
+pub spec fn Model.start_of_round(self, rhythm: [Move], round: Int) -> Model {
+  if round <= 1 { return @digested() }
+  @start_of_round(rhythm, round - 1).after(rhythm).digested()
+}
+
+pub spec fn Model.end_of_round(self, rhythm: [Move], round: Int) -> Model {
+  @start_of_round(rhythm, round).after(rhythm)
+}
+
+pub spec fn Model.feeds_before(self, rhythm: [Move], round: Int) -> Bool {
+  every earlier in 1..round { @end_of_round(rhythm, earlier).is_fed() }
+}
+
+pub spec fn Model.feeds_for_ever(self, rhythm: [Move]) -> Bool {
+  every round: Int {
+    if round >= 1 { @end_of_round(rhythm, round).is_fed() }
+  }
+}

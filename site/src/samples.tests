@@ -1,6 +1,8 @@
 // Small hearts whose answers can be worked out by hand.
 import ./heart { Chamber, Heart }
+import ./moves { Move }
 import ./tube { Bead, Tissue, Tube }
+import ./words
 
 fn red_beads(first_id: Int, count: Size) -> List<Bead> {
   List.filled_by(count, i => Bead { id: first_id + i, color: :red })
@@ -18,4 +20,12 @@ pub fn twin_organs(need: Int) -> Heart {
     Tube { from: 1, to: 0, beads: red_beads(4, 1), tissue: :gill(0) },
   ]
   Heart.of(chambers, tubes) else panic("the sample is sound")
+}
+
+// The moves that a player would make by typing these letters.
+pub fn spell(heart: Heart, letters: Str) -> List<Move> {
+  letters.bytes.map(letter => {
+    moves.choices(heart).first_where(move => words.symbol(move)[0] == letter)
+      else panic("no such move")
+  })
 }
