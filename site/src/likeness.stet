@@ -138,17 +138,60 @@ pub spec fn letters(beads: [Bead]) -> [u8] {
   beads.map(bead => if bead.color == :red { u8('r') } else { u8('b') })
 }
 
+// The text that `solver.progress` writes.
+pub spec fn spelled_with_hunger(heart: Model) -> [u8] { spelled(heart) + hungers(heart.tubes) }
+
+spec fn hungers(tubes: [Pipe]) -> [u8] {
+  tubes.map(tube => signed_decimal(tube.hunger())).join(",")
+}
+
 pub proof fn one_pattern_looks_alike(a: Model, b: Model) {
   require has_same_plumbing(a, b), spelled(a) == spelled(b)
   claim look_alike(a, b)
 
+  pattern_reads_back(a, b, [], [])
+}
+
+pub proof fn one_progress_makes_twins(a: Model, b: Model) {
+  require has_same_plumbing(a, b), spelled_with_hunger(a) == spelled_with_hunger(b)
+  claim are_twins(a, b)
+
+  pattern_reads_back(a, b, hungers(a.tubes), hungers(b.tubes))
+  hungers_read_back(a.tubes, b.tubes)
+}
+
+proof fn pattern_reads_back(a: Model, b: Model, a_rest: [u8], b_rest: [u8]) {
+  require has_same_plumbing(a, b), spelled(a) + a_rest == spelled(b) + b_rest
+  claim look_alike(a, b) and a_rest == b_rest
+
   chambers_read_back(
     a.chambers,
     b.chambers,
-    a.tubes.flat_map(tube => tube_word(tube)),
-    b.tubes.flat_map(tube => tube_word(tube)),
+    a.tubes.flat_map(tube => tube_word(tube)) + a_rest,
+    b.tubes.flat_map(tube => tube_word(tube)) + b_rest,
   )
-  tubes_read_back(a.tubes, b.tubes)
+  tubes_read_back(a.tubes, b.tubes, a_rest, b_rest)
+}
+
+proof fn hungers_read_back(a: [Pipe], b: [Pipe]) {
+  require a.size == b.size, hungers(a) == hungers(b)
+  claim every i in 0..a.size { a[i].hunger() == b[i].hunger() }
+
+  if a.size > 0 {
+    (a_word, b_word) = (signed_decimal(a[0].hunger()), signed_decimal(b[0].hunger()))
+    distinct_ints_print_differently(a[0].hunger(), b[0].hunger())
+    if a.size > 1 {
+      first_hunger(a)
+      first_hunger(b)
+      joined_parts_match(a_word, hungers(a[1..]), ',', b_word, hungers(b[1..]))
+      hungers_read_back(a[1..], b[1..])
+    }
+  }
+}
+
+proof fn first_hunger(tubes: [Pipe]) {
+  require tubes.size > 1
+  claim hungers(tubes) == signed_decimal(tubes[0].hunger()) + [','] + hungers(tubes[1..])
 }
 
 proof fn chambers_read_back(a: [Pool], b: [Pool], a_rest: [u8], b_rest: [u8]) {
@@ -170,10 +213,11 @@ proof fn chambers_read_back(a: [Pool], b: [Pool], a_rest: [u8], b_rest: [u8]) {
   }
 }
 
-proof fn tubes_read_back(a: [Pipe], b: [Pipe]) {
+proof fn tubes_read_back(a: [Pipe], b: [Pipe], a_rest: [u8], b_rest: [u8]) {
   require a.size == b.size
-  require a.flat_map(tube => tube_word(tube)) == b.flat_map(tube => tube_word(tube))
-  claim every i in 0..a.size { tubes_look_alike(a[i], b[i]) }
+  require a.flat_map(tube => tube_word(tube)) + a_rest
+    == b.flat_map(tube => tube_word(tube)) + b_rest
+  claim a_rest == b_rest and every i in 0..a.size { tubes_look_alike(a[i], b[i]) }
 
   if a.size > 0 {
     word_reads_back(
@@ -181,10 +225,10 @@ proof fn tubes_read_back(a: [Pipe], b: [Pipe]) {
       b[0].beads,
       if a[0].is_latched { '|' } else { ' ' },
       if b[0].is_latched { '|' } else { ' ' },
-      a[1..].flat_map(tube => tube_word(tube)),
-      b[1..].flat_map(tube => tube_word(tube)),
+      a[1..].flat_map(tube => tube_word(tube)) + a_rest,
+      b[1..].flat_map(tube => tube_word(tube)) + b_rest,
     )
-    tubes_read_back(a[1..], b[1..])
+    tubes_read_back(a[1..], b[1..], a_rest, b_rest)
   }
 }
 

@@ -7,6 +7,8 @@ pub type Move = squeeze(chamber: Size) | snap(tube: Size)
 
 // Every move that the heart offers, whether or not it would do anything just now.
 pub fn choices(heart: Heart) -> List<Move> {
+  claim every move: Move { result.has(move) == heart.model().offers(move) }
+
   var moves = List.filled_by(heart.chambers.size, index => Move.squeeze(index))
   for index, tube in heart.tubes {
     if tube.has_latch { moves.push(:snap(index)) }

@@ -119,11 +119,18 @@ pub spec fn Model.routes(self, chamber: Int) -> [Int] {
   [index] + @pumped(chamber, index).routes(chamber)
 }
 
-// A move that names no chamber, or a tube that has no latch, does nothing.
+pub spec fn Model.offers(self, move: Move) -> Bool {
+  match move {
+    :squeeze(chamber) => @has_chamber(chamber)
+    :snap(index) => index < @tubes.size and @tubes[index].has_latch
+  }
+}
+
+// A move that isn't offered does nothing.
 pub spec fn Model.played(self, move: Move) -> Model {
   match move {
     :squeeze(chamber) => @squeezed(chamber)
-    :snap(index) if index < @tubes.size and @tubes[index].has_latch => Model {
+    :snap(index) if @offers(move) => Model {
       ..self,
       tubes: @tubes.with_item_at(index, Pipe {
         ..@tubes[index],
@@ -174,4 +181,21 @@ pub spec fn Model.feeds_for_ever(self, rhythm: [Move]) -> Bool {
   every round: Int {
     if round >= 1 { @end_of_round(rhythm, round).is_fed() }
   }
+}
+
+// A claim about every one of these covers sequences of any length.
+pub spec data Sequence { moves: [Move] }
+
+pub spec fn Model.is_fed_by(self, way: Sequence) -> Bool { @after(way.moves).is_fed() }
+
+pub spec fn Model.can_be_fed(self) -> Bool {
+  any way: Sequence { @is_fed_by(way) }
+}
+
+// Some sequence of this many moves feeds every organ, and no shorter one does.
+pub spec fn Model.needs(self, count: Int) -> Bool {
+  (any way: Sequence { way.moves.size == count and @is_fed_by(way) })
+    and (every way: Sequence {
+      if way.moves.size < count { not @is_fed_by(way) }
+    })
 }
