@@ -1,6 +1,7 @@
 // What the page tells the player about moves that haven't been made yet.
 import ./heart { Heart }
 import ./moves { Move }
+import ./promises
 import ./solver
 
 // `beads` would go down a tube, and as many would come out into the chamber `to`.
@@ -37,6 +38,13 @@ pub fn forecast(take heart: Heart, chamber: Size) -> List<Flow> {
 pub type Hint = next(move: Move, remaining: Int) | dead_end
 
 pub fn hint(heart: Heart) -> Hint {
+  spec now = heart.model()
+  claim (result is :dead_end) == not now.can_be_fed()
+  claim if result is :next(move, remaining) {
+    now.needs(remaining) and now.played(move).needs(remaining - 1)
+  }
+
   solution = solver.solve(heart) else return :dead_end
+  proof promises.shortest_way_goes_on(now, solution)
   :next(solution.first() else panic("a creature that's fed needs no hint"), solution.size)
 }

@@ -2,7 +2,7 @@
 // not how it's played, so they'd catch a mistake that was made in both the rules and the code.
 import ./heart { Heart }
 import ./moves { Move }
-import ./rules { Model, Pipe }
+import ./rules { Model, Pipe, Sequence }
 import ./tube { Bead }
 
 // No bead is ever lost or copied, even in a way that would keep the total.
@@ -116,4 +116,26 @@ pub proof fn lowest_mark_wins(start: Heart, now: Model, chamber: Int, taken: Siz
   prove taken < other
   prove start.tubes[..other]
     == start.tubes[..taken] + [start.tubes[taken]] + start.tubes[taken + 1..other]
+}
+
+// The first move of a shortest way brings the creature just one move nearer to being fed.
+pub proof fn shortest_way_goes_on(heart: Model, moves: [Move]) {
+  require heart.after(moves).is_fed(), heart.needs(moves.size)
+  claim if moves.first() is some(move) { heart.played(move).needs(moves.size - 1) }
+
+  if moves.first() is some(move) {
+    play_first(heart, move, moves[1..])
+    prove heart.played(move).is_fed_by(Sequence { moves: moves[1..] })
+    prove every way: Sequence {
+      heart.played(move).is_fed_by(way) == heart.is_fed_by(Sequence { moves: [move] + way.moves })
+    } by {
+      play_first(heart, move, way.moves)
+    }
+  }
+}
+
+proof fn play_first(heart: Model, move: Move, rest: [Move]) {
+  claim heart.after([move] + rest) == heart.played(move).after(rest)
+
+  if rest.size > 0 { play_first(heart, move, rest[..rest.size - 1]) }
 }
