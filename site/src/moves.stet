@@ -85,6 +85,21 @@ fn colors(beads: [Bead]) -> Text {
   text
 }
 
+// The heart as a round of a rhythm begins. The checks compare the drawing with this.
+pub fn start_of_round(take start: Heart, rhythm: [Move], round: Int) -> Heart {
+  spec first = (old start).model()
+  claim result.model() == first.start_of_round(rhythm, round)
+
+  var heart = start
+  heart.digest()
+  for _ in 1..round {
+    heart = after(heart, rhythm)
+    heart.digest()
+  }
+
+  heart
+}
+
 // A round of a rhythm, counted from 1, and the tubes whose organs get less than they need in it.
 pub data Lapse { round: Int, tubes: List<Size> }
 

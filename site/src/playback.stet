@@ -1,18 +1,45 @@
 // The drawing runs a little behind the game. A move is made at once, and then shown as a beat.
 import ./heart { Heart }
 import ./moves { Move }
+import ./rules { Model }
 
 // The share of a beat in which beads move. In the rest of it, the chamber relaxes.
 const flow_share = 0.8
 
 // `hearts` has the heart before the move and then after each bead, and `routes` has the tube that
 // each of those beads takes. `number` is the move's place in the player's sequence.
-pub data Beat { move: Move, number: Int, hearts: List<Heart>, routes: List<Size> }
+pub type Beat { move: Move, pub readonly number: Int, hearts: List<Heart>, routes: List<Size> }
+  claim @hearts.size == @routes.size + 1
+  claim every bead, route in @routes {
+    @move is :squeeze(chamber) and is_step(@hearts[bead], @hearts[bead + 1], chamber, route)
+  }
+
+// The one heart leads to the other as a bead leaves the chamber by the route that the rules give.
+spec fn is_step(before: Heart, after: Heart, chamber: Int, route: Int) -> Bool {
+  before.model().route(chamber) == some(route)
+    and after.model() == before.model().pumped(chamber, route)
+}
+
+// The beat takes up from this heart, and ends where the rules say that its move does. A snap moves
+// no bead, so it's shown at once.
+spec fn Beat.follows(self, before: Model) -> Bool {
+  @outcome().model() == before.played(@move) and (@move is :snap(_) or @hearts[0].model() == before)
+}
 
 pub fn Beat.new(take before: Heart, move: Move, number: Int) -> Beat {
+  spec first = (old before).model()
+  claim result.follows(first) and result.move == move and result.number == number
+
   var heart = before, hearts: List<Heart> = [copy before], routes = List<Size>()
   match move {
     :squeeze(chamber) => while heart.pump(chamber) is some(tube) {
+      invariant hearts.size == routes.size + 1 and hearts[routes.size] == heart
+      invariant hearts[0].model() == first
+        and heart.model().squeezed(chamber) == first.squeezed(chamber)
+      invariant every bead, route in routes {
+        is_step(hearts[bead], hearts[bead + 1], chamber, route)
+      }
+
       hearts.push(heart)
       routes.push(tube)
     }
@@ -50,19 +77,48 @@ pub type Playback {
   // How far the first of the beats has got, from 0 to 1.
   progress: F64 = 0.0,
 }
+  // The drawing never jumps, since each beat takes up where the one before it ends.
+  claim every at, beat in @beats {
+    beat.follows(if at == 0 { @settled.model() } else { @beats[at - 1].outcome().model() })
+  }
 
-pub fn Playback.new(take heart: Heart) -> Playback { Playback { settled: heart } }
+pub fn Playback.new(take heart: Heart) -> Playback {
+  claim result.is_idle() and result.destination() == heart
+
+  Playback { settled: heart }
+}
+
+// The heart that will be on the screen once every beat has been shown.
+pub fn Playback.destination(self) -> read Heart {
+  if @beats.last() is some(beat) { beat.outcome() } else { @settled }
+}
 
 pub fn Playback.is_idle(self) -> Bool { @beats.is_empty() }
 
 pub fn Playback.add(edit self, move: Move, number: Int) {
-  before = if @beats.last() is some(beat) { beat.outcome() } else { @settled }
-  @beats.push(Beat(before, move, number))
+  claim @destination().model() == (old self).destination().model().played(move)
+  claim @beats.last() is some(beat)
+    and beat.move == move
+    and beat.number == number
+    and @beats == old @beats + [beat]
+
+  // What's on the screen already isn't disturbed.
+  claim @settled == old @settled and identical(@progress, old @progress)
+
+  @beats.push(Beat(@destination(), move, number))
 }
 
 // Moves on by a share of a beat. It goes faster while beats are waiting, to keep up with the
 // player.
 pub fn Playback.advance(edit self, share: F64) {
+  claim @destination() == (old self).destination()
+
+  // Beats are shown in order, and none is skipped.
+  claim (@beats == old @beats and @settled == old @settled)
+    or ((old @beats).first() is some(shown)
+      and @beats == (old @beats)[1..]
+      and @settled == shown.outcome())
+
   if @is_idle() { return }
   @progress += share * F64(@beats.size)
   if @progress < 1.0 { return }
@@ -71,6 +127,17 @@ pub fn Playback.advance(edit self, share: F64) {
 }
 
 pub fn Playback.pose(self) -> Pose {
+  // Either one bead of the first beat is being pumped by the rules, or nothing is moving.
+  claim if result.route is some(route) {
+    @beats.first() is some(beat)
+      and beat.move is :squeeze(chamber)
+      and beat.hearts.has(result.before)
+      and is_step(result.before, result.after, chamber, route)
+  } else {
+    result.after == result.before
+      and result.before == if @beats.first() is some(beat) { beat.outcome() } else { @settled }
+  }
+
   beat = @beats.first() else return Pose { before: @settled, after: @settled }
   flowed = ease(min(@progress / flow_share, 1.0)) * F64(beat.routes.size)
   bead = flowed.floor().to_int_clamped(0, beat.routes.size)

@@ -45,6 +45,15 @@ pub live forecast = if @considered is some(chamber) and @playback.is_idle() and 
   List<Flow>()
 }
 
+// The drawing is always on its way to the heart that the game has, and in a later round, to the one
+// that `lapse` was judged by.
+tested claim if @round == 1 { @playback.destination() == @heart }
+
+tested claim if @round > 1 and @playback.beats.last() is some(beat) {
+  round_start = moves.start_of_round(@start, @sequence, @round)
+  @playback.destination() == moves.after(round_start, @sequence[..beat.number + 1])
+}
+
 pub fn consider(chamber: Size?) { @considered = chamber }
 
 pub fn ask_for_hint() {
