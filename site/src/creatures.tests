@@ -1,6 +1,6 @@
 import ./heart { Heart }
 import ./moves
-import ./samples { spell }
+import ./samples { spell, steady_rhythm }
 import ./solver
 
 test "par is the fewest moves, and the solver's answer goes on feeding every organ on repeat" {
@@ -13,17 +13,6 @@ test "par is the fewest moves, and the solver's answer goes on feeding every org
   for index, tube in later.tubes {
     if tube.tissue is :organ(..) { expect tube.meals > warmed_up.tubes[index].meals }
   }
-}
-
-table steady_rhythm(creature: Creature) -> Str {
-  :mudpip  => "ABAB"
-  :gulper  => "BABABCA"
-  :mothray => "BACACA"
-  :jelly   => "CDABADAD"
-  :crab    => "DCADBLAL"
-  :whelk   => "ABACDBABDC"
-  :whale   => "DLBABABACDCL"
-  :octopus => "CACDLACBDCEBCEBL"
 }
 
 test "every creature has a steady rhythm" {

@@ -1,5 +1,8 @@
 import ./creatures { Creature }
-import ./moves
+import ./moves { Move }
+import ./playback { Playback }
+import ./samples { spell, steady_rhythm }
+import ./watcher { Watcher }
 
 test "beads never overlap or leave the drawing" (creature: Creature, picks: List<u8>) {
   anatomy = creature.anatomy()
@@ -27,4 +30,46 @@ test "while a bead is pumped, those in its tube slide along it, and those in oth
   between = upper.arc.point(upper.slot_distance(2) + upper.spacing / 2.0)
   expect halfway[before.tubes[0].beads[2].id].point.distance_to(between) < 1.0
   expect halfway[before.tubes[1].beads[2].id].point == lower.slot(2)
+}
+
+// Shows what's left of a playback, a small share of a beat at a time.
+fn watch_to_end(edit watcher: Watcher, anatomy: Anatomy, edit playback: Playback) {
+  while not playback.is_idle() {
+    watcher.see(spots(anatomy, playback.pose()))
+    playback.advance(0.02 / F64(playback.beats.size))
+  }
+
+  watcher.see(spots(anatomy, playback.pose()))
+}
+
+test "in every tube of every creature, beads are drawn going forward and in order" {
+  creature = each(Creature.all)
+  anatomy = creature.anatomy()
+  rhythm = spell(anatomy.heart(), steady_rhythm(creature))
+  var playback = Playback(anatomy.heart()), watcher = Watcher(anatomy)
+  for number, move in rhythm { playback.add(move, number) }
+  watch_to_end(edit watcher, anatomy, edit playback)
+  expect watcher.entries == moves.strengths(anatomy.heart(), rhythm).sum()
+}
+
+type Presses = List<(u8, u8)> where it.size <= 12
+
+test "beads are drawn going forward and in order, however moves and frames interleave" (
+  creature: Creature,
+  presses: Presses,
+) {
+  anatomy = creature.anatomy()
+  choices = moves.choices(anatomy.heart())
+  var playback = Playback(anatomy.heart()), watcher = Watcher(anatomy), made = List<Move>()
+  for (pick, frames) in presses {
+    made.push(choices[Int(pick) % choices.size])
+    playback.add(made[made.size - 1], 0)
+    for _ in 0..frames % 32 {
+      watcher.see(spots(anatomy, playback.pose()))
+      playback.advance(0.04 / F64(max(playback.beats.size, 1)))
+    }
+  }
+
+  watch_to_end(edit watcher, anatomy, edit playback)
+  expect watcher.entries == moves.strengths(anatomy.heart(), made).sum()
 }

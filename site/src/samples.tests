@@ -1,4 +1,5 @@
-// Small hearts whose answers can be worked out by hand.
+// Small hearts whose answers can be worked out by hand, and sequences to play.
+import ./creatures { Creature }
 import ./heart { Chamber, Heart }
 import ./moves { Move }
 import ./tube { Bead, Tissue, Tube }
@@ -28,4 +29,15 @@ pub fn spell(heart: Heart, letters: Str) -> List<Move> {
     moves.choices(heart).first_where(move => words.symbol(move)[0] == letter)
       else panic("no such move")
   })
+}
+
+pub table steady_rhythm(creature: Creature) -> Str {
+  :mudpip  => "ABAB"
+  :gulper  => "BABABCA"
+  :mothray => "BACACA"
+  :jelly   => "CDABADAD"
+  :crab    => "DCADBLAL"
+  :whelk   => "ABACDBABDC"
+  :whale   => "DLBABABACDCL"
+  :octopus => "CACDLACBDCEBCEBL"
 }
