@@ -1,0 +1,115 @@
+import test_tabs { BrowserTab, css, wait }
+import ./anatomy { Anatomy }
+import ./creatures { Creature }
+import ./heart { Heart }
+import ./layout { Spot }
+import ./moves
+import ./playback { Pose }
+import ./player { open_creature, place_of, squeeze }
+import ./samples { spell }
+import ./tube { Color }
+import ./watcher { Watcher }
+
+with test_tabs
+
+// Beads are drawn in the order of their ids.
+fn drawn_beads(tab: BrowserTab) -> List<Spot> {
+  List.filled_by(tab.count(css(".bead")), id => {
+    bead = css(".stage > .bead:nth-of-type({id + 1})")
+    color = if tab.attribute(bead, "class") == "bead red" { Color.red } else { Color.blue }
+    Spot { id, point: place_of(tab, bead), color }
+  })
+}
+
+fn expect_at_rest(drawn: [Spot], anatomy: Anatomy, heart: Heart) {
+  resting = layout.spots(anatomy, Pose { before: heart, after: heart })
+  expect drawn.map(spot => (spot.point.svg(), spot.color))
+    == resting.map(spot => (spot.point.svg(), spot.color))
+}
+
+fn shows_round(tab: BrowserTab, round: Int) -> Bool {
+  tab.texts(css(".count span")) == ["Round {round}"]
+}
+
+test "on the page, beads go forward and in order through three rounds of a rhythm" {
+  set_time_limit(120s)
+
+  // The crab's rhythm leaves its latch the other way, so its rounds differ.
+  (creature, letters) = each((Creature.gulper, "ABABAC"), (Creature.crab, "DCADBLA"))
+  (tab, anatomy) = (open_creature(creature.title), creature.anatomy())
+  (start, rhythm) = (anatomy.heart(), spell(anatomy.heart(), letters))
+  tab.set_frame_rate(20)
+  var watcher = Watcher(anatomy)
+  for letter in letters.lower_ascii().chars {
+    tab.press("{letter}")
+
+    // The next key comes before this move has been shown.
+    for _ in 0..12 {
+      watcher.see(drawn_beads(tab))
+      wait(50ms)
+    }
+  }
+
+  for round in 1..=3 {
+    var last_frame = drawn_beads(tab)
+    while not shows_round(tab, round + 1) {
+      last_frame = drawn_beads(tab)
+      watcher.see(last_frame)
+      wait(50ms)
+    }
+
+    expect_at_rest(last_frame, anatomy, moves.start_of_round(start, rhythm, round + 1))
+  }
+
+  expect watcher.entries == moves.strengths(start, rhythm + rhythm + rhythm).sum()
+}
+
+test "undoing or stopping draws the beads where the sequence leaves them" {
+  anatomy = Creature.gulper.anatomy()
+  start = anatomy.heart()
+  tab = open_creature("Lantern Gulper")
+  squeeze(tab, "BABAC")
+  wait(2s)
+  expect shows_round(tab, 2)
+  (button, letters) = each(("Stop", "BABAC"), ("Undo", "BABA"), ("Restart", ""))
+  tab.click(button)
+  wait(2s)
+  expect_at_rest(drawn_beads(tab), anatomy, moves.after(start, spell(start, letters)))
+}
+
+test "stopping a rhythm and starting it at once begins again from the end of the sequence" {
+  anatomy = Creature.gulper.anatomy()
+  (start, rhythm) = (anatomy.heart(), spell(anatomy.heart(), "BABAC"))
+  tab = open_creature("Lantern Gulper")
+  squeeze(tab, "BABAC")
+  wait(2s)
+  expect shows_round(tab, 2)
+  tab.press("s")
+  tab.press("s")
+  wait(400ms)
+  expect_at_rest(drawn_beads(tab), anatomy, moves.after(start, rhythm))
+  wait(400ms)
+  expect shows_round(tab, 2) and tab.texts(css(".made:first-child.sounding")) == ["B"]
+}
+
+type Key = a | b | c | s | z | h
+type Typing = List<(Key, u8)> where it.size <= 10
+
+// The claims in session.stet are tested after each of these keys, and on each frame between them.
+test "whatever is typed while a rhythm beats, stopping it shows the sequence's own heart" (
+  typing: Typing,
+) {
+  set_time_limit(120s)
+  anatomy = Creature.gulper.anatomy()
+  start = anatomy.heart()
+  tab = open_creature("Lantern Gulper")
+  for key in ["b", "a", "b", "a", "c"] { tab.press(key) }
+  for (key, pause) in typing {
+    wait(10ms * Int(pause))
+    tab.press(key.name)
+  }
+
+  wait(3s)
+  if tab.is_visible("Stop") { tab.click("Stop") }
+  expect_at_rest(drawn_beads(tab), anatomy, moves.after(start, spell(start, player.rhythm(tab))))
+}
