@@ -16,6 +16,9 @@ pub data Logbook { entries: Map<Text, Entry> = Map() }
 pub Logbook is Json
 
 pub fn Logbook.has(self, creature: Creature, award: Award) -> Bool {
+  // Nothing is won for a creature that has never been recorded.
+  claim if result { @entries.has(creature.name) }
+
   entry = @entries.get(creature.name) else return false
   match award {
     :fed => true
@@ -34,6 +37,13 @@ pub fn Logbook.record(edit self, creature: Creature, moves: Int, is_steady: Bool
   claim every other: Creature {
     every award: Award {
       if (old self).has(other, award) { @has(other, award) }
+    }
+  }
+
+  // Nor does it win one for another creature.
+  claim every other: Creature {
+    every award: Award {
+      other == creature or @has(other, award) == (old self).has(other, award)
     }
   }
 

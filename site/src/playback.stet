@@ -52,7 +52,11 @@ pub fn Beat.new(take before: Heart, move: Move, number: Int) -> Beat {
   Beat { move, number, hearts, routes }
 }
 
-fn Beat.outcome(self) -> read Heart { @hearts[@hearts.size - 1] }
+fn Beat.outcome(self) -> read Heart {
+  claim result == @hearts[@routes.size]
+
+  @hearts[@hearts.size - 1]
+}
 
 // One instant of the drawing: `share` of the way from one heart to the next, as a bead goes down
 // `route`.

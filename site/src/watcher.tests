@@ -74,7 +74,9 @@ fn Watcher.expect_recolored(self, spot: Spot) {
 
 // How far one bead is ahead of another, if they're in the same tube.
 fn lead(one: Place, other: Place) -> F64? {
-  if one is :tube(index, along) and other is :tube(other_index, other_along) and index == other_index {
+  if one is :tube(index, along)
+      and other is :tube(other_index, other_along)
+      and index == other_index {
     return along - other_along
   }
 
