@@ -1,12 +1,22 @@
 import test_tabs { css }
 import ./creatures { Creature }
 import ./player { caption, open_creature, rhythm, squeeze }
+import ./samples { twin_organs }
+import ./words
 
 test "no creature can be played into a dead end" (creature: Creature, picks: List<u8>) {
   start = creature.anatomy().heart()
   choices = moves.choices(start)
   heart = moves.after(start, picks.map(pick => choices[Int(pick) % choices.size]))
   expect heart.is_fed() or hint(heart) is :next(..)
+}
+
+test "a hint says so if an organ can't be reached" {
+  sample = twin_organs(2)
+  var tubes = sample.tubes
+  tubes[0].has_latch = false
+  advice = hint(Heart.of(sample.chambers, tubes) else panic("sound"))
+  expect words.hint(advice, 4) == "Nothing will feed it from here. Undo, or restart."
 }
 
 test "pointing at a chamber shows where its beads would go" with test_tabs {

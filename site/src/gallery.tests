@@ -89,4 +89,6 @@ test "feeding every creature in turn reaches the end" {
 
   // Each was fed in par, and only the first rhythm was steady.
   expect tab.count(css(".gallery .won")) == 17
+  tab.reload()
+  expect tab.texts(css("h2")) == ["Common Mudpip"] and tab.count(css(".gallery .won")) == 17
 }

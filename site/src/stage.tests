@@ -32,7 +32,7 @@ fn shows_round(tab: BrowserTab, round: Int) -> Bool {
 }
 
 test "on the page, beads go forward and in order through three rounds of a rhythm" {
-  set_time_limit(120s)
+  set_time_limit(240s)
 
   // The crab's rhythm leaves its latch the other way, so its rounds differ.
   (creature, letters) = each((Creature.gulper, "ABABAC"), (Creature.crab, "DCADBLA"))

@@ -33,6 +33,19 @@ test "once the creature is fed, the sequence beats over and over, in order" {
   expect heard == "BABACBABACB" and rhythm(tab) == "BABAC"
 }
 
+test "a squeeze that moves nothing in a later round still takes its beat" {
+  tab = open_creature("Latchback Crab")
+  squeeze(tab, "DCADBLA")
+
+  // Round 2 shuts the latch that round 1 opened, and by then C is full, so A can't empty.
+  expect becomes_true(10s, () => tab.texts(css(".sounding")) == ["L"])
+  held = contents(tab, "A")
+  expect becomes_true(1s, () => tab.texts(css(".sounding")) == ["A"])
+  wait(400ms)
+  expect tab.texts(css(".sounding")) == ["A"] and contents(tab, "A") == held
+  expect tab.texts(css(".count > *")) == ["7 moves", "Round 2"]
+}
+
 test "a press just after the win is ignored, and stopping goes back to the end of the sequence" {
   tab = open_creature("Common Mudpip")
   for letter in ["A", "B", "A", "B"] { tab.click("Squeeze {letter}") }
