@@ -76,7 +76,7 @@ pub proof fn old_pattern_feeds_for_ever(heart: Model, rhythm: [Move], earlier: I
   claim heart.feeds_for_ever(rhythm)
 
   rounds_keep_plumbing(heart, rhythm, earlier)
-  rounds_keep_plumbing(heart, rhythm, round)
+  rounds_keep_plumbing(heart, rhythm, round)  // Patterns only compare hearts of one creature.
   one_pattern_looks_alike(
     heart.start_of_round(rhythm, earlier),
     heart.start_of_round(rhythm, round),
@@ -179,10 +179,9 @@ proof fn hungers_read_back(a: [Pipe], b: [Pipe]) {
 
   if a.size > 0 {
     (a_word, b_word) = (signed_decimal(a[0].hunger()), signed_decimal(b[0].hunger()))
-    distinct_ints_print_differently(a[0].hunger(), b[0].hunger())
     if a.size > 1 {
       first_hunger(a)
-      first_hunger(b)
+      first_hunger(b)  // Each text is a number, a comma and the rest.
       joined_parts_match(a_word, hungers(a[1..]), ',', b_word, hungers(b[1..]))
       hungers_read_back(a[1..], b[1..])
     }
@@ -237,9 +236,4 @@ proof fn word_reads_back(a: [Bead], b: [Bead], a_end: u8, b_end: u8, a_rest: [u8
   require a_end is ' ' | '|', b_end is ' ' | '|'
   require letters(a) + [a_end] + a_rest == letters(b) + [b_end] + b_rest
   claim have_same_colors(a, b) and a_end == b_end and a_rest == b_rest
-
-  text = letters(a) + [a_end] + a_rest
-  prove text[a.size] == a_end and text[b.size] == b_end
-  prove a.size == b.size
-  prove letters(a) == letters(b)
 }

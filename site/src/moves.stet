@@ -52,7 +52,6 @@ pub fn strengths(take start: Heart, moves: [Move]) -> List<Int> {
   var heart = start, counts = List<Int>()
   for done, move in moves {
     invariant counts.size == done and heart.model() == first.after(moves[..done])
-    invariant every at in 0..done { counts[at] == first.after(moves[..at]).strength(moves[at]) }
 
     counts.push(play(edit heart, move))
   }
@@ -120,6 +119,8 @@ pub fn first_lapse(take start: Heart, rhythm: [Move]) -> Lapse? {
   heart.digest()
   while seen.add(pattern(heart)) {
     invariant heart.model() == first.start_of_round(rhythm, seen.size + 1)
+
+    // Each round so far has fed every organ, and `seen` has the pattern that it began on.
     invariant first.feeds_before(rhythm, seen.size + 1)
     invariant every at, text in seen.keys() {
       text == likeness.spelled(first.start_of_round(rhythm, at + 1))

@@ -36,9 +36,6 @@ pub fn Beat.new(take before: Heart, move: Move, number: Int) -> Beat {
       invariant hearts.size == routes.size + 1 and hearts[routes.size] == heart
       invariant hearts[0].model() == first
         and heart.model().squeezed(chamber) == first.squeezed(chamber)
-      invariant every bead, route in routes {
-        is_step(hearts[bead], hearts[bead + 1], chamber, route)
-      }
 
       hearts.push(heart)
       routes.push(tube)

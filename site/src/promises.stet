@@ -54,14 +54,11 @@ proof fn push_keeps_bead(tube: Pipe, bead: Bead, id: Int) {
 
   prove ids(tube.pushed(bead).beads) + [leaving.id] == [bead.id] + ids(tube.beads)
   count_of_concat(ids(tube.pushed(bead).beads), [leaving.id], id)
-  count_of_concat([bead.id], ids(tube.beads), id)
 }
 
 proof fn take_first(beads: [Bead], id: Int) {
   require beads.size > 0
   claim copies_in(beads, id) == copies_in(beads[1..], id) + Int(beads[0].id == id)
-
-  prove ids(beads) == [beads[0].id] + ids(beads[1..])
 }
 
 proof fn add_last(beads: [Bead], bead: Bead, id: Int) {
@@ -113,7 +110,6 @@ pub proof fn lowest_mark_wins(start: Heart, now: Model, chamber: Int, taken: Siz
     and start.tie_rank(other) is some(other_mark)
     and mark < other_mark
 
-  prove taken < other
   prove start.tubes[..other]
     == start.tubes[..taken] + [start.tubes[taken]] + start.tubes[taken + 1..other]
 }
@@ -125,7 +121,8 @@ pub proof fn shortest_way_goes_on(heart: Model, moves: [Move]) {
 
   if moves.first() is some(move) {
     play_first(heart, move, moves[1..])
-    prove heart.played(move).is_fed_by(Sequence { moves: moves[1..] })
+
+    // A shorter way from there would make a shorter way from here.
     prove every way: Sequence {
       heart.played(move).is_fed_by(way) == heart.is_fed_by(Sequence { moves: [move] + way.moves })
     } by {

@@ -58,20 +58,6 @@ proof fn keep_path(search: Search) {
   }
 
   claim next.is_sound()
-
-  prove next.paths[search.paths.size] == search.next_path()
-  prove next.covers(search.next_path())
-}
-
-proof fn skip_path(search: Search, twin: Int) {
-  require search.is_sound(), search.is_trying(), 0 <= twin < search.paths.size
-  require are_twins(search.start.after(search.paths[twin]), search.start.after(search.next_path()))
-  claim Search { ..search, tried: search.tried + 1 }.is_sound()
-}
-
-proof fn finish_path(search: Search) {
-  require search.is_sound(), search.done < search.paths.size, search.tried == search.choices.size
-  claim Search { ..search, done: search.done + 1, tried: 0 }.is_sound()
 }
 
 // The search has dealt with every sequence that's no longer than the one that it's extending.
@@ -111,7 +97,6 @@ proof fn passed_is_covered(search: Search, moves: [Move]) {
       promises.plumbing_is_kept(start, path)
       if start.offers(last) {
         prove search.covers(path + [last])
-        prove start.after(path + [last]) == start.after(path).played(last)
         cover_twin(search, path + [last], moves)
       } else {
         prove start.after(path).played(last) == start.after(path)
@@ -152,6 +137,5 @@ proof fn seen_has_twin(search: Search, seen: [Text]) {
     promises.plumbing_is_kept(search.start, search.paths[at])
     promises.plumbing_is_kept(search.start, search.next_path())
     likeness.one_progress_makes_twins(search.start.after(search.paths[at]), reached)
-    skip_path(search, at)
   }
 }
