@@ -45,28 +45,66 @@ Where the brief is silent:
 
 ## What's proved
 
-These hold for any heart, and not just these eight. The claims are in `tube.stet`, `heart.stet`,
-`moves.stet` and `logbook.stet`.
+These hold for any heart, and not just these eight. `rules.stet` states the rules as a plain model
+that never runs, and the code is proved to do just what it says.
 
-- No move or sequence of moves changes the number of beads, and no chamber holds more than it can.
+**Moves**
+
 - A bead that's pumped goes from the front of its chamber into a tube. Every bead in that tube moves
   on by one place, the last joins the back of the far chamber, and no other bead moves.
-- It takes the open route with the most room, and the earliest in the tie order if there's a tie. It
-  stays put only if no route is open.
-- A squeeze ends, and only when its chamber is empty or no route is open. It takes no bead from any
-  other chamber, and stirs only unlatched tubes that lead out of its own, forward and in order.
-- When a tube shifts, a bead changes color only by moving into a gill, where it's red, or an organ,
-  where it's blue. The organ counts a meal just when that bead was red.
+- Each bead of a squeeze takes the open route with the most room, and the earliest in the tie order
+  if there's a tie. A squeeze ends, and only when its chamber is empty or no route is open.
+- Of two open routes with the same room, the one that's taken has the lower mark. A tube has a mark
+  just when its chamber has another way out.
+- A bead changes color only by moving into a gill, where it's red, or an organ, where it's blue. The
+  organ counts a meal just when that bead was red.
+- A sequence plays each of its moves once, in order, by those rules.
+- No sequence loses or copies a bead, turns a valve round, or puts more in a chamber than it holds.
+- A squeeze takes no bead from any other chamber, and stirs only unlatched tubes that lead out of
+  its own, forward and in order.
+
+**What the player is told**
+
+- A forecast lists just the tubes that the squeeze would use, with the number of beads for each. The
+  trace is given the number that each move pushed out.
 - A creature is fed just when every organ has had the meals that it needs.
-- Recording a win never takes away a heart that was won before.
+- A rhythm is judged steady just when it feeds every organ in every round, for ever. Otherwise the
+  round that's named is the first to fall short, and the organs are those that go short in it.
+- A hint's move begins a shortest way to feed the creature, and its count is that way's length. It
+  reports a dead end just when no sequence of any length would feed it.
+- Recording a win gives that creature the hearts that were earned and no others, and never takes one
+  away.
+
+**What's played back**
+
+- Each beat takes up where the last one ends, and finishes on the heart that the rules give. Beats
+  are shown in order, and none is skipped.
+- At any instant of a beat, either nothing is moving, or one bead is being pumped by the rules.
+
+**Where the proofs stop**
+
+- They end at the values that the page is given. No claim says what's drawn or worded from those, or
+  that the page passes in the right heart and sequence.
+- They're about calls that return. A squeeze is proved to end, but the searches for a hint and for a
+  lapse aren't, and nothing is proved about their speed.
+- A move has to name one of the heart's chambers or tubes, and a hint needs a hungry creature. Both
+  are checked at run time, as is each creature's heart when it's built.
 
 ## What's only tested
 
-- Each par is the fewest moves, by a breadth-first search that is itself only tested. Following the
-  hints from the start makes par. Random play has found no dead end.
-- The judgment of whether a rhythm is steady, and that every creature has a steady one.
-- Everything on the screen: where beads are drawn, the numbers on the valves, meters, forecasts,
-  captions, the trace, keys, touch, and saving.
+- Each of the eight pars is the length of the solver's answer, which is proved to be a shortest one.
+  Following the hints from the start makes par, and every creature has a steady rhythm. Random play
+  has found no dead end.
+- That the playback is heading for the game's own heart, and in a later round for the heart that the
+  rhythm was judged by. The two `tested claim`s in `session.stet` check that after every event of
+  every page test.
+- That a beat moves on and shows each of its beads in turn, and that beads are drawn going forward,
+  in order, and changing color only at a gill or an organ. `watcher.tests` follows them from frame
+  to frame, going only by where they're drawn. It watches the layout of every creature, and the page
+  itself for three rounds of two of them.
+- That a squeeze that moves nothing isn't a move but keeps its beat, and when a win is recorded.
+- Everything else on the screen: that each mark is at its own valve, meters, forecasts, captions,
+  the trace, keys, touch, and saving.
 
 The tests run with the sound on, but nothing checks how it sounds.
 
@@ -77,10 +115,14 @@ It's all in `site/src`, and the styles are in `site/styles`.
 | | |
 |-|-|
 | Rules | `tube`, `heart`, `moves`, `solver`, `advice`, `logbook` |
+| Only for proofs | `rules`, what follows from them in `promises`, and why the searches are right in `likeness` and `search` |
 | The creatures | `creatures`, `circulations`, `anatomy`, and their drawings in `bodies` and `features` |
 | From a heart to a picture | `playback`, `layout`, `geometry` |
 | State | `session`, `commands`, `sound` |
 | Views and wording | `app`, `stage`, `controls`, `organs`, `panel`, `trace`, `gallery`, `help`, `words` |
+
+To change a rule, change both `rules` and the code. They're kept apart so that one slip can't change
+both.
 
 The page uses Stet's look, icons, dialog, tooltips and shortcuts. It leaves out `extra/undo`, which
 keeps copies of a document. Here the sequence of moves is already the history, so Undo just drops
