@@ -1,4 +1,4 @@
-import test_tabs { BrowserTab, wait }
+import test_tabs { BrowserTab, css, wait }
 import ./player { open_creature, rhythm, squeeze }
 
 with test_tabs
@@ -26,4 +26,37 @@ test "holding the key that feeds the creature doesn't stop its rhythm" {
   squeeze(tab, "BABA")
   hold(tab, "c", 20)
   expect tab.is_visible("Stop")
+}
+
+// Two players have a crab that's hungry or has just been fed. One taps a key, and one holds it.
+fn expect_hold_is_tap(target: Str, key: Str) {
+  tapped = open_creature("Latchback Crab", browser: "tapped")
+  held = open_creature("Latchback Crab", browser: "held")
+  typed = each("dc", "dcadbla")
+  for tab in [tapped, held] {
+    for letter in typed.chars { tab.press("{letter}") }
+    tab.focus(target)
+  }
+
+  tapped.press(key)
+  hold(held, key, 1)
+  expect held.screen() == tapped.screen()
+}
+
+test "holding any letter but Z does what tapping it does" {
+  set_time_limit(120s)
+  expect_hold_is_tap("Sound", each("abcdefghijklmnopqrstuvwxy".chars.map(letter => "{letter}")))
+}
+
+test "holding Enter or Space on any part of the drawing does what tapping it does" {
+  set_time_limit(120s)
+  part = each(css(".latch"), "Squeeze A", "Squeeze B", "Squeeze C", "Squeeze D")
+  expect_hold_is_tap(part, each("enter", "space"))
+}
+
+test "holding Z goes on undoing" {
+  tab = open_creature("Latchback Crab")
+  squeeze(tab, "DCAD")
+  hold(tab, "z", 2)
+  expect rhythm(tab) == "D"
 }

@@ -2,8 +2,8 @@
 import test_tabs { BrowserTab, css, open_tab, wait }
 import ./geometry { Point, at }
 
-pub fn open_creature(title: Str) -> BrowserTab {
-  tab = open_tab("/")
+pub fn open_creature(title: Str, browser: Str = "tab") -> BrowserTab {
+  tab = open_tab("/", browser: browser)
   tab.set_frame_rate(10)
 
   // The simulated browser has no sound, and a test that made any would move to Chromium.
