@@ -14,7 +14,8 @@ It's written in Stet, whose pages are experimental. It has only been tried in Ch
 
 Press a chamber, or type its letter, to squeeze it. Point at one to see where its beads would go.
 Press a brass latch, or type L, to snap it. Z undoes, R restarts, H gives a hint, and S stops or
-starts the rhythm. Each creature has three hearts to win, which the browser keeps.
+starts the rhythm. A key that's held down acts once, apart from Z. Each creature has three hearts to
+win, which the browser keeps.
 
 - **Fed:** feed every organ.
 - **Brief:** do it in par, which is the fewest moves possible.

@@ -30,6 +30,9 @@ fn command_for(move: Move) -> Command<Order> {
 
 pub fn press(event: KeyEvent) {
   order = @listener.press(event, @commands) else return
+
+  // A key that's held down acts once, apart from Undo's.
+  if event.repeat and order != :undo { return }
   match order {
     :play(move) => session.play(move)
     :undo => session.undo()

@@ -15,8 +15,8 @@ view Control(move: Move, label: Str, children: view(), ...g) {
     class.pressed={session.playback.pressed() == move}
     class.hinted={session.hint is some(:next(hinted, _)) and hinted == move}
     on.click={session.play(move)}
-    on.keydown.enter.prevent={session.play(move)}
-    on.keydown.space.prevent={session.play(move)}
+    on.keydown.enter.prevent={if not event.repeat { session.play(move) }}
+    on.keydown.space.prevent={if not event.repeat { session.play(move) }}
   >
     children()
   </g>
