@@ -90,3 +90,15 @@ test "pressing a chamber while the rhythm repeats stops it, without making a mov
   squeeze(tab, "B")
   expect tab.is_visible("Beat") and rhythm(tab) == "ABAB"
 }
+
+test "starting the rhythm takes away the word that a chamber is empty" {
+  tab = open_creature("Common Mudpip")
+  squeeze(tab, "ABAB")
+  tab.click("Stop")
+  squeeze(tab, "B")
+  expect caption(tab) == "B is empty."
+  tab.click("Beat")
+  expect becomes_true(2s, () => contents(tab, "B").ends_with("Room for 0."))
+  expect caption(tab)
+    == "Fed in 4 moves, the fewest possible. This rhythm is steady, and could beat for ever."
+}
