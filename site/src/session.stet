@@ -54,6 +54,13 @@ tested claim if @round > 1 and @playback.beats.last() is some(beat) {
   @playback.destination() == moves.after(round_start, @sequence[..beat.number + 1])
 }
 
+// A refusal or a hint is shown only while it's true of the heart that the drawing is heading for.
+tested claim if @refused is some(chamber) {
+  advice.forecast(@playback.destination(), chamber).is_empty()
+}
+
+tested claim if @hint is some(shown) { shown == advice.hint(@playback.destination()) }
+
 pub fn consider(chamber: Size?) { @considered = chamber }
 
 pub fn ask_for_hint() {

@@ -113,3 +113,14 @@ test "whatever is typed while a rhythm beats, stopping it shows the sequence's o
   if tab.is_visible("Stop") { tab.click("Stop") }
   expect_at_rest(drawn_beads(tab), anatomy, moves.after(start, spell(start, player.rhythm(tab))))
 }
+
+test "whatever is typed after a refusal, the caption stays true" (typing: Typing) {
+  set_time_limit(120s)
+  tab = open_creature("Lantern Gulper")
+  for key in "babacsc".chars { tab.press("{key}") }
+  expect player.caption(tab) == "C is empty."
+  for (key, pause) in typing {
+    tab.press(key.name)
+    wait(10ms * Int(pause))
+  }
+}
