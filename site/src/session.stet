@@ -95,7 +95,12 @@ fn settle() {
 }
 
 pub fn toggle_rhythm() {
-  if @is_beating { settle() } else if @heart.is_fed() { @is_beating = true }
+  if @is_beating {
+    settle()
+  } else if @heart.is_fed() {
+    @refused = none
+    @is_beating = true
+  }
 }
 
 // A squeeze that would move nothing isn't counted. The move that feeds the creature starts its
