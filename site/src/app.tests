@@ -209,3 +209,22 @@ test "the latch is drawn shut or open, and only the valve that's in use opens" {
   wait(400ms)
   expect tab.count(css(".valve.open")) == 1 and tab.count(css(".tube:has(.gill) .valve.open")) == 1
 }
+
+test "pointing at the top of a chamber shows its forecast, even in place of a long caption" {
+  set_time_limit(120s)
+  tab = open_creature("Parlor Jelly")
+  tab.resize(1024, 768)
+  for key in "cdabadas".chars { tab.press("{key}") }
+  tab.point_at(css(".stage"), 730.0, 390.0)
+  expect caption(tab) == "This would send 4 beads to A."
+}
+
+test "on a phone, Undo stays under the finger as the trace gets shorter" {
+  set_time_limit(120s)
+  tab = open_creature("Latchback Crab")
+  tab.resize(360, 740)
+  for key in "dcllllllll".chars { tab.press("{key}") }
+  before = tab.bounding_box("Undo")
+  tab.press("z")
+  expect tab.bounding_box("Undo") == before
+}
