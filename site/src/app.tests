@@ -1,4 +1,4 @@
-import test_tabs { css, open_blank_tab, open_tab, wait }
+import test_tabs { BoundingBox, BrowserTab, css, open_blank_tab, open_tab, wait }
 import ./creatures { Creature }
 import ./layout
 import ./player { caption, contents, open_creature, place_of, rhythm, squeeze, tallies }
@@ -227,4 +227,33 @@ test "on a phone, Undo stays under the finger as the trace gets shorter" {
   before = tab.bounding_box("Undo")
   tab.press("z")
   expect tab.bounding_box("Undo") == before
+}
+
+const windows = [
+  (320, 640), (360, 740), (800, 1100), (901, 700), (1024, 768), (1280, 720), (1920, 1080),
+]
+
+// Where the chambers, the latch, Undo, Restart and Hint are, in each of those windows.
+fn places_to_press(tab: BrowserTab) -> List<List<BoundingBox>> {
+  var places = List<List<BoundingBox>>()
+  for (width, height) in windows {
+    tab.resize(width, height)
+    places.push(tab.bounding_boxes(css(".limit, .reach, .tools:not(.encore) button")))
+  }
+
+  places
+}
+
+test "in any window, what can be pressed stays where it is for a whole game" {
+  set_time_limit(120s)
+  tab = open_creature("Grand Octarch")
+  at_first = places_to_press(tab)
+
+  // A refusal, a hint that misses par, a verdict, and a trace of several rows.
+  for keys in ["caa", "llh", "zzdclacbecs", "l".repeat(24)] {
+    for key in keys.chars { tab.press("{key}") }
+    expect places_to_press(tab) == at_first
+  }
+
+  expect tab.is_visible("Beat")
 }
