@@ -1,4 +1,5 @@
-/* On a phone everything is in one column, with the buttons close under the drawing. */
+/* On a phone everything is in one column, with the buttons close under the drawing. Nothing above
+   them changes its height, so they stay under the finger. */
 @media (max-width: 900px) {
   .page { padding: 0 14px 20px; overflow-x: clip }
   .masthead { gap: 4px 8px }
@@ -8,17 +9,17 @@
   .portrait .likeness { max-width: 60px }
 
   main { display: flex; flex-direction: column; gap: 12px }
-  aside { display: contents }
+  aside, .tank { display: contents }
   .introduction { order: -4 }
   .introduction h2 { font-size: 1.7rem }
   .introduction .plate { display: none }
-  .tank { order: -3 }
+  .stage, .caption { order: -3 }
   .tools { order: -2 }
   .tools button { min-height: 44px }
-  .lesson { order: -1 }
+  .trace, .lesson { order: -1 }
 
   .stage { width: calc(100% + 28px); max-width: none; max-height: 75dvh; margin: 0 -14px }
-  .caption { display: grid; align-content: center; min-height: 4.2em; font-size: 0.95rem; line-height: 1.35 }
+  .caption { display: grid; align-content: center; height: 4.2em; margin: -8px 0 0; font-size: 0.95rem; line-height: 1.35 }
   .help-columns { grid-template-columns: 1fr }
   .trace { gap: 4px; padding-inline: 12px }
 }

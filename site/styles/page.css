@@ -26,8 +26,11 @@
 
 main { display: grid; grid-template-columns: minmax(0, 1fr) 320px; gap: 32px; width: 100%; max-width: 1560px; margin: 0 auto }
 
-.tank { display: grid; align-content: center; min-width: 0 }
-.stage { width: 100%; max-height: max(calc(100dvh - 226px), 320px); overflow: visible }
+/* The drawing's place depends only on the window, and not on the caption or the trace, so that a
+   chamber never moves from under the pointer. A margin's 100% is the drawing's width. */
+.tank { --room: calc(100dvh - 226px); display: grid; align-content: start; min-width: 0 }
+.stage { width: 100%; max-height: max(var(--room), 320px); margin-top: max(0px, (var(--room) - 100% * 640 / 900) / 2); overflow: visible }
+@media (width > 900px) { :root { scrollbar-gutter: stable; background: var(--sea) } }
 .caption { min-height: 1.6em; margin: 4px 0; text-align: center; font-size: 1.05rem }
 
 .settings { display: flex; gap: 2px }
