@@ -219,6 +219,14 @@ test "pointing at the top of a chamber shows its forecast, even in place of a lo
   expect caption(tab) == "This would send 4 beads to A."
 }
 
+test "on a small phone, the help button is all on the screen" {
+  set_time_limit(120s)
+  tab = open_creature("Common Mudpip")
+  tab.resize(320, 640)
+  button = tab.bounding_box("How to play")
+  expect button.x + button.width <= 320.0
+}
+
 test "on a phone, Undo stays under the finger as the trace gets shorter" {
   set_time_limit(120s)
   tab = open_creature("Latchback Crab")
