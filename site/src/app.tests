@@ -265,3 +265,15 @@ test "in any window, what can be pressed stays where it is for a whole game" {
 
   expect tab.is_visible("Beat")
 }
+
+test "in any window, no button, wording or part of the drawing is cut off at the side" {
+  set_time_limit(120s)
+  tab = open_creature("Grand Octarch")
+  for key in "cadclacbecs".chars { tab.press("{key}") }
+  for (width, height) in windows {
+    tab.resize(width, height)
+    for box in tab.bounding_boxes(css(".page :is(button, h1, h2, p, li, .stage)")) {
+      expect 0.0 <= box.x and box.x + box.width <= F64(width)
+    }
+  }
+}
