@@ -5,7 +5,7 @@
   .masthead { gap: 4px 8px }
   .masthead h1 { font-size: 1.3rem }
   .gallery { order: 1; width: 100% }
-  .portrait { flex: 1; width: auto; min-width: 0; padding-inline: 2px }
+  .portrait { flex: 1; width: auto; min-width: 0; padding-inline: 0 }
   .portrait .likeness { max-width: 60px }
 
   main { display: flex; flex-direction: column; gap: 12px }

@@ -1,7 +1,7 @@
 /* The frame of the page. */
 .page {
   display: grid;
-  grid-template-rows: auto minmax(0, 1fr);
+  grid-template: auto minmax(0, 1fr) / minmax(0, 1fr);
   min-height: 100dvh;
   padding: 0 28px 16px;
   background: radial-gradient(ellipse 70% 75% at 38% 48%, oklch(26% 0.05 var(--hue)), var(--sea));
