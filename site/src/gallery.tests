@@ -1,5 +1,5 @@
-import test_tabs { BrowserTab, css, open_tab }
-import ./player { caption, open_creature, rhythm, squeeze }
+import test_tabs { BrowserTab, becomes_true, css, open_tab }
+import ./player { caption, open_creature, rhythm, squeeze, tallies }
 
 with test_tabs
 
@@ -91,4 +91,23 @@ test "feeding every creature in turn reaches the end" {
   expect tab.count(css(".gallery .won")) == 17
   tab.reload()
   expect tab.texts(css("h2")) == ["Common Mudpip"] and tab.count(css(".gallery .won")) == 17
+}
+
+test "an unfinished sequence is still there after a reload" {
+  tab = open_creature("Common Mudpip")
+  squeeze(tab, "ABA")
+  tab.reload()
+  expect rhythm(tab) == "ABA" and tallies(tab) == ["4 of 5"]
+  squeeze(tab, "B")
+  expect awards(tab) == ["Fed", "Brief", "Steady"]
+}
+
+test "a rhythm can be beaten again after a visit to the next creature" {
+  tab = open_creature("Lantern Gulper")
+  squeeze(tab, "BABAC")
+  tab.click("Next creature")
+  tab.click("Lantern Gulper")
+  expect rhythm(tab) == "BABAC"
+  tab.click("Beat")
+  expect becomes_true(2s, () => tab.texts(css(".sounding")) == ["B"])
 }
