@@ -1,4 +1,5 @@
 import test_tabs { BrowserTab, becomes_true, css, open_tab }
+import ./creatures { Creature }
 import ./player { caption, open_creature, rhythm, squeeze, tallies }
 
 with test_tabs
@@ -110,4 +111,25 @@ test "a rhythm can be beaten again after a visit to the next creature" {
   expect rhythm(tab) == "BABAC"
   tab.click("Beat")
   expect becomes_true(2s, () => tab.texts(css(".sounding")) == ["B"])
+}
+
+type Key = a | b | c | l | z | r | s
+type Step = press(Key) | visit(Creature) | reload
+type Steps = List<Step> where it.size <= 12
+
+test "wherever the player goes, each creature has the moves that it was left with" (steps: Steps) {
+  set_time_limit(120s)
+  tab = open_creature("Latchback Crab")
+  var left = Map<Text, Text>()
+  for step in [Step.press(:a), Step.press(:l)] + steps + [Step.visit(:crab)] {
+    match step {
+      :press(key) => tab.press(key.name)
+      :visit(creature) => tab.click(creature.title)
+      :reload => tab.reload()
+    }
+
+    title = tab.texts(css("h2")).join("")
+    if step is :press(_) { left[title] = rhythm(tab) }
+    expect rhythm(tab) == (left.get(title) else "")
+  }
 }
