@@ -42,7 +42,8 @@ Where the brief is silent:
 - Snapping a latch is a move. A squeeze that would move nothing isn't, but in a later round of a
   rhythm it still takes its beat.
 - Pressing a chamber while a rhythm repeats stops it, and goes back to the end of the sequence.
-- An unfinished sequence is lost on reloading, or on going to another creature.
+- The browser keeps each creature's sequence until it's restarted, and two tabs on one creature show
+  the same game. A reload opens the first creature that has never been fed.
 
 ## What's proved
 
@@ -75,6 +76,8 @@ that never runs, and the code is proved to do just what it says.
   reports a dead end just when no sequence of any length would feed it.
 - Recording a win gives that creature the hearts that were earned and no others, and never takes one
   away.
+- Saving a sequence leaves every other creature's as it was. One that's recalled is the one that was
+  saved, unless it has a move that the creature doesn't offer, and then it's empty.
 
 **What's played back**
 
@@ -115,7 +118,7 @@ It's all in `site/src`, and the styles are in `site/styles`.
 
 | | |
 |-|-|
-| Rules | `tube`, `heart`, `moves`, `solver`, `advice`, `logbook` |
+| Rules | `tube`, `heart`, `moves`, `solver`, `advice`, `logbook`, `notebook` |
 | Only for proofs | `rules`, what follows from them in `promises`, and why the searches are right in `likeness` and `search` |
 | The creatures | `creatures`, `circulations`, `anatomy`, and their drawings in `bodies` and `features` |
 | From a heart to a picture | `playback`, `layout`, `geometry` |

@@ -1,4 +1,4 @@
-import test_tabs { BrowserTab, becomes_true, css, open_tab }
+import test_tabs { BrowserTab, becomes_true, css, open_tab, role }
 import ./creatures { Creature }
 import ./player { caption, open_creature, rhythm, squeeze, tallies }
 
@@ -124,7 +124,7 @@ test "wherever the player goes, each creature has the moves that it was left wit
   for step in [Step.press(:a), Step.press(:l)] + steps + [Step.visit(:crab)] {
     match step {
       :press(key) => tab.press(key.name)
-      :visit(creature) => tab.click(creature.title)
+      :visit(creature) => tab.click(role(:button, creature.title))
       :reload => tab.reload()
     }
 

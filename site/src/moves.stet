@@ -1,9 +1,11 @@
 // What a player can do to a heart, and what comes of doing it over and over.
+import json { Json }
 import ./heart { Heart }
 import ./likeness
 import ./tube { Bead }
 
 pub type Move = squeeze(chamber: Size) | snap(tube: Size)
+pub Move is Json
 
 // Every move that the heart offers, whether or not it would do anything just now.
 pub fn choices(heart: Heart) -> List<Move> {

@@ -4,6 +4,7 @@ import ./advice { Flow, Hint }
 import ./creatures { Creature }
 import ./logbook { Logbook }
 import ./moves { Move }
+import ./notebook { Notebook }
 import ./playback { Playback }
 
 // A move is shown slowly enough to follow the first time, and more briskly as part of a rhythm.
@@ -11,12 +12,19 @@ const move_ms = 850.0
 const rhythm_ms = 540.0
 const rest_between_rounds = 560ms
 
-live saved = storage.slot("logbook", Logbook {})
-pub live logbook = @saved.value
+live saved_logbook = storage.slot("logbook", Logbook {})
+pub live logbook = @saved_logbook.value
 
 pub var creature = @logbook.first_hungry() else Creature.mudpip
-pub var sequence: List<Move> = []
-pub var playback = Playback(@creature.anatomy().heart())
+pub live anatomy = @creature.anatomy()
+pub live start = @anatomy.heart()
+
+live saved_notebook = storage.slot("notebook", Notebook {})
+live saved_sequence = @saved_notebook.value.recall(@creature, @start)
+
+pub var sequence: List<Move> = @saved_sequence
+pub live heart = moves.after(@start, @sequence)
+pub var playback = Playback(@heart)
 
 // A rhythm starts beating at the move that feeds the creature. The player's own moves are round 1.
 pub var is_beating = false
@@ -29,9 +37,6 @@ pub var hint: Hint? = none
 // The chamber that has the pointer or the focus.
 pub var considered: Size? = none
 
-pub live anatomy = @creature.anatomy()
-pub live start = @anatomy.heart()
-pub live heart = moves.after(@start, @sequence)
 pub live pose = @playback.pose()
 
 // The creature is fed, and the drawing has caught up with that.
@@ -54,6 +59,9 @@ tested claim if @round > 1 and @playback.beats.last() is some(beat) {
   @playback.destination() == moves.after(round_start, @sequence[..beat.number + 1])
 }
 
+// No move is left unsaved.
+tested claim @sequence == @saved_sequence
+
 // A refusal or a hint is shown only while it's true of the heart that the drawing is heading for.
 tested claim if @refused is some(chamber) {
   advice.forecast(@playback.destination(), chamber).is_empty()
@@ -72,16 +80,35 @@ pub fn ask_for_hint() {
 pub fn visit(other: Creature) {
   @considered = none
   @creature = other
-  restart()
+  load_sequence()
+}
+
+// Two tabs on one creature show the same game, so that neither saves over the other's moves.
+task follow_other_tab {
+  restart on @saved_sequence
+
+  if @sequence != @saved_sequence { load_sequence() }
+}
+
+fn load_sequence() {
+  @sequence = @saved_sequence
+  settle()
+}
+
+fn save_sequence() {
+  (played, made) = (@creature, @sequence)
+  @saved_notebook.change(it => it.keep(played, made))
 }
 
 pub fn restart() {
   @sequence = []
+  save_sequence()
   settle()
 }
 
 pub fn undo() {
   _ = @sequence.pop()
+  save_sequence()
   settle()
 }
 
@@ -122,6 +149,7 @@ pub fn play(move: Move) {
   @hint = none
   @playback.add(move, @sequence.size)
   @sequence.push(move)
+  save_sequence()
   if not @heart.is_fed() { return }
   record_success()
   if not was_fed { @is_beating = true }
@@ -129,7 +157,7 @@ pub fn play(move: Move) {
 
 fn record_success() {
   (fed, move_count, is_steady) = (@creature, @sequence.size, @lapse is none)
-  @saved.change(it => it.record(fed, move_count, is_steady))
+  @saved_logbook.change(it => it.record(fed, move_count, is_steady))
 }
 
 task repeat_sequence {
