@@ -97,8 +97,9 @@ that never runs, and the code is proved to do just what it says.
 ## What's only tested
 
 - Each of the eight pars is the length of the solver's answer, which is proved to be a shortest one.
-  Following the hints from the start makes par, and every creature has a steady rhythm. Random play
-  has found no dead end.
+  Following the hints from the start makes par, and every creature has a steady rhythm.
+- No creature has a dead end. A test feeds each one from every way that play can fill its chambers
+  and leave its latch, with every bead blue. That red beads can only help is proved.
 - That the playback is heading for the game's own heart, and in a later round for the heart that the
   rhythm was judged by. The two `tested claim`s in `session.stet` check that after every event of
   every page test.
@@ -119,7 +120,7 @@ It's all in `site/src`, and the styles are in `site/styles`.
 | | |
 |-|-|
 | Rules | `tube`, `heart`, `moves`, `solver`, `advice`, `logbook`, `notebook` |
-| Only for proofs | `rules`, what follows from them in `promises`, and why the searches are right in `likeness` and `search` |
+| Only for proofs | `rules`, what follows from them in `promises`, and why the searches are right in `likeness`, `search` and `redness` |
 | The creatures | `creatures`, `circulations`, `anatomy`, and their drawings in `bodies` and `features` |
 | From a heart to a picture | `playback`, `layout`, `geometry` |
 | State | `session`, `commands`, `sound` |
