@@ -12,9 +12,12 @@ pub type Heart {
   // The order of the tubes is also the order in which they win a tie at a fork.
   pub readonly tubes: List<Tube>,
 }
-  claim is_sound(@chambers, @tubes)
+  // No chamber holds more than it can, and every tube joins two different chambers.
+  claim every chamber in @chambers { chamber.beads.size <= chamber.capacity }
+  claim every tube in @tubes {
+    tube.from < @chambers.size and tube.to < @chambers.size and tube.from != tube.to
+  }
 
-// No chamber holds more than it can, and every tube joins two different chambers.
 fn is_sound(chambers: [Chamber], tubes: [Tube]) -> Bool {
   chambers.all(chamber => chamber.beads.size <= chamber.capacity)
     and tubes.all(tube => tube.from < chambers.size and tube.to < chambers.size)
@@ -22,6 +25,8 @@ fn is_sound(chambers: [Chamber], tubes: [Tube]) -> Bool {
 }
 
 pub fn Heart.of(take chambers: List<Chamber>, take tubes: List<Tube>) -> Heart? {
+  claim if result is some(heart) { heart.chambers == old chambers and heart.tubes == old tubes }
+
   if not is_sound(chambers, tubes) { return none }
   Heart { chambers, tubes }
 }

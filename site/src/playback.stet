@@ -29,6 +29,7 @@ spec fn Beat.follows(self, before: Model) -> Bool {
 pub fn Beat.new(take before: Heart, move: Move, number: Int) -> Beat {
   spec first = (old before).model()
   claim result.follows(first) and result.move == move and result.number == number
+  claim terminates
 
   var heart = before, hearts: List<Heart> = [copy before], routes = List<Size>()
   match move {
@@ -36,6 +37,7 @@ pub fn Beat.new(take before: Heart, move: Move, number: Int) -> Beat {
       invariant hearts.size == routes.size + 1 and hearts[routes.size] == heart
       invariant hearts[0].model() == first
         and heart.model().squeezed(chamber) == first.squeezed(chamber)
+      decreases heart.chambers[chamber].beads.size
 
       hearts.push(heart)
       routes.push(tube)
