@@ -35,6 +35,13 @@ pub fn rhythm(tab: BrowserTab) -> Text { tab.texts(css(".trace .made")).join("")
 pub fn place_of(tab: BrowserTab, target: Str) -> Point {
   transform = tab.attribute(target, "transform") else panic("{target} has no transform")
   numbers = transform.replace("translate(", "").replace(")", "").words().list()
-  [x, y] = numbers.filter_map(number => number.to_float()) else panic("can't read {transform}")
+  [x, y, ..] = numbers.filter_map(number => number.to_float()) else panic("can't read {transform}")
   at(x, y)
+}
+
+// The angle in degrees that it's turned by.
+pub fn heading_of(tab: BrowserTab, target: Str) -> F64 {
+  transform = tab.attribute(target, "transform") else panic("{target} has no transform")
+  turn = transform.cut_text("rotate(").1 else panic("{target} isn't turned")
+  turn.cut(')').0.to_float() else panic("can't read {transform}")
 }

@@ -5,7 +5,7 @@ import ./heart { Heart }
 import ./layout { Spot }
 import ./moves
 import ./playback { Pose }
-import ./player { open_creature, place_of, squeeze }
+import ./player { heading_of, open_creature, place_of, squeeze }
 import ./samples { spell }
 import ./tube { Color }
 import ./watcher { Watcher }
@@ -29,6 +29,26 @@ fn expect_at_rest(drawn: [Spot], anatomy: Anatomy, heart: Heart) {
 
 fn shows_round(tab: BrowserTab, round: Int) -> Bool {
   tab.texts(css(".count span")) == ["Round {round}"]
+}
+
+test "each valve points at its tube's first bead, and each cuff and latch is where it acts" {
+  creature = each(Creature.all)
+  (tab, anatomy) = (open_creature(creature.title), creature.anatomy())
+  beads = drawn_beads(tab)
+  for index, tube in anatomy.heart().tubes {
+    drawn = ".stage > .tube:has(.tube-bore[d='{layout.track(anatomy, index).arc.svg()}'])"
+    (valve, first) = (place_of(tab, css("{drawn} .valve")), beads[tube.beads[0].id].point)
+    gap = valve.distance_to(first)
+    expect gap < 3.0 * layout.bead_radius
+    expect valve.toward(heading_of(tab, css("{drawn} .valve")), gap).distance_to(first) < 3.0
+    if tube.has_latch {
+      expect place_of(tab, css(".latch > g")).distance_to(valve) < 6.0
+    }
+
+    if tube.tissue is :gill(slot) | :organ(slot, _) {
+      expect place_of(tab, css("{drawn} g:has(> .cuff)")) == beads[tube.beads[slot].id].point
+    }
+  }
 }
 
 test "on the page, beads go forward and in order through three rounds of a rhythm" {
