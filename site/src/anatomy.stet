@@ -66,7 +66,13 @@ pub fn Anatomy.heart(self) -> Heart {
 fn beads_of(blood: Str, edit next_id: Int) -> List<Bead> {
   var beads = List<Bead>()
   for letter in blood.bytes {
-    beads.push(Bead { id: next_id, color: if letter == 'r' { Color.red } else { Color.blue } })
+    color = match letter {
+      'r' => Color.red
+      'b' => Color.blue
+      else => panic("blood is written with r and b")
+    }
+
+    beads.push(Bead { id: next_id, color })
     next_id += 1
   }
 

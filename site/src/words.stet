@@ -64,16 +64,16 @@ pub fn verdict(anatomy: Anatomy, move_count: Int, par: Int, first_lapse: Lapse?)
 }
 
 fn organ_names(anatomy: Anatomy, tubes: [Size]) -> Text {
-  listed(tubes.filter_map(tube => organ_name(anatomy, tube)))
+  listed(tubes.map(tube => organ_name(anatomy, tube)))
 }
 
-fn organ_name(anatomy: Anatomy, tube: Size) -> Text? {
-  :organ(organ) = anatomy.tubes[tube].lining else return none
+fn organ_name(anatomy: Anatomy, tube: Size) -> Text {
+  :organ(organ) = anatomy.tubes[tube].lining else panic("only an organ can be hungry")
   "the {organ.kind.label.lower_ascii()}"
 }
 
 fn listed(items: [Text]) -> Text {
-  last = items.last() else return ""
+  last = items.last() else panic("a sentence needs something to list")
   if items.size == 1 { last } else { "{items[..items.size - 1].join(", ")} and {last}" }
 }
 
