@@ -126,7 +126,7 @@ pub proof fn shortest_way_goes_on(heart: Model, moves: [Move]) {
     prove every way: Sequence {
       heart.played(move).is_fed_by(way) == heart.is_fed_by(Sequence { moves: [move] + way.moves })
     } by {
-      play_first(heart, move, way.moves)
+      play_first(heart, move, way.moves)  // Both sides play the same moves.
     }
   }
 }

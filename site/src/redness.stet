@@ -52,7 +52,6 @@ proof fn squeeze_keeps_rich(rich: Model, pale: Model, chamber: Int) {
 
   colors_steer_nothing(rich, pale, chamber)
   if rich.route(chamber) is some(index) {
-    pump_keeps_rich(rich, pale, chamber, index)
     squeeze_keeps_rich(rich.pumped(chamber, index), pale.pumped(chamber, index), chamber)
   }
 }
@@ -60,9 +59,4 @@ proof fn squeeze_keeps_rich(rich: Model, pale: Model, chamber: Int) {
 proof fn colors_steer_nothing(rich: Model, pale: Model, chamber: Int) {
   require is_as_rich(rich, pale)
   claim rich.route(chamber) == pale.route(chamber)
-}
-
-proof fn pump_keeps_rich(rich: Model, pale: Model, chamber: Int, index: Int) {
-  require is_as_rich(rich, pale), rich.is_open(chamber, index), pale.is_open(chamber, index)
-  claim is_as_rich(rich.pumped(chamber, index), pale.pumped(chamber, index))
 }
