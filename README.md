@@ -10,6 +10,15 @@ and your moves beat on as its rhythm.
 
 It's written in Stet, whose pages are experimental. It has only been tried in Chromium.
 
+## Questions for the owner
+
+- **Should Undo bring back a restarted sequence?** Restart drops it for good, and its key is next to
+  E and D. Undo could put it back until the next move.
+- **Should a move that comes just after the win count?** It's ignored as a stray press, and a later
+  one only stops the rhythm. So a steady rhythm can't be typed straight through if it feeds the
+  creature early. Moves could be added until round 2 begins, but then a stray press would change the
+  rhythm.
+
 ## Playing
 
 Press a chamber, or type its letter, to squeeze it. Point at one to see where its beads would go.
@@ -41,9 +50,11 @@ Where the brief is silent:
 - An organ takes every red bead that reaches it, even when it has had enough.
 - Snapping a latch is a move. A squeeze that would move nothing isn't, but in a later round of a
   rhythm it still takes its beat.
-- Pressing a chamber while a rhythm repeats stops it, and goes back to the end of the sequence.
+- Pressing a chamber or the latch while a rhythm repeats stops it, and goes back to the end of the
+  sequence. Between the win, or a press of Beat, and the start of round 2, it does nothing.
 - The browser keeps each creature's sequence until it's restarted, and two tabs on one creature show
   the same game. A reload opens the first creature that has never been fed.
+- Saved hearts or sequences that can't be read are treated as none.
 
 ## What's proved
 
@@ -82,7 +93,7 @@ that never runs, and the code is proved to do just what it says.
 **What's played back**
 
 - Each beat takes up where the last one ends, and finishes on the heart that the rules give. Beats
-  are shown in order, and none is skipped.
+  finish in order, and none is left out. How much of each is seen depends on the frame rate.
 - At any instant of a beat, either nothing is moving, or one bead is being pumped by the rules.
 
 **Where the proofs stop**
@@ -101,17 +112,19 @@ that never runs, and the code is proved to do just what it says.
 - No creature has a dead end. A test feeds each one from every way that play can fill its chambers
   and leave its latch, with every bead blue. That red beads can only help is proved.
 - That the playback is heading for the game's own heart, and in a later round for the heart that the
-  rhythm was judged by. The two `tested claim`s in `session.stet` check that after every event of
-  every page test.
+  rhythm was judged by. That every move is saved, and that a refusal or a hint is shown only while
+  it's true. The `tested claim`s in `session.stet` check those after every event of every page test.
 - That a beat moves on and shows each of its beads in turn, and that beads are drawn going forward,
   in order, and changing color only at a gill or an organ. `watcher.tests` follows them from frame
   to frame, going only by where they're drawn. It watches the layout of every creature, and the page
   itself for three rounds of two of them.
 - That a squeeze that moves nothing isn't a move but keeps its beat, and when a win is recorded.
-- Everything else on the screen: that each mark is at its own valve, meters, forecasts, captions,
-  the trace, keys, touch, and saving.
+- That valves point forward, and that marks, cuffs and latches are drawn where they act.
+- That chambers, the latch, Undo, Restart and Hint stay put during a game, and that nothing is cut
+  off at the side, in seven windows from 320 to 1920 wide.
+- Meters, forecasts, captions, the trace, keys, touch, and the browser's storage.
 
-The tests run with the sound on, but nothing checks how it sounds.
+One test plays with the sound on, but nothing checks how it sounds.
 
 ## The code
 

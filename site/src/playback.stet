@@ -116,7 +116,7 @@ pub fn Playback.add(edit self, move: Move, number: Int) {
 pub fn Playback.advance(edit self, share: F64) {
   claim @destination() == (old self).destination()
 
-  // Beats are shown in order, and none is skipped.
+  // Beats finish in order, and none is left out.
   claim (@beats == old @beats and @settled == old @settled)
     or ((old @beats).first() is some(shown)
       and @beats == (old @beats)[1..]
