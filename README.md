@@ -10,15 +10,6 @@ and your moves beat on as its rhythm.
 
 It's written in Stet, whose pages are experimental. It has only been tried in Chromium.
 
-## Questions for the owner
-
-- **Should Undo bring back a restarted sequence?** Restart drops it for good, and its key is next to
-  E and D. Undo could put it back until the next move.
-- **Should a move that comes just after the win count?** It's ignored as a stray press, and a later
-  one only stops the rhythm. So a steady rhythm can't be typed straight through if it feeds the
-  creature early. Moves could be added until round 2 begins, but then a stray press would change the
-  rhythm.
-
 ## Playing
 
 Press a chamber, or type its letter, to squeeze it. Point at one to see where its beads would go.
@@ -50,8 +41,14 @@ Where the brief is silent:
 - An organ takes every red bead that reaches it, even when it has had enough.
 - Snapping a latch is a move. A squeeze that would move nothing isn't, but in a later round of a
   rhythm it still takes its beat.
-- Pressing a chamber or the latch while a rhythm repeats stops it, and goes back to the end of the
-  sequence. Between the win, or a press of Beat, and the start of round 2, it does nothing.
+- From the win, or a press of Beat, until round 2 begins, pressing a chamber or the latch is an
+  ordinary move, and hearts that are won on the way are kept. Round 2 begins by itself once every
+  move has been shown, and beats the whole sequence. From then on, a press only stops the rhythm,
+  and goes back to the end of the sequence.
+- When the sequence is empty, Undo brings back the last one that Restart dropped, with its rhythm
+  stopped. It comes back once, and never for a held key's repeats. The offer ends with a visit to
+  another creature, a reload, or another tab's change to this creature's sequence.
+- Restarting an empty sequence does nothing. Neither Restart nor Undo ever costs a heart.
 - The browser keeps each creature's sequence until it's restarted, and two tabs on one creature show
   the same game. A reload opens the first creature that has never been fed.
 - Saved hearts or sequences that can't be read are treated as none.
