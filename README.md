@@ -46,7 +46,7 @@ Where the brief is silent:
   move has been shown, and beats the whole sequence. From then on, a press only stops the rhythm,
   and goes back to the end of the sequence.
 - When the sequence is empty, Undo brings back the last one that Restart dropped, with its rhythm
-  stopped. It comes back once, and never for a held key's repeats. The offer ends with a visit to
+  stopped. It comes back once, and never for a held Z's repeats. The offer ends with a visit to
   another creature, a reload, or another tab's change to this creature's sequence.
 - Restarting an empty sequence does nothing. Neither Restart nor Undo ever costs a heart.
 - The browser keeps each creature's sequence until it's restarted, and two tabs on one creature show
@@ -84,6 +84,8 @@ that never runs, and the code is proved to do just what it says.
   reports a dead end just when no sequence of any length would feed it.
 - Recording a win gives that creature the hearts that were earned and no others, and never takes one
   away.
+- Undo takes off the last move and no other. With none left, it gives back exactly the sequence that
+  Restart last dropped, once, unless it's told that the key is being held.
 - Saving a sequence leaves every other creature's as it was. One that's recalled is the one that was
   saved, unless it has a move that the creature doesn't offer, and then it's empty.
 
@@ -116,6 +118,7 @@ that never runs, and the code is proved to do just what it says.
   to frame, going only by where they're drawn. It watches the layout of every creature, and the page
   itself for three rounds of two of them.
 - That a squeeze that moves nothing isn't a move but keeps its beat, and when a win is recorded.
+- What ends Undo's offer of a restarted sequence, and that neither Undo nor Restart costs a heart.
 - That valves point forward, and that marks, cuffs and latches are drawn where they act.
 - That chambers, the latch, Undo, Restart and Hint stay put during a game, and that nothing is cut
   off at the side, in seven windows from 320 to 1920 wide.
@@ -129,7 +132,7 @@ It's all in `site/src`, and the styles are in `site/styles`.
 
 | | |
 |-|-|
-| Rules | `tube`, `heart`, `moves`, `solver`, `advice`, `logbook`, `notebook` |
+| Rules | `tube`, `heart`, `moves`, `solver`, `advice`, `history`, `logbook`, `notebook` |
 | Only for proofs | `rules`, what follows from them in `promises`, and why the searches are right in `likeness`, `search` and `redness` |
 | The creatures | `creatures`, `circulations`, `anatomy`, and their drawings in `bodies` and `features` |
 | From a heart to a picture | `playback`, `layout`, `geometry` |
@@ -141,4 +144,4 @@ both.
 
 The page uses Stet's look, icons, dialog, tooltips and shortcuts. It leaves out `extra/undo`, which
 keeps copies of a document. Here the sequence of moves is already the history, so Undo just drops
-its last move.
+its last move, and only the sequence that Restart dropped is kept beside it.

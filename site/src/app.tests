@@ -109,7 +109,8 @@ test "undoing, restarting or leaving in the middle of a squeeze drops it" {
   way_out = each("Undo", "Restart", "Common Mudpip")
   tab.click(way_out)
   wait(2s)
-  expect tab.count(css(".valve.open")) == 0 and tab.is_disabled("Undo")
+  expect tab.count(css(".valve.open")) == 0 and rhythm(tab) == ""
+  expect tab.is_disabled("Undo") == (way_out != "Restart")
   expect contents(tab, "A")
     == if way_out == "Common Mudpip" {
       "Holds blue, blue, blue, blue. Room for 0."

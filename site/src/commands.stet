@@ -35,7 +35,7 @@ pub fn press(event: KeyEvent) {
   if event.repeat and order != :undo { return }
   match order {
     :play(move) => session.play(move)
-    :undo => session.undo()
+    :undo => session.undo(is_repeat: event.repeat)
     :restart => session.restart()
     :hint => session.ask_for_hint()
     :toggle_rhythm => session.toggle_rhythm()

@@ -1,18 +1,7 @@
-import test_tabs { BrowserTab, css, wait }
-import ./player { open_creature, rhythm, squeeze }
+import test_tabs { css }
+import ./player { hold, open_creature, rhythm, squeeze }
 
 with test_tabs
-
-// Keeps a key down while the keyboard repeats it, ten times a second.
-fn hold(tab: BrowserTab, key: Str, repeats: Int) {
-  tab.key_down(key)
-  for _ in 0..repeats {
-    wait(100ms)
-    tab.key_repeat(key)
-  }
-
-  tab.key_up(key)
-}
 
 test "holding a key on the latch snaps it once" {
   tab = open_creature("Latchback Crab")

@@ -1,10 +1,8 @@
-import test_tabs { BrowserTab, becomes_true, css, open_tab, role }
+import test_tabs { becomes_true, css, open_tab, role }
 import ./creatures { Creature }
-import ./player { caption, open_creature, rhythm, squeeze, tallies }
+import ./player { awards, caption, open_creature, rhythm, squeeze, tallies }
 
 with test_tabs
-
-fn awards(tab: BrowserTab) -> List<Text> { tab.texts(css(".awards li.won b")) }
 
 test "a win is kept after a reload, which opens the first creature that's still hungry" {
   tab = open_creature("Common Mudpip")

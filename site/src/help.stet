@@ -32,6 +32,10 @@ pub view Help(on.close) {
           <b>"Feed every organ,"</b>
           " and your moves repeat as a rhythm. The organs are hungry again in each round. If one goes short, stop the rhythm and add moves that set the heart up for the next round."
         </li>
+        <li>
+          <b>"Undo takes back a move."</b>
+          " When none is left, it brings back the sequence that Restart dropped."
+        </li>
       </ul>
       <shortcuts.Sheet commands={commands.commands}/>
     </div>

@@ -34,7 +34,7 @@ pub view Appetites() {
 
 pub view Tools() {
   <div class="tools">
-    <button disabled={session.sequence.is_empty()} on.click={session.undo()}>
+    <button disabled={not session.can_undo} on.click={session.undo()}>
       <Icon name={icons.undo_2}/>"Undo"
     </button>
     <button disabled={session.sequence.is_empty()} on.click={session.restart()}>

@@ -21,11 +21,29 @@ pub fn squeeze(tab: BrowserTab, letters: Str) {
   }
 }
 
+// Types these letters with no pause between them.
+pub fn type_keys(tab: BrowserTab, letters: Str) {
+  for letter in letters.lower_ascii().chars { tab.press("{letter}") }
+}
+
+// Keeps a key down while the keyboard repeats it, ten times a second.
+pub fn hold(tab: BrowserTab, key: Str, repeats: Int) {
+  tab.key_down(key)
+  for _ in 0..repeats {
+    wait(100ms)
+    tab.key_repeat(key)
+  }
+
+  tab.key_up(key)
+}
+
 pub fn contents(tab: BrowserTab, letter: Str) -> Text {
   tab.attribute("Squeeze {letter}", "aria-description") else ""
 }
 
 pub fn tallies(tab: BrowserTab) -> List<Text> { tab.texts(css(".tally")) }
+
+pub fn awards(tab: BrowserTab) -> List<Text> { tab.texts(css(".awards li.won b")) }
 
 pub fn caption(tab: BrowserTab) -> Text { tab.texts(css(".caption")).join("") }
 

@@ -2,6 +2,7 @@
 import storage
 import ./advice { Flow, Hint }
 import ./creatures { Creature }
+import ./history { History }
 import ./logbook { Logbook }
 import ./moves { Move }
 import ./notebook { Notebook }
@@ -22,7 +23,9 @@ pub live start = @anatomy.heart()
 live saved_notebook = storage.slot("notebook", Notebook {})
 live saved_sequence = @saved_notebook.value.recall(@creature, @start)
 
-pub var sequence: List<Move> = @saved_sequence
+var history = History(@saved_sequence)
+pub live sequence = @history.sequence
+pub live can_undo = @history.can_undo()
 pub live heart = moves.after(@start, @sequence)
 pub var playback = Playback(@heart)
 
@@ -90,8 +93,9 @@ task follow_other_tab {
   if @sequence != @saved_sequence { load_sequence() }
 }
 
+// This also ends Undo's offer of a sequence that Restart dropped.
 fn load_sequence() {
-  @sequence = @saved_sequence
+  @history = History(@saved_sequence)
   settle()
 }
 
@@ -101,13 +105,14 @@ fn save_sequence() {
 }
 
 pub fn restart() {
-  @sequence = []
+  if @sequence.is_empty() { return }
+  @history.restart()
   save_sequence()
   settle()
 }
 
-pub fn undo() {
-  _ = @sequence.pop()
+pub fn undo(is_repeat: Bool = false) {
+  @history.undo(is_repeat)
   save_sequence()
   settle()
 }
@@ -148,7 +153,7 @@ pub fn play(move: Move) {
   @refused = none
   @hint = none
   @playback.add(move, @sequence.size)
-  @sequence.push(move)
+  @history.add(move)
   save_sequence()
   if not @heart.is_fed() { return }
   record_success()
