@@ -20,7 +20,8 @@ win, which the browser keeps.
 - **Fed:** feed every organ.
 - **Brief:** do it in par, which is the fewest moves possible.
 - **Steady:** find a sequence that feeds every organ in full on every round, for ever. This usually
-  takes more moves than par, so stop the rhythm and add some. Hints don't help with it.
+  takes more moves than par, so go straight on after the win, or stop the rhythm and add some. Hints
+  don't help with it.
 
 ## Rules
 
@@ -118,6 +119,8 @@ that never runs, and the code is proved to do just what it says.
   to frame, going only by where they're drawn. It watches the layout of every creature, and the page
   itself for three rounds of two of them.
 - That a squeeze that moves nothing isn't a move but keeps its beat, and when a win is recorded.
+- That before round 2 the same moves give the same sequence at any speed, and that round 2 waits
+  until they've all been shown.
 - What ends Undo's offer of a restarted sequence, and that neither Undo nor Restart costs a heart.
 - That valves point forward, and that marks, cuffs and latches are drawn where they act.
 - That chambers, the latch, Undo, Restart and Hint stay put during a game, and that nothing is cut

@@ -49,6 +49,10 @@ pub fn caption(tab: BrowserTab) -> Text { tab.texts(css(".caption")).join("") }
 
 pub fn rhythm(tab: BrowserTab) -> Text { tab.texts(css(".trace .made")).join("") }
 
+pub fn shows_round(tab: BrowserTab, round: Int) -> Bool {
+  tab.texts(css(".count span")) == ["Round {round}"]
+}
+
 // Where something is on the drawing, going by its `transform`.
 pub fn place_of(tab: BrowserTab, target: Str) -> Point {
   transform = tab.attribute(target, "transform") else panic("{target} has no transform")

@@ -138,9 +138,9 @@ pub fn toggle_rhythm() {
 // A squeeze that would move nothing isn't counted. The move that feeds the creature starts its
 // rhythm.
 pub fn play(move: Move) {
-  // A stray press just after the winning move is ignored, and a later one stops the rhythm.
-  if @is_beating {
-    if @round > 1 { settle() }
+  // Round 1 is still the player's own. After that, a press only stops the rhythm.
+  if @round > 1 {
+    settle()
     return
   }
 
@@ -167,6 +167,7 @@ fn record_success() {
 
 task repeat_sequence {
   run while @is_beating
+  restart on @sequence  // A move that's added in round 1 is shown before round 2 begins.
 
   await finish_beats()
   loop {
@@ -174,6 +175,7 @@ task repeat_sequence {
     var hungry = @playback.settled
     hungry.digest()
     @playback = Playback(hungry)
+    @refused = none
     @round += 1
     for number in 0..@sequence.size {
       @playback.add(@sequence[number], number)

@@ -5,7 +5,7 @@ import ./heart { Heart }
 import ./layout { Spot }
 import ./moves
 import ./playback { Pose }
-import ./player { heading_of, open_creature, place_of, squeeze }
+import ./player { heading_of, open_creature, place_of, shows_round, squeeze }
 import ./samples { spell }
 import ./tube { Color }
 import ./watcher { Watcher }
@@ -25,10 +25,6 @@ fn expect_at_rest(drawn: [Spot], anatomy: Anatomy, heart: Heart) {
   resting = layout.spots(anatomy, Pose { before: heart, after: heart })
   expect drawn.map(spot => (spot.point.svg(), spot.color))
     == resting.map(spot => (spot.point.svg(), spot.color))
-}
-
-fn shows_round(tab: BrowserTab, round: Int) -> Bool {
-  tab.texts(css(".count span")) == ["Round {round}"]
 }
 
 test "each valve points at its tube's first bead, and each cuff and latch is where it acts" {

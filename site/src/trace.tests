@@ -1,5 +1,7 @@
-import test_tabs { becomes_true, css, wait }
-import ./player { caption, contents, open_creature, rhythm, squeeze, tallies }
+import test_tabs { BrowserTab, becomes_true, css, wait }
+import ./player {
+  awards, caption, contents, open_creature, rhythm, shows_round, squeeze, tallies, type_keys,
+}
 
 with test_tabs
 
@@ -46,10 +48,9 @@ test "a squeeze that moves nothing in a later round still takes its beat" {
   expect tab.texts(css(".count > *")) == ["7 moves", "Round 2"]
 }
 
-test "a press just after the win is ignored, and stopping goes back to the end of the sequence" {
+test "stopping goes back to the end of the sequence, which can then be added to" {
   tab = open_creature("Common Mudpip")
   for letter in ["A", "B", "A", "B"] { tab.click("Squeeze {letter}") }
-  tab.press_in("Squeeze A", "enter")
   wait(5s)
   tab.click("Stop")
   wait(5s)
@@ -101,4 +102,62 @@ test "starting the rhythm takes away the word that a chamber is empty" {
   expect becomes_true(2s, () => contents(tab, "B").ends_with("Room for 0."))
   expect caption(tab)
     == "Fed in 4 moves, the fewest possible. This rhythm is steady, and could beat for ever."
+}
+
+// Waits for round 2, and lists the letters that it beats. No letter may follow itself.
+fn second_round(tab: BrowserTab) -> Text {
+  expect becomes_true(10s, () => shows_round(tab, 2))
+  var heard = ""
+  while shows_round(tab, 2) {
+    sounding = tab.texts(css(".sounding")).join("")
+    if not heard.ends_with(sounding) { heard.add(sounding) }
+    wait(200ms)
+  }
+
+  heard
+}
+
+test "a steady rhythm that feeds the creature early can be typed straight through" {
+  tab = open_creature("Lantern Gulper")
+  type_keys(tab, "BABACBA")
+  expect rhythm(tab) == "BABACBA" and awards(tab) == ["Fed", "Brief", "Steady"]
+  verdict = "Fed in 7 moves, 2 over par. This rhythm is steady, and could beat for ever."
+  expect becomes_true(5s, () => caption(tab) == verdict)
+  expect second_round(tab) == "BABACBA"
+}
+
+test "a refusal just after the win lasts until round 2, when a press only stops the rhythm" {
+  tab = open_creature("Lantern Gulper")
+  type_keys(tab, "BABACC")
+  expect rhythm(tab) == "BABAC" and caption(tab) == "C is empty."
+  expect becomes_true(10s, () => shows_round(tab, 2))
+  expect caption(tab).starts_with("Fed in 5 moves") and tab.count(css(".refused")) == 0
+  type_keys(tab, "B")
+  expect rhythm(tab) == "BABAC" and tab.is_visible("Beat")
+}
+
+test "a move in the rest after Beat is added, and is shown in full before round 2" {
+  tab = open_creature("Latchback Crab")
+  type_keys(tab, "DCADBLA" + "S")
+  tab.click("Beat")
+  wait(400ms)
+  tab.click(css(".latch"))
+  wait(700ms)
+  expect tab.texts(css(".sounding")) == ["L"] and tab.texts(css(".count span")) == ["Par 7"]
+  expect second_round(tab) == "DCADBLAL" and awards(tab) == ["Fed", "Brief", "Steady"]
+}
+
+test "until round 2, the same presses give the same sequence at any pace" {
+  set_time_limit(120s)
+  tab = open_creature("Lantern Gulper")
+  pause = each(0ms, 100ms, 300ms, 600ms, 900ms, 1200ms)
+
+  // The second C of "CC" is refused. It shows no beat, so it doesn't hold round 2 back.
+  (typed, made) = each(("B A B A C B A B C A", "BABACBABCA"), ("B A B A CC B A", "BABACBA"))
+  for letters in typed.words() {
+    wait(pause)
+    type_keys(tab, letters)
+  }
+
+  expect rhythm(tab) == made and second_round(tab) == made
 }
