@@ -1,6 +1,7 @@
 import test_tabs { BrowserTab, becomes_true, css, wait }
 import ./player {
-  awards, caption, contents, open_creature, rhythm, shows_round, squeeze, tallies, type_keys,
+  awards, caption, contents, open_creature, rhythm, shows_round, spikes, squeeze, tallies,
+  type_keys,
 }
 
 with test_tabs
@@ -160,4 +161,16 @@ test "until round 2, the same presses give the same sequence at any pace" {
   }
 
   expect rhythm(tab) == made and second_round(tab) == made
+}
+
+test "the spikes are those of the round that's being shown, and an empty beat is flat" {
+  tab = open_creature("Latchback Crab")
+  type_keys(tab, "DCADBLA")
+  expect spikes(tab) == "2 2 4 4 3 snap 4"
+  expect becomes_true(10s, () => shows_round(tab, 2))
+  expect spikes(tab) == "4 4 4 4 4 snap flat"
+  expect becomes_true(10s, () => shows_round(tab, 3))
+  expect spikes(tab) == "flat 1 1 1 flat snap 4" and rhythm(tab) == "DCADBLA"
+  tab.click("Stop")
+  expect spikes(tab) == "2 2 4 4 3 snap 4"
 }
