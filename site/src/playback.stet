@@ -8,7 +8,12 @@ const flow_share = 0.8
 
 // `hearts` has the heart before the move and then after each bead, and `routes` has the tube that
 // each of those beads takes. `number` is the move's place in the player's sequence.
-pub type Beat { move: Move, pub readonly number: Int, hearts: List<Heart>, routes: List<Size> }
+pub type Beat {
+  move: Move,
+  pub readonly number: Int,
+  hearts: List<Heart>,
+  pub readonly routes: List<Size>,
+}
   claim @hearts.size == @routes.size + 1
   claim every bead, route in @routes {
     @move is :squeeze(chamber) and is_step(@hearts[bead], @hearts[bead + 1], chamber, route)

@@ -31,6 +31,17 @@ pub fn spell(heart: Heart, letters: Str) -> List<Move> {
   })
 }
 
+pub table brief_rhythm(creature: Creature) -> Str {
+  :mudpip  => "ABAB"
+  :gulper  => "BABAC"
+  :mothray => "CACBA"
+  :jelly   => "CDABADA"
+  :crab    => "DCADBLA"
+  :whelk   => "BADBACBD"
+  :whale   => "BDLBABCDC"
+  :octopus => "CADCLACBEC"
+}
+
 pub table steady_rhythm(creature: Creature) -> Str {
   :mudpip  => "ABAB"
   :gulper  => "BABABCA"

@@ -47,6 +47,8 @@ pub live is_awake = @heart.is_fed() and (@round > 1 or @pose.heart().is_fed())
 
 pub live lapse = moves.first_lapse(@start, @sequence)
 
+pub live strengths = moves.strengths(@start, @sequence)
+
 pub live forecast = if @considered is some(chamber) and @playback.is_idle() and not @is_beating {
   advice.forecast(@heart, chamber)
 } else {
@@ -61,6 +63,9 @@ tested claim if @round > 1 and @playback.beats.last() is some(beat) {
   round_start = moves.start_of_round(@start, @sequence, @round)
   @playback.destination() == moves.after(round_start, @sequence[..beat.number + 1])
 }
+
+// The trace gives each move the beads that the drawing pumps for it.
+tested claim every beat in @playback.beats { @strengths[beat.number] == beat.routes.size }
 
 // No move is left unsaved.
 tested claim @sequence == @saved_sequence

@@ -6,7 +6,6 @@ import ./words
 pub view Trace() {
   live count = session.sequence.size
   live par = session.creature.par
-  live strengths = moves.strengths(session.start, session.sequence)
   live sounding = session.playback.beats.first()?.number
 
   <section class="trace" aria-label="Your rhythm">
@@ -19,7 +18,7 @@ pub view Trace() {
     <ol>
       for number, move in session.sequence key number {
         <li class="made" class.extra={number >= @par} class.sounding={@sounding == number}>
-          <Wave path={spike(move, @strengths[number])}/>
+          <Wave path={spike(move, session.strengths[number])}/>
           {words.symbol(move)}
         </li>
       }

@@ -1,8 +1,10 @@
 import test_tabs { BrowserTab, becomes_true, css, wait }
+import ./creatures { Creature }
 import ./player {
   awards, caption, contents, open_creature, rhythm, shows_round, spikes, squeeze, tallies,
   type_keys,
 }
+import ./samples { brief_rhythm, spell }
 
 with test_tabs
 
@@ -173,4 +175,23 @@ test "the spikes are those of the round that's being shown, and an empty beat is
   expect spikes(tab) == "flat 1 1 1 flat snap 4" and rhythm(tab) == "DCADBLA"
   tab.click("Stop")
   expect spikes(tab) == "2 2 4 4 3 snap 4"
+}
+
+test "on every creature, each round's spikes are the beads that its moves push" {
+  set_time_limit(120s)
+  creature = each(Creature.all)
+  var heart = creature.anatomy().heart()
+  sequence = spell(heart, brief_rhythm(creature))
+  tab = open_creature(creature.title)
+  type_keys(tab, brief_rhythm(creature))
+  for round in 1..=3 {
+    if round > 1 { expect becomes_true(15s, () => shows_round(tab, round)) }
+    var shapes = List<Text>()
+    for move in sequence {
+      beads = moves.play(edit heart, move)
+      shapes.push(if move is :snap(_) { "snap" } else if beads == 0 { "flat" } else { "{beads}" })
+    }
+
+    expect spikes(tab) == shapes.join(" ")
+  }
 }
