@@ -33,6 +33,9 @@ pub var playback = Playback(@heart)
 pub var is_beating = false
 pub var round = 1
 
+// The heart as it was when that round began.
+var round_start = @start
+
 // The chamber that was last squeezed, if nothing came of it.
 pub var refused: Size? = none
 pub var hint: Hint? = none
@@ -47,7 +50,7 @@ pub live is_awake = @heart.is_fed() and (@round > 1 or @pose.heart().is_fed())
 
 pub live lapse = moves.first_lapse(@start, @sequence)
 
-pub live strengths = moves.strengths(@start, @sequence)
+pub live strengths = moves.strengths(@round_start, @sequence)
 
 pub live forecast = if @considered is some(chamber) and @playback.is_idle() and not @is_beating {
   advice.forecast(@heart, chamber)
@@ -60,8 +63,8 @@ pub live forecast = if @considered is some(chamber) and @playback.is_idle() and 
 tested claim if @round == 1 { @playback.destination() == @heart }
 
 tested claim if @round > 1 and @playback.beats.last() is some(beat) {
-  round_start = moves.start_of_round(@start, @sequence, @round)
-  @playback.destination() == moves.after(round_start, @sequence[..beat.number + 1])
+  opening = moves.start_of_round(@start, @sequence, @round)
+  @playback.destination() == moves.after(opening, @sequence[..beat.number + 1])
 }
 
 // The trace gives each move the beads that the drawing pumps for it.
@@ -129,6 +132,7 @@ fn settle() {
   @hint = none
   @is_beating = false
   @round = 1
+  @round_start = @start
 }
 
 pub fn toggle_rhythm() {
@@ -177,9 +181,9 @@ task repeat_sequence {
   await finish_beats()
   loop {
     await sleep(rest_between_rounds)
-    var hungry = @playback.settled
-    hungry.digest()
-    @playback = Playback(hungry)
+    @round_start = @playback.settled
+    @round_start.digest()
+    @playback = Playback(@round_start)
     @refused = none
     @round += 1
     for number in 0..@sequence.size {

@@ -3,6 +3,8 @@ import ./moves { Move }
 import ./session
 import ./words
 
+const flat_line = "M 0 32 H 60"
+
 pub view Trace() {
   live count = session.sequence.size
   live par = session.creature.par
@@ -22,7 +24,7 @@ pub view Trace() {
           {words.symbol(move)}
         </li>
       }
-      for _ in @count..@par { <li aria-hidden="true"><Wave path="M 0 32 H 60"/></li> }
+      for _ in @count..@par { <li aria-hidden="true"><Wave path={flat_line}/></li> }
     </ol>
   </section>
 }
@@ -31,9 +33,11 @@ view Wave(path: Str) {
   <svg viewBox="0 0 60 42" preserveAspectRatio="none" aria-hidden="true"><path d={path}/></svg>
 }
 
-// A squeeze is as tall as the number of beads that it moved, and a snap is a square step.
+// A squeeze is as tall as the number of beads that it moves in this round, and a snap is a square
+// step.
 fn spike(move: Move, beads: Int) -> Text {
   match move {
+    :squeeze(_) if beads == 0 => flat_line
     :squeeze(_) => "M 0 32 H 20 l 3 3 L 29 {30 - 5 * beads} L 34 40 l 3 -8 H 42 q 5 -7 10 0 H 60"
     :snap(_) => "M 0 32 H 22 V 20 H 38 V 32 H 60"
   }
