@@ -26,6 +26,7 @@
 
 .lashes { stroke: oklch(82% 0.07 var(--hue)); stroke-width: 3.5 }
 .eyeball, .grin { scale: 1 0 }
+.body:not(.awake) .grin { visibility: hidden }
 .stirring .eyeball { scale: 1 0.4 }
 .awake :is(.eyeball, .grin) { scale: 1 }
 :is(.stirring, .awake) .lashes, .awake .snore { opacity: 0 }

@@ -1,0 +1,84 @@
+// An organ's glow and its creature's face, as the style sheets show them.
+import test_tabs { BrowserTab, becomes_true, css, wait }
+import ./creatures { Creature }
+import ./layout
+import ./player { open_creature, shows_round, tallies, type_keys }
+
+with test_tabs
+
+// Each organ's name, with a selector for its drawing.
+fn organs_of(creature: Creature) -> List<(Text, Text)> {
+  anatomy = creature.anatomy()
+  var found = List<(Text, Text)>()
+  for index, tube in anatomy.tubes {
+    :organ(organ) = tube.lining else continue
+    path = layout.track(anatomy, index).arc.svg()
+    found.push((organ.kind.name, ".tube:has(.tube-bore[d='{path}']) .organ"))
+  }
+
+  found
+}
+
+fn glowing(tab: BrowserTab, creature: Creature) -> List<Text> {
+  organs_of(creature).filter(((_, drawn)) => tab.is_visible(css("{drawn} .halo"))).map(it => it.0)
+}
+
+fn grins(tab: BrowserTab) -> Bool { tab.is_visible(css(".stage .grin")) }
+
+fn is_faint(tab: BrowserTab) -> Bool {
+  tab.is_visible(css(".stage .faint .swirl")) and not grins(tab)
+}
+
+// Waits for the last beat of a round to start, and stops there.
+fn await_last_beat(tab: BrowserTab, round: Int) {
+  expect becomes_true(15s, () => shows_round(tab, round))
+  expect becomes_true(15s, () => tab.count(css(".sounding:last-child")) == 1)
+}
+
+fn await_rest(tab: BrowserTab) {
+  expect becomes_true(1s, () => tab.count(css(".sounding")) == 0)
+  wait(100ms)
+}
+
+test "the Octarch's starved brain doesn't glow, and it loses its grin" {
+  tab = open_creature("Grand Octarch")
+  type_keys(tab, "CADCLACBEC")
+  await_last_beat(tab, 2)
+  await_rest(tab)
+  expect tallies(tab)[0] == "0 of 3" and not glowing(tab, :octopus).has("brain")
+  expect is_faint(tab) and tab.is_visible("Stop") and tab.is_visible("Next creature")
+}
+
+test "only the organ that a round fed glows, and Stop brings back both glows and the grin" {
+  tab = open_creature("Latchback Crab")
+  type_keys(tab, "DCADBLA")
+  await_last_beat(tab, 2)
+  await_rest(tab)
+  expect tallies(tab) == ["4 of 4", "0 of 4"] and glowing(tab, :crab) == ["crusher"]
+  expect is_faint(tab)
+  tab.click("Stop")
+  expect glowing(tab, :crab) == ["crusher", "snipper"] and grins(tab) and not is_faint(tab)
+}
+
+test "a creature is faint from the end of a short round to the end of a full one" {
+  set_time_limit(120s)
+  tab = open_creature("Latchback Crab")
+  type_keys(tab, "ADBLADCA")
+  await_last_beat(tab, 2)
+  expect grins(tab)
+  await_rest(tab)
+  expect tallies(tab) == ["1 of 4", "0 of 4"] and glowing(tab, :crab) == []
+  always(() => is_faint(tab), () => await_last_beat(tab, 3))
+  await_rest(tab)
+  expect tallies(tab) == ["4 of 4", "4 of 4"]
+  always(() => grins(tab) and not is_faint(tab), () => await_last_beat(tab, 4))
+  await_rest(tab)
+  expect is_faint(tab)
+}
+
+test "a steady rhythm never turns its creature faint" {
+  tab = open_creature("Common Mudpip")
+  type_keys(tab, "ABAB")
+  expect becomes_true(5s, () => grins(tab))
+  always(() => grins(tab) and not is_faint(tab), () => await_last_beat(tab, 4))
+}
