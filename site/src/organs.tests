@@ -3,6 +3,7 @@ import test_tabs { BrowserTab, becomes_true, css, wait }
 import ./creatures { Creature }
 import ./layout
 import ./player { open_creature, shows_round, tallies, type_keys }
+import ./samples { brief_rhythm }
 
 with test_tabs
 
@@ -21,6 +22,12 @@ fn organs_of(creature: Creature) -> List<(Text, Text)> {
 
 fn glowing(tab: BrowserTab, creature: Creature) -> List<Text> {
   organs_of(creature).filter(((_, drawn)) => tab.is_visible(css("{drawn} .halo"))).map(it => it.0)
+}
+
+fn sated(tab: BrowserTab, creature: Creature) -> List<Text> {
+  organs_of(creature)
+    .filter(((_, drawn)) => tab.count(css("{drawn} .meter:not(.filled)")) == 0)
+    .map(it => it.0)
 }
 
 fn grins(tab: BrowserTab) -> Bool { tab.is_visible(css(".stage .grin")) }
@@ -81,4 +88,24 @@ test "a steady rhythm never turns its creature faint" {
   type_keys(tab, "ABAB")
   expect becomes_true(5s, () => grins(tab))
   always(() => grins(tab) and not is_faint(tab), () => await_last_beat(tab, 4))
+}
+
+test "on every creature, the glows follow the meters, and the face the last round to end" {
+  set_time_limit(120s)
+  creature = each(Creature.all)
+  tab = open_creature(creature.title)
+  type_keys(tab, brief_rhythm(creature))
+  var is_ending = false, was_short = false
+  while not shows_round(tab, 4) {
+    full = sated(tab, creature)
+    expect glowing(tab, creature) == full
+    if tab.count(css(".sounding")) > 0 {
+      is_ending = tab.count(css(".sounding:last-child")) == 1
+    } else if is_ending {
+      was_short = full.size < organs_of(creature).size
+    }
+
+    expect is_faint(tab) == was_short and tab.is_visible(css(".stage .swirl")) == was_short
+    wait(300ms)
+  }
 }
