@@ -44,6 +44,8 @@ Where the brief is silent:
   rhythm it still takes its beat.
 - Each spike of the trace is as tall as the beads that its move pushes in the round that's being
   shown. A squeeze that moves none is a flat line over its letter.
+- An organ glows only while its meter is full. When a round ends with an organ short, the creature
+  loses its grin and looks faint, until a round ends with every organ fed or the rhythm is stopped.
 - From the win, or a press of Beat, until round 2 begins, pressing a chamber or the latch is an
   ordinary move, and hearts that are won on the way are kept. Round 2 begins by itself once every
   move has been shown, and beats the whole sequence. From then on, a press only stops the rhythm,
@@ -114,9 +116,12 @@ that never runs, and the code is proved to do just what it says.
 - No creature has a dead end. A test feeds each one from every way that play can fill its chambers
   and leave its latch, with every bead blue. That red beads can only help is proved.
 - That the playback is heading for the game's own heart, and in a later round for the heart that the
-  rhythm was judged by. That the trace has the beads that each beat pumps. That every move is saved,
-  and that a refusal or a hint is shown only while it's true. The `tested claim`s in `session.stet`
-  check those after every event of every page test.
+  rhythm was judged by. That the trace has the beads that each beat pumps, and that the creature is
+  faint just when the last round fell short. That every move is saved, and that a refusal or a hint
+  is shown only while it's true. The `tested claim`s in `session.stet` check those after every event
+  of every page test.
+- That the spikes, the glows and the face are true of the round that's being shown, through three
+  rounds of each creature.
 - That a beat moves on and shows each of its beads in turn, and that beads are drawn going forward,
   in order, and changing color only at a gill or an organ. `watcher.tests` follows them from frame
   to frame, going only by where they're drawn. It watches the layout of every creature, and the page

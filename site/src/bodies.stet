@@ -2,7 +2,7 @@
 import ./creatures { Creature }
 import ./features { Eye, Freckles, Limb, Mouth, Paired, Waving }
 
-pub type Mood = asleep | stirring | awake
+pub type Mood = asleep | stirring | awake | faint
 
 pub view Body(creature: Creature, mood: Mood) {
   <g class="body {creature.name} {mood.name}" aria-hidden="true">

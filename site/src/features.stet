@@ -10,15 +10,17 @@ pub view Eye(x: Int, y: Int, size: Int) {
       <circle class="white" r="28"/>
       <circle class="pupil" cy="2" r="16"/>
       <circle class="white" cx="-6" cy="-5" r="5"/>
+      <path class="swirl" d="M 0 0 a 4 4 0 0 1 8 0 a 8 8 0 0 1 -16 0 a 12 12 0 0 1 24 0 a 17 17 0 0 1 -34 0"/>
     </g>
   </g>
 }
 
-// A mouth that's a small snore until the creature wakes, and then a grin.
+// A mouth that's a small snore until the creature wakes, and then a grin, or a frown if it's faint.
 pub view Mouth(x: Int, y: Int) {
   <g transform="translate({x} {y})">
     <ellipse class="snore" rx="8" ry="10"/>
     <path class="grin" d="M -28 -10 Q 0 -2 28 -10 C 24 26 -24 26 -28 -10 Z"/>
+    <path class="frown" d="M -21 10 Q 0 -16 21 10"/>
   </g>
 }
 

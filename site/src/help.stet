@@ -30,7 +30,7 @@ pub view Help(on.close) {
         </li>
         <li>
           <b>"Feed every organ,"</b>
-          " and your moves repeat as a rhythm. You can go on adding to it until round 2 begins, and after that a press stops it. The organs are hungry again in each round. If one goes short, stop the rhythm and add moves that set the heart up for the next round."
+          " and your moves repeat as a rhythm. You can go on adding to it until round 2 begins, and after that a press stops it. The organs are hungry again in each round. If one goes short, the creature turns faint, so stop the rhythm and add moves that set the heart up for the next round."
         </li>
         <li>
           <b>"Undo takes back a move."</b>

@@ -36,7 +36,6 @@ fn is_faint(tab: BrowserTab) -> Bool {
   tab.is_visible(css(".stage .faint .swirl")) and not grins(tab)
 }
 
-// Waits for the last beat of a round to start, and stops there.
 fn await_last_beat(tab: BrowserTab, round: Int) {
   expect becomes_true(15s, () => shows_round(tab, round))
   expect becomes_true(15s, () => tab.count(css(".sounding:last-child")) == 1)
@@ -44,7 +43,6 @@ fn await_last_beat(tab: BrowserTab, round: Int) {
 
 fn await_rest(tab: BrowserTab) {
   expect becomes_true(1s, () => tab.count(css(".sounding")) == 0)
-  wait(100ms)
 }
 
 test "the Octarch's starved brain doesn't glow, and it loses its grin" {

@@ -36,6 +36,9 @@ pub var round = 1
 // The heart as it was when that round began.
 var round_start = @start
 
+// The last round to end left an organ short.
+pub var is_faint = false
+
 // The chamber that was last squeezed, if nothing came of it.
 pub var refused: Size? = none
 pub var hint: Hint? = none
@@ -69,6 +72,14 @@ tested claim if @round > 1 and @playback.beats.last() is some(beat) {
 
 // The trace gives each move the beads that the drawing pumps for it.
 tested claim every beat in @playback.beats { @strengths[beat.number] == beat.routes.size }
+
+// While a beat is being shown, the creature is faint just when the round before fell short.
+tested claim if @round == 1 { not @is_faint }
+
+tested claim if @round > 1 and not @playback.is_idle() {
+  last_end = moves.after(moves.start_of_round(@start, @sequence, @round - 1), @sequence)
+  @is_faint == not last_end.is_fed()
+}
 
 // No move is left unsaved.
 tested claim @sequence == @saved_sequence
@@ -133,6 +144,7 @@ fn settle() {
   @is_beating = false
   @round = 1
   @round_start = @start
+  @is_faint = false
 }
 
 pub fn toggle_rhythm() {
@@ -187,9 +199,13 @@ task repeat_sequence {
     @refused = none
     @round += 1
     for number in 0..@sequence.size {
-      @playback.add(@sequence[number], number)
       await finish_beats()
+      @playback.add(@sequence[number], number)
     }
+
+    // The face changes on the very frame that the last beat ends.
+    await until @playback.is_idle()
+    @is_faint = not @playback.settled.is_fed()
   }
 }
 

@@ -7,7 +7,9 @@ import ./layout { Track }
 import ./organs
 import ./session
 
-live mood = if session.is_awake {
+live mood = if session.is_faint {
+  Mood.faint
+} else if session.is_awake {
   Mood.awake
 } else if session.pose.heart().tubes.any(tube => tube.meals > 0) {
   Mood.stirring
@@ -18,7 +20,6 @@ live mood = if session.is_awake {
 pub view Stage() {
   <svg
     class="stage"
-    class.lit={session.is_awake}
     viewBox="0 0 {layout.width} {layout.height}"
     role="group"
     aria-label="Circulation"

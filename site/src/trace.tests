@@ -83,7 +83,7 @@ test "the meters start again with each round, and show the lapse that the captio
   expect becomes_true(10s, () => tab.count(css(".sounding")) == 0)
 
   // C starts round 2 empty, and B brings it only two beads in each of its two squeezes.
-  expect tallies(tab) == ["4 of 5"] and tab.count(css(".stage .awake")) == 1
+  expect tallies(tab) == ["4 of 5"] and tab.count(css(".stage .faint")) == 1
   expect tab.texts(css(".count > *")) == ["5 moves", "Round 2"]
 }
 

@@ -1,4 +1,4 @@
-/* The creatures' bodies, which brighten as they wake. */
+/* The creatures' bodies, which brighten as they wake, and go gray when they're faint. */
 .body {
   --skin: oklch(31% 0.055 var(--hue));
   --fin: oklch(38% 0.075 calc(var(--hue) + 20));
@@ -10,6 +10,11 @@
   --skin: oklch(39% 0.095 var(--hue));
   --fin: oklch(53% 0.13 calc(var(--hue) + 20));
   --edge: oklch(85% 0.13 var(--hue));
+}
+.body.faint {
+  --skin: oklch(40% 0.012 var(--hue));
+  --fin: oklch(47% 0.015 var(--hue));
+  --edge: oklch(68% 0.02 var(--hue));
 }
 .body * { transition: fill 1s, stroke 1s, opacity 0.4s, scale 0.4s }
 
@@ -26,11 +31,12 @@
 
 .lashes { stroke: oklch(82% 0.07 var(--hue)); stroke-width: 3.5 }
 .eyeball, .grin { scale: 1 0 }
-.body:not(.awake) .grin { visibility: hidden }
+.body:not(.awake) .grin, .body:not(.faint) :is(.swirl, .frown) { visibility: hidden }
 .stirring .eyeball { scale: 1 0.4 }
-.awake :is(.eyeball, .grin) { scale: 1 }
-:is(.stirring, .awake) .lashes, .awake .snore { opacity: 0 }
+.awake :is(.eyeball, .grin), .faint .eyeball { scale: 1 }
+.body:not(.asleep) .lashes, :is(.awake, .faint) .snore, .faint .pupil { opacity: 0 }
 .snore, .grin { stroke: var(--edge); stroke-width: 2.5 }
+.swirl, .frown { fill: none; stroke: #0d0a14; stroke-width: 4 }
 
 .stage .waving { animation: wave 3.4s ease-in-out infinite alternate }
 .stage .awake .waving { animation-duration: 1.1s }

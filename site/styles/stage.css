@@ -54,15 +54,15 @@
 .stalk { stroke: #b3925a; stroke-width: 5 }
 .organ { color: #c9b58f }
 .organ .cuff { fill: #4a3813; stroke: var(--gold) }
-.organ .bulb { fill: #1d1a1c; stroke: #b3925a; stroke-width: 2; transition: fill 0.5s }
+.organ .bulb { fill: #1d1a1c; stroke: #b3925a; stroke-width: 2 }
 .organ .halo { display: none; fill: url(#halo); animation: kindle 0.6s; pointer-events: none }
 .organ .gulp { fill: none; stroke: var(--gold); stroke-width: 4; opacity: 0; animation: gulp 0.8s ease-out }
 .organ svg { width: 32px; height: 32px }
 .meter { stroke: #ffffff38; stroke-width: 6; transition: stroke 0.2s }
 .meter.filled { stroke: var(--blood) }
-:is(.organ.fed, .lit .organ) { color: #fff3d0 }
-:is(.organ.fed, .lit .organ) .bulb { fill: #5c4210; stroke: var(--gold) }
-:is(.organ.fed, .lit .organ) .halo { display: inline }
+.organ.fed { color: #fff3d0 }
+.organ.fed .bulb { fill: #5c4210; stroke: var(--gold); transition: fill 0.5s }
+.organ.fed .halo { display: inline }
 
 @keyframes sway { from { rotate: -7deg } to { rotate: 7deg } }
 @keyframes strain { 25%, 75% { scale: 1.07 0.93 } 50% { scale: 0.95 1.05 } }
