@@ -1,6 +1,6 @@
 import test_tabs { css }
 import ./creatures { Creature }
-import ./player { caption, open_creature, rhythm, squeeze }
+import ./player { caption, discs, open_creature, rhythm, squeeze }
 import ./samples { twin_organs }
 import ./words
 
@@ -52,6 +52,16 @@ test "a forecast's badge is on the chamber that would get the beads" with test_t
   tab.hover("Squeeze A")
   (badge, chamber) = (tab.bounding_box(css(".forecast")), tab.bounding_box("Squeeze B"))
   expect chamber.x < badge.x + badge.width / 2.0 < chamber.x + chamber.width
+}
+
+test "the Jelly's badges hide none of the beads or sockets that are being counted" with test_tabs {
+  set_time_limit(120s)
+  tab = open_creature("Parlor Jelly")
+  tab.hover("Squeeze A")
+  counted = discs(tab, ".bead, .socket")
+  for badge in discs(tab, ".forecast circle") {
+    expect counted.all(other => badge.gap_to(other) > 0.0)
+  }
 }
 
 test "following the hints feeds each creature in par" with test_tabs {

@@ -1,6 +1,7 @@
 // What the page tests do and read, in a player's terms.
 import test_tabs { BrowserTab, css, open_tab, wait }
 import ./geometry { Point, at }
+import ./layout
 
 pub fn open_creature(title: Str, browser: Str = "tab") -> BrowserTab {
   tab = open_tab("/", browser: browser)
@@ -77,4 +78,25 @@ pub fn heading_of(tab: BrowserTab, target: Str) -> F64 {
   transform = tab.attribute(target, "transform") else panic("{target} has no transform")
   turn = transform.cut_text("rotate(").1 else panic("{target} isn't turned")
   turn.cut(')').0.to_float() else panic("can't read {transform}")
+}
+
+// A round shape as the browser has laid it out, in the drawing's own units.
+pub data Disc { center: Point, radius: F64 }
+
+pub fn Disc.gap_to(self, other: Disc) -> F64 {
+  @center.distance_to(other.center) - @radius - other.radius
+}
+
+// The radius is only right for a circle that isn't turned. A test that calls this needs Chromium.
+pub fn discs(tab: BrowserTab, selector: Str) -> List<Disc> {
+  stage = tab.bounding_box(css(".stage"))
+  scale = min(stage.width / layout.width, stage.height / layout.height)
+  middle = at(stage.x + stage.width / 2.0, stage.y + stage.height / 2.0)
+  tab.bounding_boxes(css(selector)).map(box => {
+    offset = at(box.x + box.width / 2.0, box.y + box.height / 2.0) - middle
+    Disc {
+      center: at(layout.width / 2.0, layout.height / 2.0) + offset * (1.0 / scale),
+      radius: box.width / 2.0 / scale,
+    }
+  })
 }
