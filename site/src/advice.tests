@@ -1,7 +1,7 @@
 import test_tabs { css }
 import ./creatures { Creature }
-import ./player { caption, discs, open_creature, rhythm, squeeze }
-import ./samples { twin_organs }
+import ./player { caption, discs, open_creature, rhythm, squeeze, type_keys }
+import ./samples { spell, steady_rhythm, twin_organs }
 import ./words
 
 test "no creature can be played into a dead end" (creature: Creature, picks: List<u8>) {
@@ -62,6 +62,39 @@ test "the Jelly's badges hide none of the beads or sockets that are being counte
   for badge in discs(tab, ".forecast circle") {
     expect counted.all(other => badge.gap_to(other) > 0.0)
   }
+}
+
+test "on every creature, each chamber's badge is beside it and clear of all that's read"
+    with test_tabs {
+  set_time_limit(120s)
+  creature = each(Creature.all)
+  var heart = creature.anatomy().heart(), badged = Set<Size>()
+  tab = open_creature(creature.title)
+
+  // Tie marks are at their largest on a phone.
+  tab.resize(360, 740)
+  limits = discs(tab, ".limit")
+  for move in spell(heart, steady_rhythm(creature)) {
+    if move is :squeeze(chamber) {
+      tab.focus("Squeeze {words.letter(chamber)}")
+      (flows, badges) = (forecast(heart, chamber), discs(tab, ".forecast circle"))
+      expect badges.size == flows.size
+
+      // A badge that's outside a chamber's limit is clear of it however it's filled.
+      others = discs(tab, ".bead, .socket, .rank circle, .limit, .valve, .bulb, .bolt > circle")
+      for at, badge in badges {
+        expect badge.gap_to(limits[flows[at].to]) < 5.0
+        expect (others + badges[..at]).all(other => badge.gap_to(other) > 0.0)
+        badged.add(flows[at].to)
+      }
+    }
+
+    // Restart and Undo skip the move's beat, and stop any rhythm, so that forecasts show again.
+    type_keys(tab, "{words.symbol(move)}RZ")
+    moves.play(edit heart, move)
+  }
+
+  expect badged.size == heart.chambers.size
 }
 
 test "following the hints feeds each creature in par" with test_tabs {
