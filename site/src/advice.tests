@@ -46,7 +46,7 @@ test "a forecast is dropped when the keyboard changes the creature under the poi
   expect caption(tab) == "Press a chamber to squeeze it."
 }
 
-test "a forecast's badge is on the chamber that would get the beads" with test_tabs {
+test "a forecast's badge is by the chamber that would get the beads" with test_tabs {
   set_time_limit(120s)
   tab = open_creature("Common Mudpip")
   tab.hover("Squeeze A")

@@ -3,8 +3,9 @@ import ./geometry { Point }
 import ./heart { Chamber, Heart }
 import ./tube { Bead, Color, Tissue, Tube }
 
-// Blood is written as a letter for each bead, r for red and b for blue.
-pub data ChamberPlan { center: Point, capacity: Size, blood: Text }
+// Blood is written as a letter for each bead, r for red and b for blue. A forecast's badge goes
+// beside the chamber at `badge_angle`, in degrees clockwise from the right.
+pub data ChamberPlan { center: Point, capacity: Size, blood: Text, badge_angle: F64 }
 
 pub data TubePlan {
   from: Size,

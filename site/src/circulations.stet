@@ -11,8 +11,8 @@ const e = 4
 
 pub const mudpip = Anatomy {
   chambers: [
-    ChamberPlan { center: at(300.0, 320.0), capacity: 4, blood: "bbbb" },
-    ChamberPlan { center: at(590.0, 320.0), capacity: 4, blood: "" },
+    ChamberPlan { center: at(300.0, 320.0), capacity: 4, blood: "bbbb", badge_angle: 95.0 },
+    ChamberPlan { center: at(590.0, 320.0), capacity: 4, blood: "", badge_angle: 300.0 },
   ],
   tubes: [
     TubePlan { from: a, to: b, turn: 150.0, blood: "bbbbrrrrr", lining: :gill(4) },
@@ -28,9 +28,9 @@ pub const mudpip = Anatomy {
 
 pub const gulper = Anatomy {
   chambers: [
-    ChamberPlan { center: at(660.0, 250.0), capacity: 5, blood: "bbbb" },
-    ChamberPlan { center: at(560.0, 490.0), capacity: 2, blood: "r" },
-    ChamberPlan { center: at(350.0, 310.0), capacity: 6, blood: "rr" },
+    ChamberPlan { center: at(660.0, 250.0), capacity: 5, blood: "bbbb", badge_angle: 158.0 },
+    ChamberPlan { center: at(560.0, 490.0), capacity: 2, blood: "r", badge_angle: 8.0 },
+    ChamberPlan { center: at(350.0, 310.0), capacity: 6, blood: "rr", badge_angle: 100.0 },
   ],
   tubes: [
     TubePlan { from: a, to: b, turn: 100.0, blood: "bbbrrr", lining: :gill(3) },
@@ -53,9 +53,9 @@ pub const gulper = Anatomy {
 
 pub const mothray = Anatomy {
   chambers: [
-    ChamberPlan { center: at(450.0, 340.0), capacity: 5, blood: "rrr" },
-    ChamberPlan { center: at(160.0, 300.0), capacity: 6, blood: "bb" },
-    ChamberPlan { center: at(740.0, 300.0), capacity: 5, blood: "bbb" },
+    ChamberPlan { center: at(450.0, 340.0), capacity: 5, blood: "rrr", badge_angle: 90.0 },
+    ChamberPlan { center: at(160.0, 300.0), capacity: 6, blood: "bb", badge_angle: 5.0 },
+    ChamberPlan { center: at(740.0, 300.0), capacity: 5, blood: "bbb", badge_angle: 175.0 },
   ],
   tubes: [
     TubePlan {
@@ -79,10 +79,10 @@ pub const mothray = Anatomy {
 
 pub const jelly = Anatomy {
   chambers: [
-    ChamberPlan { center: at(450.0, 200.0), capacity: 5, blood: "rrrr" },
-    ChamberPlan { center: at(170.0, 440.0), capacity: 6, blood: "bbbb" },
-    ChamberPlan { center: at(450.0, 480.0), capacity: 6, blood: "bbbbb" },
-    ChamberPlan { center: at(730.0, 440.0), capacity: 5, blood: "b" },
+    ChamberPlan { center: at(450.0, 200.0), capacity: 5, blood: "rrrr", badge_angle: 222.0 },
+    ChamberPlan { center: at(170.0, 440.0), capacity: 6, blood: "bbbb", badge_angle: 346.0 },
+    ChamberPlan { center: at(450.0, 480.0), capacity: 6, blood: "bbbbb", badge_angle: 238.0 },
+    ChamberPlan { center: at(730.0, 440.0), capacity: 5, blood: "b", badge_angle: 188.0 },
   ],
   tubes: [
     TubePlan {
@@ -115,10 +115,10 @@ pub const jelly = Anatomy {
 
 pub const crab = Anatomy {
   chambers: [
-    ChamberPlan { center: at(450.0, 240.0), capacity: 4, blood: "rr" },
-    ChamberPlan { center: at(190.0, 400.0), capacity: 5, blood: "bbb" },
-    ChamberPlan { center: at(710.0, 400.0), capacity: 4, blood: "bb" },
-    ChamberPlan { center: at(450.0, 520.0), capacity: 5, blood: "bbbbb" },
+    ChamberPlan { center: at(450.0, 240.0), capacity: 4, blood: "rr", badge_angle: 55.0 },
+    ChamberPlan { center: at(190.0, 400.0), capacity: 5, blood: "bbb", badge_angle: 350.0 },
+    ChamberPlan { center: at(710.0, 400.0), capacity: 4, blood: "bb", badge_angle: 190.0 },
+    ChamberPlan { center: at(450.0, 520.0), capacity: 5, blood: "bbbbb", badge_angle: 315.0 },
   ],
   tubes: [
     TubePlan {
@@ -156,10 +156,10 @@ pub const crab = Anatomy {
 
 pub const whelk = Anatomy {
   chambers: [
-    ChamberPlan { center: at(255.0, 165.0), capacity: 6, blood: "bbbbb" },
-    ChamberPlan { center: at(535.0, 170.0), capacity: 4, blood: "rrr" },
-    ChamberPlan { center: at(525.0, 435.0), capacity: 6, blood: "bbb" },
-    ChamberPlan { center: at(245.0, 425.0), capacity: 5, blood: "bbb" },
+    ChamberPlan { center: at(255.0, 165.0), capacity: 6, blood: "bbbbb", badge_angle: 75.0 },
+    ChamberPlan { center: at(535.0, 170.0), capacity: 4, blood: "rrr", badge_angle: 238.0 },
+    ChamberPlan { center: at(525.0, 435.0), capacity: 6, blood: "bbb", badge_angle: 330.0 },
+    ChamberPlan { center: at(245.0, 425.0), capacity: 5, blood: "bbb", badge_angle: 356.0 },
   ],
   tubes: [
     TubePlan { from: a, to: b, turn: 60.0, blood: "bbbrrr", lining: :gill(3) },
@@ -196,10 +196,10 @@ pub const whelk = Anatomy {
 
 pub const whale = Anatomy {
   chambers: [
-    ChamberPlan { center: at(230.0, 290.0), capacity: 5, blood: "bbb" },
-    ChamberPlan { center: at(510.0, 220.0), capacity: 3, blood: "rrr" },
-    ChamberPlan { center: at(700.0, 420.0), capacity: 6, blood: "" },
-    ChamberPlan { center: at(410.0, 490.0), capacity: 3, blood: "bbb" },
+    ChamberPlan { center: at(230.0, 290.0), capacity: 5, blood: "bbb", badge_angle: 37.0 },
+    ChamberPlan { center: at(510.0, 220.0), capacity: 3, blood: "rrr", badge_angle: 235.0 },
+    ChamberPlan { center: at(700.0, 420.0), capacity: 6, blood: "", badge_angle: 208.0 },
+    ChamberPlan { center: at(410.0, 490.0), capacity: 3, blood: "bbb", badge_angle: 42.0 },
   ],
   tubes: [
     TubePlan { from: a, to: b, turn: 80.0, blood: "bbbrrrr", lining: :gill(3) },
@@ -225,11 +225,11 @@ pub const whale = Anatomy {
 
 pub const octopus = Anatomy {
   chambers: [
-    ChamberPlan { center: at(230.0, 160.0), capacity: 5, blood: "rr" },
-    ChamberPlan { center: at(670.0, 160.0), capacity: 3, blood: "" },
-    ChamberPlan { center: at(450.0, 310.0), capacity: 2, blood: "r" },
-    ChamberPlan { center: at(210.0, 440.0), capacity: 5, blood: "bbbbb" },
-    ChamberPlan { center: at(690.0, 440.0), capacity: 2, blood: "" },
+    ChamberPlan { center: at(230.0, 160.0), capacity: 5, blood: "rr", badge_angle: 156.0 },
+    ChamberPlan { center: at(670.0, 160.0), capacity: 3, blood: "", badge_angle: 172.0 },
+    ChamberPlan { center: at(450.0, 310.0), capacity: 2, blood: "r", badge_angle: 90.0 },
+    ChamberPlan { center: at(210.0, 440.0), capacity: 5, blood: "bbbbb", badge_angle: 0.0 },
+    ChamberPlan { center: at(690.0, 440.0), capacity: 2, blood: "", badge_angle: 178.0 },
   ],
   tubes: [
     TubePlan {

@@ -8,6 +8,7 @@ import ./tube { Color, Tube }
 pub const width = 900.0
 pub const height = 640.0
 pub const bead_radius = 11.0
+pub const badge_radius = 17.0
 
 // The stretch at the start of a tube that's kept clear for its valve.
 const valve_length = 22.0
@@ -20,6 +21,11 @@ pub fn full_radius(chamber: ChamberPlan) -> F64 { wall_radius(F64(chamber.capaci
 // Beads sit in a ring, clockwise from the top, where the next one to leave is.
 pub fn socket(chamber: ChamberPlan, index: Int, fill: F64) -> Point {
   chamber.center.toward(360.0 * F64(index) / F64(chamber.capacity) - 90.0, 22.0 + 3.0 * fill)
+}
+
+// A forecast's badge is just beyond the furthest that its chamber can swell.
+pub fn badge(chamber: ChamberPlan) -> Point {
+  chamber.center.toward(chamber.badge_angle, full_radius(chamber) + badge_radius + 1.0)
 }
 
 // A tube runs from the center of one chamber to the center of another. Its beads are spread along

@@ -87,15 +87,12 @@ view Beads() {
   }
 }
 
-// A badge at the far end of each tube that the considered squeeze would use.
+// A badge beside each chamber that the considered squeeze would send beads to.
 view Forecast() {
   for flow in session.forecast key flow.tube {
-    track = layout.track(session.anatomy, flow.tube)
-    <g
-      class="forecast"
-      transform="translate({track.slot(session.start.tubes[flow.tube].beads.size).svg()})"
-    >
-      <circle r="17"/>
+    place = layout.badge(session.anatomy.chambers[flow.to])
+    <g class="forecast" transform="translate({place.svg()})">
+      <circle r={layout.badge_radius}/>
       <text>"+{flow.beads}"</text>
     </g>
   }
