@@ -54,3 +54,20 @@ test "the Crab's and the Octarch's shut latches leave the valve and its mark in 
   expect are_apart(bolt(tab), flaps(tab, creature))
   expect are_apart(bolt(tab), discs(tab, ".rank circle"))
 }
+
+const latched_creatures =
+  Creature.all.filter(creature => creature.anatomy().tubes.any(tube => tube.latch != :missing))
+
+test "shut or open, no latch touches its valve, or any mark, bead, chamber or organ" {
+  set_time_limit(120s)
+  creature = each(latched_creatures)
+  tab = open_creature(creature.title)
+
+  // Tie marks are at their largest on a phone.
+  tab.resize(360, 740)
+  for _ in 0..2 {
+    expect are_apart(bolt(tab), flaps(tab, creature))
+    expect are_apart(bolt(tab), discs(tab, ".rank circle, .bead, .limit, .bulb"))
+    tab.press("l")
+  }
+}
