@@ -131,7 +131,8 @@ that never runs, and the code is proved to do just what it says.
   until they've all been shown.
 - What ends Undo's offer of a restarted sequence, and that neither Undo nor Restart costs a heart.
 - That valves point forward, and that marks, cuffs and latches are drawn where they act.
-- That a forecast's badge is beside its chamber, and clear of beads, sockets and tie marks.
+- That a forecast's badge is beside its chamber, and clear of beads, sockets and tie marks. That a
+  latch is clear of its valve and its mark.
 - That chambers, the latch, Undo, Restart and Hint stay put during a game, and that nothing is cut
   off at the side, in seven windows from 320 to 1920 wide.
 - Meters, forecasts, captions, the trace, keys, touch, and the browser's storage.

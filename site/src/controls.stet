@@ -58,7 +58,7 @@ pub view Chamber(index: Size, plan: ChamberPlan) {
   </Control>
 }
 
-// A bolt that slides across the valve from the inside of the tube's bend.
+// A bolt that slides across the tube, just behind its valve, from the inside of the tube's bend.
 pub view Latch(index: Size, track: Track) {
   live is_latched = session.pose.heart().tubes[index].is_latched
 
@@ -68,13 +68,13 @@ pub view Latch(index: Size, track: Track) {
     move={:snap(index)}
     label={if @is_latched { "Open the latch" } else { "Shut the latch" }}
   >
-    <g transform="{track.placement(track.valve_distance() + 5.0)} scale(1 {if track.arc.turn > 0.0 { 1 } else { -1 }})">
-      <rect class="reach" x="-14" y="-18" width="62" height="92" rx="16"/>
+    <g transform="{track.placement(track.valve_distance())} scale(1 {if track.arc.turn > 0.0 { 1 } else { -1 }})">
+      <rect class="reach" x="-24" y="-18" width="62" height="100" rx="16"/>
       <g class="bolt">
-        <rect x="-4" y="15" width="8" height="36" rx="3"/>
-        <g transform="translate(6 58)"><circle class="beacon" r="22"/></g>
-        <circle cx="6" cy="58" r="14"/>
-        <path class="knurl" d="M 0 54 h 12 M 0 62 h 12"/>
+        <rect x="-20" y="18" width="8" height="40" rx="3"/>
+        <g transform="translate(-13 66)"><circle class="beacon" r="22"/></g>
+        <circle cx="-13" cy="66" r="14"/>
+        <path class="knurl" d="M -19 62 h 12 M -19 70 h 12"/>
       </g>
     </g>
   </Control>

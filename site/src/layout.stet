@@ -13,6 +13,9 @@ pub const badge_radius = 17.0
 // The stretch at the start of a tube that's kept clear for its valve.
 const valve_length = 22.0
 
+// A latch has a stretch of its own before that, so that its bolt doesn't hide the valve.
+const latch_length = 15.0
+
 // A chamber swells with each bead. While one is on its way in or out, `fill` has a fraction.
 pub fn wall_radius(fill: F64) -> F64 { 35.0 + 4.2 * fill }
 
@@ -36,7 +39,7 @@ pub fn track(anatomy: Anatomy, index: Int) -> Track {
   tube = anatomy.tubes[index]
   (from, to) = (anatomy.chambers[tube.from], anatomy.chambers[tube.to])
   arc = Arc { from: from.center, to: to.center, turn: tube.turn }
-  start = full_radius(from) + valve_length
+  start = full_radius(from) + valve_length + if tube.latch == :missing { 0.0 } else { latch_length }
   Track { arc, start, spacing: (arc.length() - full_radius(to) - start) / F64(tube.blood.size) }
 }
 

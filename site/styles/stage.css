@@ -45,7 +45,7 @@
 .latch .reach { fill: transparent }
 .latch .bolt { fill: #f2b544; stroke: #4a3008; stroke-width: 2; transition: translate 0.14s }
 .latch:hover .bolt { fill: #ffe3a6 }
-.latch.shut .bolt { translate: 0 -29px }
+.latch.shut .bolt { translate: 0 -34px }
 
 .cuff { stroke-width: 2.5 }
 .gill .cuff { fill: #0f4a47; stroke: var(--gill) }
