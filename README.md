@@ -130,7 +130,8 @@ that never runs, and the code is proved to do just what it says.
 - That before round 2 the same moves give the same sequence at any speed, and that round 2 waits
   until they've all been shown.
 - What ends Undo's offer of a restarted sequence, and that neither Undo nor Restart costs a heart.
-- That valves point forward, and that marks, cuffs and latches are drawn where they act.
+- That valves point forward, and that marks, cuffs and latches are drawn where they act. That a bolt
+  lies across its tube just when it's shut, as Chromium lays it out.
 - That a forecast's badge is beside its chamber, and clear of beads, sockets and tie marks. That a
   latch is clear of its valve and its mark.
 - That chambers, the latch, Undo, Restart and Hint stay put during a game, and that nothing is cut

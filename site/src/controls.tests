@@ -1,5 +1,5 @@
 // Where a latch is drawn, once the browser has applied the style sheets.
-import test_tabs { BrowserTab, css }
+import test_tabs { BrowserTab, css, wait }
 import ./creatures { Creature }
 import ./geometry { at }
 import ./layout { Track }
@@ -69,5 +69,36 @@ test "shut or open, no latch touches its valve, or any mark, bead, chamber or or
     expect are_apart(bolt(tab), flaps(tab, creature))
     expect are_apart(bolt(tab), discs(tab, ".rank circle, .bead, .limit, .bulb"))
     tab.press("l")
+  }
+}
+
+// How far each part of the bolt's bar is from the middle of its tube, on one side or the other.
+fn offsets(tab: BrowserTab, creature: Creature) -> List<F64> {
+  track = latched_track(creature)
+  valve = track.arc.point(track.valve_distance())
+  sideways = at(0.0, 0.0).toward(track.arc.heading(track.valve_distance()) + 90.0, 1.0)
+  bar(tab).map(part => {
+    expect part.center.distance_to(valve) < 60.0
+    (part.center.x - valve.x) * sideways.x + (part.center.y - valve.y) * sideways.y
+  })
+}
+
+test "a bolt lies across its tube just when the latch holds the valve shut" {
+  set_time_limit(120s)
+  creature = each(latched_creatures)
+  tab = open_creature(creature.title)
+
+  // A tube is 32 wide, and the bar reaches 4 beyond its end parts.
+  for is_shut in [true, false, true] {
+    expect tab.is_visible("Open the latch") == is_shut
+    parts = offsets(tab, creature)
+    if is_shut {
+      expect parts.any(offset => offset < -11.0) and parts.any(offset => offset > 11.0)
+    } else {
+      expect parts.all(offset => offset < -20.0) or parts.all(offset => offset > 20.0)
+    }
+
+    tab.press("l")
+    wait(1200ms)
   }
 }

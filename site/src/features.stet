@@ -10,7 +10,10 @@ pub view Eye(x: Int, y: Int, size: Int) {
       <circle class="white" r="28"/>
       <circle class="pupil" cy="2" r="16"/>
       <circle class="white" cx="-6" cy="-5" r="5"/>
-      <path class="swirl" d="M 0 0 a 4 4 0 0 1 8 0 a 8 8 0 0 1 -16 0 a 12 12 0 0 1 24 0 a 17 17 0 0 1 -34 0"/>
+      <path
+        class="swirl"
+        d="M 0 0 a 4 4 0 0 1 8 0 a 8 8 0 0 1 -16 0 a 12 12 0 0 1 24 0 a 17 17 0 0 1 -34 0"
+      />
     </g>
   </g>
 }

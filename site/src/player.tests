@@ -52,13 +52,15 @@ pub fn rhythm(tab: BrowserTab) -> Text { tab.texts(css(".trace .made")).join("")
 
 // The shape over each letter of the trace: "flat", "snap", or how many beads tall its spike is.
 pub fn spikes(tab: BrowserTab) -> Text {
-  List.filled_by(tab.count(css(".made")), at => {
-    path = tab.attribute(css(".made:nth-child({at + 1}) path"), "d") else panic("no shape")
-    if path == "M 0 32 H 60" { return "flat" }
-    if path.contains("V") { return "snap" }
-    peak = path.cut_text("L 29 ").1?.cut(' ').0.to_int() else panic("can't read {path}")
-    "{F64(30 - peak) / 5.0}".replace(".0", "")
-  }).join(" ")
+  List
+    .filled_by(tab.count(css(".made")), at => {
+      path = tab.attribute(css(".made:nth-child({at + 1}) path"), "d") else panic("no shape")
+      if path == "M 0 32 H 60" { return "flat" }
+      if path.contains("V") { return "snap" }
+      peak = path.cut_text("L 29 ").1?.cut(' ').0.to_int() else panic("can't read {path}")
+      "{F64(30 - peak) / 5.0}".replace(".0", "")
+    })
+    .join(" ")
 }
 
 pub fn shows_round(tab: BrowserTab, round: Int) -> Bool {
