@@ -126,6 +126,8 @@ that never runs, and the code is proved to do just what it says.
   in order, and changing color only at a gill or an organ. `watcher.tests` follows them from frame
   to frame, going only by where they're drawn. It watches the layout of every creature, and the page
   itself for three rounds of two of them.
+- That red beads are painted red, and blue ones blue. The fill is set on each bead, and not in a
+  style sheet.
 - That a squeeze that moves nothing isn't a move but keeps its beat, and when a win is recorded.
 - That before round 2 the same moves give the same sequence at any speed, and that round 2 waits
   until they've all been shown.

@@ -6,6 +6,7 @@ import ./help
 import ./layout { Track }
 import ./organs
 import ./session
+import ./tube { Color }
 
 live mood = if session.is_faint {
   Mood.faint
@@ -77,10 +78,17 @@ view Valve(track: Track, rank: Int?, is_open: Bool) {
   }
 }
 
+// This is set on each bead, where it outranks the style sheets and a test can read it.
+table paint(color: Color) -> Literal {
+  :red  => "url(#red-bead)"
+  :blue => "url(#blue-bead)"
+}
+
 view Beads() {
   for spot in layout.spots(session.anatomy, session.pose) {
     <circle
       class="bead {spot.color.name}"
+      style.fill={paint(spot.color)}
       transform="translate({spot.point.svg()})"
       r={layout.bead_radius}
     />

@@ -1,3 +1,4 @@
+import codec
 import test_tabs { BrowserTab, css, wait }
 import ./anatomy { Anatomy }
 import ./creatures { Creature }
@@ -25,6 +26,31 @@ fn expect_at_rest(drawn: [Spot], anatomy: Anatomy, heart: Heart) {
   resting = layout.spots(anatomy, Pose { before: heart, after: heart })
   expect drawn.map(spot => (spot.point.svg(), spot.color))
     == resting.map(spot => (spot.point.svg(), spot.color))
+}
+
+// The color that a bead looks, going by the gradient that it's filled with and not by its class.
+fn painted_color(tab: BrowserTab, id: Int) -> Color {
+  style = tab.attribute(css(".stage > .bead:nth-of-type({id + 1})"), "style") else ""
+  gradient = style.cut('#').1?.replace("\"", "").cut(')').0 else panic("can't read {style}")
+  shades = List.filled_by(tab.count(css("#{gradient} stop")), at => {
+    hex = tab.attribute(css("#{gradient} stop:nth-child({at + 1})"), "stop-color") else ""
+    some([red, _, blue]) = codec.from_hex(hex.replace("#", "")) else panic("can't read {hex}")
+    if red > blue { Color.red } else { Color.blue }
+  })
+
+  expect shades.all(shade => shade == shades[0])
+  shades[0]
+}
+
+test "beads are painted red once they've passed the gills, and blue once they've fed an organ" {
+  (letters, chamber, color) = each(("A", 1, Color.red), ("AB", 0, Color.blue))
+  plan = Creature.mudpip.anatomy().chambers[chamber]
+  tab = open_creature("Common Mudpip")
+  squeeze(tab, letters)
+  beads = drawn_beads(tab)
+  inside = beads.filter(spot => spot.point.distance_to(plan.center) < layout.full_radius(plan))
+  expect inside.map(spot => painted_color(tab, spot.id)) == [color, color, color, color]
+  for spot in beads { expect painted_color(tab, spot.id) == spot.color }
 }
 
 test "each valve points at its tube's first bead, and each cuff and latch is where it acts" {

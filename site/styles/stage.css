@@ -18,8 +18,6 @@
 :is(.hinted, .inviting) .beacon { display: inline; animation: beckon 1.3s ease-out infinite }
 
 .bead { pointer-events: none }
-.bead.red { fill: url(#red-bead) }
-.bead.blue { fill: url(#blue-bead) }
 
 .flap { stroke: var(--ink); stroke-width: 3.5 }
 .flap { transition: rotate 0.09s }
