@@ -82,7 +82,7 @@ pub const jelly = Anatomy {
     ChamberPlan { center: at(450.0, 200.0), capacity: 5, blood: "rrrr", badge_angle: 222.0 },
     ChamberPlan { center: at(170.0, 440.0), capacity: 6, blood: "bbbb", badge_angle: 346.0 },
     ChamberPlan { center: at(450.0, 480.0), capacity: 6, blood: "bbbbb", badge_angle: 238.0 },
-    ChamberPlan { center: at(730.0, 440.0), capacity: 5, blood: "b", badge_angle: 188.0 },
+    ChamberPlan { center: at(730.0, 440.0), capacity: 5, blood: "b", badge_angle: 310.0 },
   ],
   tubes: [
     TubePlan {
@@ -198,7 +198,7 @@ pub const whale = Anatomy {
   chambers: [
     ChamberPlan { center: at(230.0, 290.0), capacity: 5, blood: "bbb", badge_angle: 37.0 },
     ChamberPlan { center: at(510.0, 220.0), capacity: 3, blood: "rrr", badge_angle: 235.0 },
-    ChamberPlan { center: at(700.0, 420.0), capacity: 6, blood: "", badge_angle: 208.0 },
+    ChamberPlan { center: at(700.0, 420.0), capacity: 6, blood: "", badge_angle: 300.0 },
     ChamberPlan { center: at(410.0, 490.0), capacity: 3, blood: "bbb", badge_angle: 42.0 },
   ],
   tubes: [
