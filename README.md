@@ -14,14 +14,15 @@ It's written in Stet, whose pages are experimental. It has only been tried in Ch
 
 Press a chamber, or type its letter, to squeeze it. Point at one to see where its beads would go.
 Press a brass latch, or type L, to snap it. Z undoes, R restarts, H gives a hint, and S stops or
-starts the rhythm. A key that's held down acts once, apart from Z. Each creature has three hearts to
-win, which the browser keeps.
+starts the rhythm. Left, Right, Home and End move the trace's cursor, Backspace deletes the move
+before it, and W shows why a rhythm isn't steady. Each of these has a button. A key that's held down
+acts once, apart from Z. Each creature has three hearts to win, which the browser keeps.
 
 - **Fed:** feed every organ.
 - **Brief:** do it in par, which is the fewest moves possible.
 - **Steady:** find a sequence that feeds every organ in full on every round, for ever. This usually
-  takes more moves than par, so go straight on after the win, or stop the rhythm and add some. Hints
-  don't help with it.
+  takes more moves than par, so go straight on after the win, or stop the rhythm and add some. Show
+  why and Hint help with it.
 
 ## Rules
 
@@ -45,18 +46,59 @@ Where the brief is silent:
 - Each spike of the trace is as tall as the beads that its move pushes in the round that's being
   shown. A squeeze that moves none is a flat line over its letter.
 - An organ glows only while its meter is full. When a round ends with an organ short, the creature
-  loses its grin and looks faint, until a round ends with every organ fed or the rhythm is stopped.
+  loses its grin and looks faint, until a round ends with every organ fed. It's never faint in
+  round 1.
 - From the win, or a press of Beat, until round 2 begins, pressing a chamber or the latch is an
   ordinary move, and hearts that are won on the way are kept. Round 2 begins by itself once every
-  move has been shown, and beats the whole sequence. From then on, a press only stops the rhythm,
-  and goes back to the end of the sequence.
-- When the sequence is empty, Undo brings back the last one that Restart dropped, with its rhythm
-  stopped. It comes back once, and never for a held Z's repeats. The offer ends with a visit to
-  another creature, a reload, or another tab's change to this creature's sequence.
-- Restarting an empty sequence does nothing. Neither Restart nor Undo ever costs a heart.
+  move has been shown, and beats the whole sequence. From then on, a press or Delete only stops the
+  rhythm, and goes back to the end of the sequence.
 - The browser keeps each creature's sequence until it's restarted, and two tabs on one creature show
   the same game. A reload opens the first creature that has never been fed.
 - Saved hearts or sequences that can't be read are treated as none.
+
+The cursor:
+
+- It's normally at the end of round 1, and the trace names its place. Beads, latch, meters, glows,
+  face and spikes are those of that place, and so is the forecast in round 1. Moving it never
+  changes the sequence or the hearts.
+- Back and Forward step one beat, Home and End go to round 1's start and end, and pressing a spike
+  goes to just after that move, in the round that's shown. Each pauses a beating rhythm. Forward
+  plays its beat, and the others jump.
+- If the sequence feeds the creature, Forward goes from a round's last move to the next round's
+  first, without limit, and Back retraces it. Beat starts from round 1's end, and Stop goes there.
+- While a later round beats, the cursor is after the last beat that ended, and a step counts from
+  there. During the round's first beat it reads "Round 2, at the start", which counts as the end of
+  round 1.
+- Show why is offered when a sequence feeds but isn't steady. It takes the first short round and the
+  first organ that the verdict names, and goes just after the first move that raises that organ's
+  meter less than it did a round earlier. A meter stops at what its organ needs.
+
+Editing:
+
+- In round 1, a move goes in at the cursor, which steps past it, and Delete removes the move before
+  the cursor. Later moves stay. One that now moves nothing is a flat beat, and counts toward par.
+- Paused in a later round, a move or Delete only takes the cursor to the same place in round 1.
+- The verdict, or the list of organs that are still hungry, is the whole sequence's. Whenever the
+  sequence changes, by Undo too, it's saved and wins the hearts that it earns.
+- The rhythm starts by itself only when a move that's added at the end turns a hungry creature fed.
+  Delete and Undo stop it.
+- Undo takes back the last insertion or deletion, and puts the cursor back as it was. A Restart that
+  drops moves, a visit, a reload or another tab's change to this sequence forgets those edits, and
+  puts the cursor at the end. With no edit left, Undo takes off the last move.
+- With no move left either, Undo brings back the last sequence that Restart dropped, with its rhythm
+  stopped. It comes back once, and never for a held Z's repeats. The offer ends with a visit to
+  another creature, a reload, or another tab's change to this creature's sequence.
+- Restarting an empty sequence does nothing. No edit, Restart or Undo ever costs a heart.
+
+Hints:
+
+- Hint stops the rhythm and goes to round 1's end. It's disabled once the rhythm is steady.
+- For a hungry creature, it gives the first move of a shortest way to feed it.
+- For a sequence that feeds but isn't steady, it gives the first of the fewest moves that would
+  steady it if added there, and their number. It looks up to eight moves ahead, and never uses a
+  squeeze that would be refused. Ties go to the earliest letter, with L last.
+- That search takes a moment. Changing the sequence, moving the cursor or pressing Beat calls it
+  off, and takes away a hint that's showing.
 
 ## What's proved
 
