@@ -5,6 +5,9 @@ import ./moves { Move }
 // Just after the first `done` moves of a round. Rounds are counted from 1.
 pub data Place { round: Int, done: Size }
 
+// The place is just after the first move of a later round.
+pub fn Place.opens_round(self) -> Bool { @round > 1 and @done == 1 }
+
 pub type Cursor {
   pub readonly start: Heart,
   pub readonly rhythm: List<Move>,
@@ -70,7 +73,7 @@ pub fn Cursor.next(self) -> Place? {
 
 // Where Back leads, if anywhere.
 pub fn Cursor.previous(self) -> Place? {
-  if @place.round > 1 and @place.done == 1 {
+  if @place.opens_round() {
     return Place { round: @place.round - 1, done: @rhythm.size }
   }
 
@@ -83,7 +86,7 @@ pub fn Cursor.forward(edit self) {
   claim @place == ((old self).next() else old @place)
 
   place = @next() else return
-  if place.round > @place.round {
+  if place.opens_round() {
     @follows_lapse = not @heart.is_fed()
     @heart.digest()
     @opening = @heart

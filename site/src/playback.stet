@@ -1,4 +1,5 @@
 // The drawing runs a little behind the game. A move is made at once, and then shown as a beat.
+import ./cursor { Place }
 import ./heart { Heart }
 import ./moves { Move }
 import ./rules { Model }
@@ -7,10 +8,10 @@ import ./rules { Model }
 const flow_share = 0.8
 
 // `hearts` has the heart before the move and then after each bead, and `routes` has the tube that
-// each of those beads takes. `number` is the move's place in the player's sequence.
+// each of those beads takes. `place` is where in the rhythm the beat ends.
 pub type Beat {
   move: Move,
-  pub readonly number: Int,
+  pub readonly place: Place,
   hearts: List<Heart>,
   pub readonly routes: List<Size>,
 }
@@ -26,17 +27,20 @@ spec fn is_step(before: Heart, after: Heart, chamber: Int, route: Int) -> Bool {
 }
 
 // The beat takes up from this heart, and ends where the rules say that its move does. A snap moves
-// no bead, so it's shown at once.
-spec fn Beat.follows(self, before: Model) -> Bool {
+// no bead, so it's shown at once. A later round begins with every organ hungry.
+spec fn Beat.follows(self, last: Model) -> Bool {
+  before = if @place.round > 1 and @place.done == 1 { last.digested() } else { last }
   @outcome().model() == before.played(@move) and (@move is :snap(_) or @hearts[0].model() == before)
 }
 
-pub fn Beat.new(take before: Heart, move: Move, number: Int) -> Beat {
-  spec first = (old before).model()
-  claim result.follows(first) and result.move == move and result.number == number
+pub fn Beat.new(take before: Heart, move: Move, place: Place) -> Beat {
+  claim result.follows((old before).model()) and result.move == move and result.place == place
   claim terminates
 
-  var heart = before, hearts: List<Heart> = [copy before], routes = List<Size>()
+  var heart = before
+  if place.opens_round() { heart.digest() }
+  spec first = heart.model()
+  var hearts: List<Heart> = [copy heart], routes = List<Size>()
   match move {
     :squeeze(chamber) => while heart.pump(chamber) is some(tube) {
       invariant hearts.size == routes.size + 1 and hearts[routes.size] == heart
@@ -53,7 +57,7 @@ pub fn Beat.new(take before: Heart, move: Move, number: Int) -> Beat {
     }
   }
 
-  Beat { move, number, hearts, routes }
+  Beat { move, place, hearts, routes }
 }
 
 fn Beat.outcome(self) -> read Heart {
@@ -103,17 +107,19 @@ pub fn Playback.destination(self) -> read Heart {
 
 pub fn Playback.is_idle(self) -> Bool { @beats.is_empty() }
 
-pub fn Playback.add(edit self, move: Move, number: Int) {
-  claim @destination().model() == (old self).destination().model().played(move)
+pub fn Playback.add(edit self, move: Move, place: Place) {
+  spec last = (old self).destination().model()
+  claim @destination().model()
+    == (if place.round > 1 and place.done == 1 { last.digested() } else { last }).played(move)
   claim @beats.last() is some(beat)
     and beat.move == move
-    and beat.number == number
+    and beat.place == place
     and @beats == old @beats + [beat]
 
   // What's on the screen already isn't disturbed.
   claim @settled == old @settled and identical(@progress, old @progress)
 
-  @beats.push(Beat(@destination(), move, number))
+  @beats.push(Beat(@destination(), move, place))
 }
 
 // Moves on by a share of a beat. It goes faster while beats are waiting, to keep up with the

@@ -2,6 +2,7 @@
 import storage
 import ./advice { Flow, Hint }
 import ./creatures { Creature }
+import ./cursor { Cursor, Place }
 import ./history { History }
 import ./logbook { Logbook }
 import ./moves { Move }
@@ -26,18 +27,21 @@ live saved_sequence = @saved_notebook.value.recall(@creature, @start)
 var history = History(@saved_sequence)
 pub live sequence = @history.sequence
 pub live can_undo = @history.can_undo()
-pub live heart = moves.after(@start, @sequence)
-pub var playback = Playback(@heart)
 
-// A rhythm starts beating at the move that feeds the creature. The player's own moves are round 1.
+// The cursor is where the drawing is heading. The player's own moves are round 1.
+pub var cursor = Cursor(@start, @sequence, @sequence.size)
+pub live round = @cursor.place.round
+pub var playback = Playback(@cursor.heart)
+
+// The heart that the whole sequence leaves, wherever the cursor is.
+pub live heart = @cursor.outcome
+
+// A rhythm starts beating at the move that feeds the creature.
 pub var is_beating = false
-pub var round = 1
 
-// The heart as it was when that round began.
-var round_start = @start
-
-// The last round to end left an organ short.
-pub var is_faint = false
+// The last round to end left an organ short. The face changes on the very frame that its last beat
+// ends.
+pub live is_faint = if @playback.is_idle() { @cursor.is_faint() } else { @cursor.follows_lapse }
 
 // The chamber that was last squeezed, if nothing came of it.
 pub var refused: Size? = none
@@ -53,6 +57,7 @@ pub live is_awake = @heart.is_fed() and (@round > 1 or @pose.heart().is_fed())
 
 pub live lapse = moves.first_lapse(@start, @sequence)
 
+live round_start = @cursor.opening
 pub live strengths = moves.strengths(@round_start, @sequence)
 
 pub live forecast = if @considered is some(chamber) and @playback.is_idle() and not @is_beating {
@@ -61,17 +66,16 @@ pub live forecast = if @considered is some(chamber) and @playback.is_idle() and 
   List<Flow>()
 }
 
-// The drawing is always on its way to the heart that the game has, and in a later round, to the one
-// that `lapse` was judged by.
-tested claim if @round == 1 { @playback.destination() == @heart }
+// The cursor is in the game's own sequence, and the drawing is always on its way there.
+tested claim @cursor.start == @start and @cursor.rhythm == @sequence
 
-tested claim if @round > 1 and @playback.beats.last() is some(beat) {
-  opening = moves.start_of_round(@start, @sequence, @round)
-  @playback.destination() == moves.after(opening, @sequence[..beat.number + 1])
+tested claim @playback.destination()
+  == moves.after(moves.start_of_round(@start, @sequence, @round), @sequence[..@cursor.place.done])
+
+// The trace gives each move of its round the beads that the drawing pumps for it.
+tested claim every beat in @playback.beats {
+  beat.place.round < @round or @strengths[beat.place.done - 1] == beat.routes.size
 }
-
-// The trace gives each move the beads that the drawing pumps for it.
-tested claim every beat in @playback.beats { @strengths[beat.number] == beat.routes.size }
 
 // While a beat is being shown, the creature is faint just when the round before fell short.
 tested claim if @round == 1 { not @is_faint }
@@ -138,13 +142,11 @@ pub fn undo(is_repeat: Bool = false) {
 
 // Drops whatever is being shown, and draws the heart as the sequence leaves it.
 fn settle() {
-  @playback = Playback(@heart)
+  @cursor = Cursor(@start, @sequence, @sequence.size)
+  @playback = Playback(@cursor.heart)
   @refused = none
   @hint = none
   @is_beating = false
-  @round = 1
-  @round_start = @start
-  @is_faint = false
 }
 
 pub fn toggle_rhythm() {
@@ -173,8 +175,9 @@ pub fn play(move: Move) {
   was_fed = @heart.is_fed()
   @refused = none
   @hint = none
-  @playback.add(move, @sequence.size)
   @history.add(move)
+  @cursor = Cursor(@start, @sequence, @sequence.size)
+  @playback.add(move, @cursor.place)
   save_sequence()
   if not @heart.is_fed() { return }
   record_success()
@@ -193,20 +196,19 @@ task repeat_sequence {
   await finish_beats()
   loop {
     await sleep(rest_between_rounds)
-    @round_start = @playback.settled
-    @round_start.digest()
-    @playback = Playback(@round_start)
     @refused = none
-    @round += 1
-    for number in 0..@sequence.size {
+    for _ in 0..@sequence.size {
       await finish_beats()
-      @playback.add(@sequence[number], number)
+      play_next_beat()
     }
 
-    // The face changes on the very frame that the last beat ends.
     await until @playback.is_idle()
-    @is_faint = not @playback.settled.is_fed()
   }
+}
+
+fn play_next_beat() {
+  @cursor.forward()
+  @playback.add(@sequence[@cursor.place.done - 1], @cursor.place)
 }
 
 fn finish_beats() {

@@ -8,7 +8,7 @@ const flat_line = "M 0 32 H 60"
 pub view Trace() {
   live count = session.sequence.size
   live par = session.creature.par
-  live sounding = session.playback.beats.first()?.number
+  live sounding = session.playback.beats.first()?.place.done
 
   <section class="trace" aria-label="Your rhythm">
     <p class="count">
@@ -19,7 +19,7 @@ pub view Trace() {
     </p>
     <ol>
       for number, move in session.sequence key number {
-        <li class="made" class.extra={number >= @par} class.sounding={@sounding == number}>
+        <li class="made" class.extra={number >= @par} class.sounding={@sounding == number + 1}>
           <Wave path={spike(move, session.strengths[number])}/>
           {words.symbol(move)}
         </li>
