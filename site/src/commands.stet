@@ -4,13 +4,14 @@ import ./moves { Move }
 import ./session
 import ./words
 
-pub type Order = play(Move) | undo | restart | hint | toggle_rhythm
+pub type Order = play(Move) | delete | undo | restart | hint | toggle_rhythm
 
 const chamber_keys: List<shortcuts.Keys> = ["a", "b", "c", "d", "e"]
 
 var listener = shortcuts.Listener()
 
 pub live commands = moves.choices(session.start).map(move => command_for(move)) + [
+  Command { id: Order.delete, label: "Delete", keys: "backspace" },
   Command { id: Order.undo, label: "Undo", keys: "z" },
   Command { id: Order.restart, label: "Restart", keys: "r" },
   Command { id: Order.hint, label: "Hint", keys: "h" },
@@ -35,6 +36,7 @@ pub fn press(event: KeyEvent) {
   if event.repeat and order != :undo { return }
   match order {
     :play(move) => session.play(move)
+    :delete => session.delete()
     :undo => session.undo(is_repeat: event.repeat)
     :restart => session.restart()
     :hint => session.ask_for_hint()

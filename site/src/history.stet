@@ -1,57 +1,131 @@
-// The player's sequence, and what Undo and Restart do to it.
+// The player's sequence, and what edits, Undo and Restart do to it.
 import ./moves { Move }
+
+// `at` is the number of moves before the one that went in or came out.
+type Edit = inserted(at: Size) | deleted(at: Size, move: Move)
 
 pub type History {
   pub readonly sequence: List<Move>,
+  // The edits that Undo can take back, with the latest last.
+  edits: List<Edit> = [],
   // The last sequence that Restart dropped, for as long as Undo offers to bring it back.
   dropped: List<Move> = [],
 }
 
 pub fn History.new(take sequence: List<Move>) -> History {
-  claim result.sequence == old sequence and result.dropped.is_empty()
+  claim result.sequence == old sequence and result.edits.is_empty() and result.dropped.is_empty()
 
   History { sequence }
 }
 
-pub fn History.add(edit self, move: Move) {
-  claim @sequence == old @sequence + [move] and @dropped == old @dropped
+// A cursor is the number of moves that come before it.
+pub fn History.insert(edit self, cursor: Size, move: Move) {
+  require cursor <= @sequence.size
+  claim @sequence == (old @sequence)[..cursor] + [move] + (old @sequence)[cursor..]
+  claim @edits == old @edits + [:inserted(cursor)] and @dropped == old @dropped
 
-  @sequence.push(move)
+  @sequence.insert(cursor, move)
+  @edits.push(:inserted(cursor))
+}
+
+// Removes the move before the cursor.
+pub fn History.delete(edit self, cursor: Size) {
+  require 1 <= cursor <= @sequence.size
+  claim @sequence == (old @sequence)[..cursor - 1] + (old @sequence)[cursor..]
+  claim @edits == old @edits + [:deleted(cursor - 1, (old @sequence)[cursor - 1])]
+  claim @dropped == old @dropped
+
+  @edits.push(:deleted(cursor - 1, @sequence.remove(cursor - 1)))
 }
 
 pub fn History.restart(edit self) {
   claim if (old @sequence).is_empty() {
     self == old self
   } else {
-    @sequence.is_empty() and @dropped == old @sequence
+    @sequence.is_empty() and @edits.is_empty() and @dropped == old @sequence
   }
 
-  if not @sequence.is_empty() { @dropped = replace(edit @sequence, []) }
+  if @sequence.is_empty() { return }
+  @dropped = replace(edit @sequence, [])
+  @edits.clear()
 }
 
-pub fn History.can_undo(self) -> Bool { not (@sequence.is_empty() and @dropped.is_empty()) }
+pub fn History.can_undo(self) -> Bool {
+  not (@sequence.is_empty() and @edits.is_empty() and @dropped.is_empty())
+}
 
-// `is_repeat` is true for a key that's being held down.
-pub fn History.undo(edit self, is_repeat: Bool) {
-  claim if (old @sequence).last() is some(last) {
-    @sequence + [last] == old @sequence and @dropped == old @dropped
-  } else if is_repeat {
-    self == old self
-  } else {
-    @sequence == old @dropped and @dropped.is_empty()
+// Returns where the cursor goes. `is_repeat` is true for a key that's being held down.
+pub fn History.undo(edit self, is_repeat: Bool) -> Size {
+  // The lemmas below say what it does while there's an edit left.
+  claim if (old @edits).is_empty() {
+    result == @sequence.size
+      and @edits.is_empty()
+      and if (old @sequence).last() is some(last) {
+        @sequence + [last] == old @sequence and @dropped == old @dropped
+      } else if is_repeat {
+        self == old self
+      } else {
+        @sequence == old @dropped and @dropped.is_empty()
+      }
   }
 
-  if @sequence.pop() is none and not is_repeat { @sequence = replace(edit @dropped, []) }
+  match @edits.pop() {
+    some(:inserted(at)) => {
+      _ = @sequence.remove(at)
+      at
+    }
+    some(:deleted(at, move)) => {
+      @sequence.insert(at, move)
+      at + 1
+    }
+    none => {
+      if @sequence.pop() is none and not is_repeat { @sequence = replace(edit @dropped, []) }
+      @sequence.size
+    }
+  }
 }
 
-spec fn History.restarted_and_undone(self) -> History {
+spec fn History.undone(self, is_repeat: Bool) -> (History, Size) {
+  var history = self
+  cursor = history.undo(is_repeat)
+  (history, cursor)
+}
+
+spec fn History.inserted(self, cursor: Size, move: Move) -> History {
+  require cursor <= @sequence.size
+
+  var history = self
+  history.insert(cursor, move)
+  history
+}
+
+spec fn History.deleted(self, cursor: Size) -> History {
+  require 1 <= cursor <= @sequence.size
+
+  var history = self
+  history.delete(cursor)
+  history
+}
+
+spec fn History.restarted(self) -> History {
   var history = self
   history.restart()
-  history.undo(false)
   history
+}
+
+// Undo gives back the cursor and the whole history, so the edit before can be taken back in turn.
+pub proof fn undo_takes_back_insertion(history: History, cursor: Size, move: Move, is_held: Bool) {
+  require cursor <= history.sequence.size
+  claim history.inserted(cursor, move).undone(is_held) == (history, cursor)
+}
+
+pub proof fn undo_takes_back_deletion(history: History, cursor: Size, is_held: Bool) {
+  require 1 <= cursor <= history.sequence.size
+  claim history.deleted(cursor).undone(is_held) == (history, cursor)
 }
 
 // A slip onto Restart costs nothing.
 pub proof fn undo_takes_back_restart(history: History) {
-  claim history.sequence.is_empty() or history.restarted_and_undone().sequence == history.sequence
+  claim history.sequence.is_empty()
+    or history.restarted().undone(false).0.sequence == history.sequence
 }

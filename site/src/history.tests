@@ -82,3 +82,41 @@ test "the offer outlasts another tab that only watches, or plays another creatur
   type_keys(second, "Z")
   expect rhythm(first) == "CDABAD" and rhythm(second) == "DC"
 }
+
+test "Undo takes back deletions before it brings back a restarted sequence" {
+  tab = open_creature("Parlor Jelly")
+  type_keys(tab, "CDABAD" + "RDC--")
+  expect rhythm(tab) == ""
+
+  // With nothing to drop, Restart doesn't forget the edits.
+  type_keys(tab, "R")
+  for sequence in ["D", "DC", "D", "", "CDABAD", "CDABA"] {
+    tab.click("Undo")
+    expect rhythm(tab) == sequence
+  }
+}
+
+test "a Restart, a visit, a reload or another tab's moves forget the edits" {
+  tab = open_creature("Parlor Jelly")
+  type_keys(tab, "CDAB-")
+  match each([none] + Interruption.all.map(it => some(it))) {
+    none => type_keys(tab, "RZ")
+    some(:visit) => tab.click("Latchback Crab")
+    some(:reload) => tab.reload()
+    some(:other_tab) => type_keys(open_creature("Parlor Jelly"), "BZ")
+  }
+
+  tab.click("Parlor Jelly")
+  expect rhythm(tab) == "CDA"
+  type_keys(tab, "Z")
+  expect rhythm(tab) == "CD"
+}
+
+test "a sequence that Undo leaves wins the hearts that it earns" {
+  tab = open_creature("Common Mudpip")
+  moves = `[{"squeeze":0},{"squeeze":1},{"squeeze":0},{"squeeze":1},{"squeeze":0}]`
+  tab.store(:local, "notebook", `{"sequences":{"mudpip":` + moves + "}}")
+  expect rhythm(tab) == "ABABA" and awards(tab) == []
+  type_keys(tab, "Z")
+  expect awards(tab) == ["Fed", "Brief", "Steady"] and tab.is_visible("Beat")
+}

@@ -22,9 +22,19 @@ pub fn squeeze(tab: BrowserTab, letters: Str) {
   }
 }
 
-// Types these letters with no pause between them.
+// Types these letters with no pause between them. < and > are Left and Right, ^ and $ are Home and
+// End, and - is Backspace.
 pub fn type_keys(tab: BrowserTab, letters: Str) {
-  for letter in letters.lower_ascii().chars { tab.press("{letter}") }
+  for letter in letters.lower_ascii().chars {
+    tab.press(match letter {
+      '<' => "left"
+      '>' => "right"
+      '^' => "home"
+      '$' => "end"
+      '-' => "backspace"
+      else => "{letter}"
+    })
+  }
 }
 
 // Keeps a key down while the keyboard repeats it, ten times a second.

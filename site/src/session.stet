@@ -116,77 +116,99 @@ task follow_other_tab {
   if @sequence != @saved_sequence { load_sequence() }
 }
 
-// This also ends Undo's offer of a sequence that Restart dropped.
+// This also forgets the edits, and ends Undo's offer of a sequence that Restart dropped.
 fn load_sequence() {
   @history = History(@saved_sequence)
+  @cursor = Cursor(@start, @sequence, @sequence.size)
   settle()
 }
 
-fn save_sequence() {
+// Follows any change that the player makes. The cursor goes after the first `done` moves.
+fn keep_sequence(done: Size) {
+  @cursor = Cursor(@start, @sequence, done)
   (played, made) = (@creature, @sequence)
   @saved_notebook.change(it => it.keep(played, made))
+  if not @heart.is_fed() { return }
+  (move_count, is_steady) = (@sequence.size, @lapse is none)
+  @saved_logbook.change(it => it.record(played, move_count, is_steady))
 }
 
 pub fn restart() {
   if @sequence.is_empty() { return }
   @history.restart()
-  save_sequence()
+  keep_sequence(0)
   settle()
 }
 
 pub fn undo(is_repeat: Bool = false) {
-  @history.undo(is_repeat)
-  save_sequence()
+  keep_sequence(@history.undo(is_repeat))
   settle()
 }
 
-// Drops whatever is being shown, and draws the heart as the sequence leaves it.
-fn settle() {
-  @cursor = Cursor(@start, @sequence, @sequence.size)
-  @playback = Playback(@cursor.heart)
+// Takes away whatever was said of the place that the cursor is leaving.
+fn clear_remarks() {
   @refused = none
   @hint = none
-  @is_beating = false
 }
+
+// Drops whatever is being shown, and draws the heart at the cursor.
+fn settle() {
+  @playback = Playback(@cursor.heart)
+  @is_beating = false
+  clear_remarks()
+}
+
+fn jump_to(place: Place) {
+  @cursor.go_to(place)
+  settle()
+}
+
+pub fn go_to_end() { jump_to(Place { round: 1, done: @sequence.size }) }
 
 pub fn toggle_rhythm() {
   if @is_beating {
-    settle()
+    go_to_end()
   } else if @heart.is_fed() {
     @refused = none
     @is_beating = true
   }
 }
 
-// A squeeze that would move nothing isn't counted. The move that feeds the creature starts its
-// rhythm.
+// Only round 1 can be edited. In a later one, a move or Delete only leads back there.
+fn leave_later_round() {
+  if @is_beating { go_to_end() } else { jump_to(Place { ..@cursor.place, round: 1 }) }
+}
+
+// A squeeze that would move nothing isn't counted. The rhythm starts at a move on the end that
+// feeds the creature.
 pub fn play(move: Move) {
-  // Round 1 is still the player's own. After that, a press only stops the rhythm.
   if @round > 1 {
-    settle()
+    leave_later_round()
     return
   }
 
-  if move is :squeeze(chamber) and moves.after(@heart, [move]) == @heart {
+  if move is :squeeze(chamber) and moves.after(@cursor.heart, [move]) == @cursor.heart {
     @refused = chamber
     return
   }
 
-  was_fed = @heart.is_fed()
-  @refused = none
-  @hint = none
-  @history.add(move)
-  @cursor = Cursor(@start, @sequence, @sequence.size)
+  (done, was_fed) = (@cursor.place.done, @heart.is_fed())
+  clear_remarks()
+  @history.insert(done, move)
+  keep_sequence(done + 1)
   @playback.add(move, @cursor.place)
-  save_sequence()
-  if not @heart.is_fed() { return }
-  record_success()
-  if not was_fed { @is_beating = true }
+  if @cursor.is_at_end() and @heart.is_fed() and not was_fed { @is_beating = true }
 }
 
-fn record_success() {
-  (fed, move_count, is_steady) = (@creature, @sequence.size, @lapse is none)
-  @saved_logbook.change(it => it.record(fed, move_count, is_steady))
+pub fn delete() {
+  done = @cursor.place.done
+  if @round > 1 {
+    leave_later_round()
+  } else if done > 0 {
+    @history.delete(done)
+    keep_sequence(done - 1)
+    settle()
+  }
 }
 
 task repeat_sequence {
