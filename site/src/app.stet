@@ -13,15 +13,15 @@ import ./words
 // The one line under the drawing says whatever is most pressing.
 fn message() -> Text {
   (move_count, par) = (session.sequence.size, session.creature.par)
-  if session.refused is some(chamber) { return words.obstacle(session.heart, chamber) }
+  if session.refused is some(chamber) { return words.obstacle(session.cursor.heart, chamber) }
   if session.hint is some(hint) { return words.hint(hint, par - move_count) }
   if not session.forecast.is_empty() { return words.forecast(session.forecast) }
-  if session.is_awake {
+  if session.reported.is_fed() {
     return words.verdict(session.anatomy, move_count, par, session.lapse)
   }
 
   if move_count == 0 { return "Press a chamber to squeeze it." }
-  words.hunger(session.anatomy, session.pose.heart())
+  words.hunger(session.anatomy, session.reported)
 }
 
 view Page() {
@@ -62,7 +62,7 @@ view Page() {
         <panel.Appetites/>
         <panel.Tools/>
         <panel.Awards/>
-        if session.is_awake { <panel.Encore/> }
+        if session.reported.is_fed() { <panel.Encore/> }
       </aside>
     </main>
     if @shows_help { <Help on.close={@shows_help = false}/> }

@@ -4,7 +4,7 @@ import ./moves { Move }
 import ./session
 import ./words
 
-pub type Order = play(Move) | delete | undo | restart | hint | toggle_rhythm
+pub type Order = play(Move) | delete | undo | restart | hint | toggle_rhythm | back | forward | home | end
 
 const chamber_keys: List<shortcuts.Keys> = ["a", "b", "c", "d", "e"]
 
@@ -16,6 +16,10 @@ pub live commands = moves.choices(session.start).map(move => command_for(move)) 
   Command { id: Order.restart, label: "Restart", keys: "r" },
   Command { id: Order.hint, label: "Hint", keys: "h" },
   Command { id: Order.toggle_rhythm, label: "Stop or beat the rhythm", keys: "s" },
+  Command { id: Order.back, label: "Back a beat", keys: "left" },
+  Command { id: Order.forward, label: "Forward a beat", keys: "right" },
+  Command { id: Order.home, label: "Start of round 1", keys: "home" },
+  Command { id: Order.end, label: "End of round 1", keys: "end" },
 ]
 
 fn command_for(move: Move) -> Command<Order> {
@@ -41,5 +45,9 @@ pub fn press(event: KeyEvent) {
     :restart => session.restart()
     :hint => session.ask_for_hint()
     :toggle_rhythm => session.toggle_rhythm()
+    :back => session.step_back()
+    :forward => session.step_forward()
+    :home => session.go_to_start()
+    :end => session.go_to_end()
   }
 }

@@ -60,7 +60,7 @@ pub view Awards() {
   </ul>
 }
 
-// What can be done once the creature is awake.
+// What can be done once the sequence feeds the creature.
 pub view Encore() {
   <div class="tools encore">
     <button on.click={session.toggle_rhythm()}>

@@ -60,6 +60,8 @@ pub fn caption(tab: BrowserTab) -> Text { tab.texts(css(".caption")).join("") }
 
 pub fn rhythm(tab: BrowserTab) -> Text { tab.texts(css(".trace .made")).join("") }
 
+pub fn place(tab: BrowserTab) -> Text { tab.texts(css(".place")).join("") }
+
 // The shape over each letter of the trace: "flat", "snap", or how many beads tall its spike is.
 pub fn spikes(tab: BrowserTab) -> Text {
   List

@@ -39,6 +39,16 @@ pub live heart = @cursor.outcome
 // A rhythm starts beating at the move that feeds the creature.
 pub var is_beating = false
 
+// A later round is beating, and the beat that ends at the cursor is still being shown.
+live is_mid_beat = @is_beating and @round > 1 and not @playback.is_idle()
+
+// The place that the trace names. While a later round beats, it's after the last beat that ended.
+pub live place = if @is_mid_beat {
+  Place { ..@cursor.place, done: @cursor.place.done - 1 }
+} else {
+  @cursor.place
+}
+
 // The last round to end left an organ short. The face changes on the very frame that its last beat
 // ends.
 pub live is_faint = if @playback.is_idle() { @cursor.is_faint() } else { @cursor.follows_lapse }
@@ -55,13 +65,22 @@ pub live pose = @playback.pose()
 // The creature is fed, and the drawing has caught up with that.
 pub live is_awake = @heart.is_fed() and (@round > 1 or @pose.heart().is_fed())
 
+// The cursor was last moved by adding a move to the end.
+var is_playing_on = false
+
+// The heart that the caption speaks of. That's the whole sequence's, except that it doesn't tell
+// what a move on the end does before that has been shown.
+pub live reported = if @is_playing_on { @pose.heart() } else { @heart }
+
 pub live lapse = moves.first_lapse(@start, @sequence)
 
 live round_start = @cursor.opening
 pub live strengths = moves.strengths(@round_start, @sequence)
 
-pub live forecast = if @considered is some(chamber) and @playback.is_idle() and not @is_beating {
-  advice.forecast(@heart, chamber)
+live is_resting = @round == 1 and @playback.is_idle() and not @is_beating
+
+pub live forecast = if @considered is some(chamber) and @is_resting {
+  advice.forecast(@cursor.heart, chamber)
 } else {
   List<Flow>()
 }
@@ -99,6 +118,7 @@ pub fn consider(chamber: Size?) { @considered = chamber }
 
 pub fn ask_for_hint() {
   if @heart.is_fed() { return }
+  if not @cursor.is_at_end() { go_to_end() }
   @refused = none
   @hint = advice.hint(@heart)
 }
@@ -155,6 +175,7 @@ fn clear_remarks() {
 fn settle() {
   @playback = Playback(@cursor.heart)
   @is_beating = false
+  @is_playing_on = false
   clear_remarks()
 }
 
@@ -163,13 +184,36 @@ fn jump_to(place: Place) {
   settle()
 }
 
+pub fn go_to_start() { jump_to(Place { round: 1, done: 0 }) }
+
 pub fn go_to_end() { jump_to(Place { round: 1, done: @sequence.size }) }
+
+// The cursor is a beat ahead of the last one that ended, so it has that much further to go back.
+pub fn step_back() {
+  if @is_mid_beat and @cursor.previous() is some(ended) { @cursor.go_to(ended) }
+  if @cursor.previous() is some(previous) { jump_to(previous) }
+}
+
+// A beat that's under way is the one to play, so it's left to finish.
+pub fn step_forward() {
+  if @cursor.next() is none { return }
+  if not @is_mid_beat { play_next_beat() }
+  @is_beating = false
+}
+
+fn play_next_beat() {
+  @cursor.forward()
+  @playback.add(@sequence[@cursor.place.done - 1], @cursor.place)
+  @is_playing_on = false
+  clear_remarks()
+}
 
 pub fn toggle_rhythm() {
   if @is_beating {
     go_to_end()
   } else if @heart.is_fed() {
-    @refused = none
+    if not @cursor.is_at_end() { go_to_end() }
+    clear_remarks()
     @is_beating = true
   }
 }
@@ -197,7 +241,8 @@ pub fn play(move: Move) {
   @history.insert(done, move)
   keep_sequence(done + 1)
   @playback.add(move, @cursor.place)
-  if @cursor.is_at_end() and @heart.is_fed() and not was_fed { @is_beating = true }
+  @is_playing_on = @cursor.is_at_end()
+  if @is_playing_on and @heart.is_fed() and not was_fed { @is_beating = true }
 }
 
 pub fn delete() {
@@ -218,7 +263,6 @@ task repeat_sequence {
   await finish_beats()
   loop {
     await sleep(rest_between_rounds)
-    @refused = none
     for _ in 0..@sequence.size {
       await finish_beats()
       play_next_beat()
@@ -226,11 +270,6 @@ task repeat_sequence {
 
     await until @playback.is_idle()
   }
-}
-
-fn play_next_beat() {
-  @cursor.forward()
-  @playback.add(@sequence[@cursor.place.done - 1], @cursor.place)
 }
 
 fn finish_beats() {

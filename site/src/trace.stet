@@ -1,4 +1,5 @@
 // The player's sequence, drawn as a cardiogram with a spike for each move.
+import ./cursor { Place }
 import ./moves { Move }
 import ./session
 import ./words
@@ -8,7 +9,7 @@ const flat_line = "M 0 32 H 60"
 pub view Trace() {
   live count = session.sequence.size
   live par = session.creature.par
-  live sounding = session.playback.beats.first()?.place.done
+  live sounding = session.playback.beats.first()?.place
 
   <section class="trace" aria-label="Your rhythm">
     <p class="count">
@@ -17,9 +18,10 @@ pub view Trace() {
         if session.round > 1 { "Round {session.round}" } else { "Par {@par}" }
       </span>
     </p>
+    <p class="place">{words.place(session.place)}</p>
     <ol>
       for number, move in session.sequence key number {
-        <li class="made" class.extra={number >= @par} class.sounding={@sounding == number + 1}>
+        <li class="made" class.extra={number >= @par} class.sounding={@sounding == Place { round: session.round, done: number + 1 }}>
           <Wave path={spike(move, session.strengths[number])}/>
           {words.symbol(move)}
         </li>

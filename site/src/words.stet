@@ -1,6 +1,7 @@
 // How the page names and explains things.
 import ./advice { Flow, Hint }
 import ./anatomy { Anatomy }
+import ./cursor { Place }
 import ./heart { Chamber, Heart }
 import ./logbook { Award }
 import ./moves { Lapse, Move }
@@ -15,6 +16,10 @@ pub fn symbol(move: Move) -> Text {
 pub fn contents(chamber: Chamber) -> Text {
   held = chamber.beads.map(bead => "{bead.color.name}").join(", ")
   "Holds {if held.is_empty() { "nothing" } else { held }}. Room for {chamber.room()}."
+}
+
+pub fn place(at: Place) -> Text {
+  "Round {at.round}, {if at.done == 0 { "at the start" } else { "after move {at.done}" }}"
 }
 
 // Why squeezing a chamber would move nothing.

@@ -1,0 +1,135 @@
+// Moving the cursor, on the page.
+import test_tabs { BrowserTab, becomes_true, css, wait }
+import ./player {
+  awards, caption, contents, open_creature, place, rhythm, shows_round, spikes, tallies, type_keys,
+}
+
+with test_tabs
+
+fn sounding(tab: BrowserTab) -> Text { tab.texts(css(".sounding")).join("") }
+
+fn face(tab: BrowserTab) -> Text {
+  ["asleep", "stirring", "awake", "faint"]
+    .filter(mood => tab.count(css(".stage .{mood}")) == 1)
+    .join("")
+}
+
+test "Back jumps, Forward plays its beat, and the face is that of the cursor's place" {
+  tab = open_creature("Common Mudpip")
+  expect place(tab) == "Round 1, at the start"
+  type_keys(tab, "ABAB")
+  expect place(tab) == "Round 1, after move 4"
+  type_keys(tab, "<")
+  expect place(tab) == "Round 1, after move 3" and sounding(tab) == "" and face(tab) == "stirring"
+  type_keys(tab, "^")
+  expect place(tab) == "Round 1, at the start" and face(tab) == "asleep"
+  type_keys(tab, ">")
+  wait(400ms)
+  expect sounding(tab) == "A" and tab.count(css(".valve.open")) == 1
+  wait(3s)
+  expect place(tab) == "Round 1, after move 1" and contents(tab, "A").starts_with("Holds nothing")
+  type_keys(tab, "$")
+  expect place(tab) == "Round 1, after move 4" and sounding(tab) == "" and face(tab) == "awake"
+}
+
+test "Forward goes on from round to round, Back retraces it, and neither changes the game" {
+  set_time_limit(120s)
+  tab = open_creature("Latchback Crab")
+  type_keys(tab, "DCADBLA" + "S")
+  saved = (tab.stored(:local, "notebook"), tab.stored(:local, "logbook"))
+  var screens = List<Text>()
+  for _ in 0..15 {
+    screens.push(tab.screen() + face(tab) + spikes(tab) + contents(tab, "A"))
+    type_keys(tab, ">")
+    wait(900ms)
+  }
+
+  expect place(tab) == "Round 4, after move 1"
+  for screen in reverse screens {
+    type_keys(tab, "<")
+    expect tab.screen() + face(tab) + spikes(tab) + contents(tab, "A") == screen
+  }
+
+  expect (tab.stored(:local, "notebook"), tab.stored(:local, "logbook")) == saved
+  expect rhythm(tab) == "DCADBLA" and awards(tab) == ["Fed", "Brief"]
+}
+
+test "each way of moving the cursor pauses a rhythm, counting from the last beat that ended" {
+  set_time_limit(120s)
+  tab = open_creature("Lantern Gulper")
+  type_keys(tab, "BABAC")
+  (beat, named, key, reached) = each(
+    (3, "Round 2, after move 2", "<", "Round 2, after move 1"),
+    (3, "Round 2, after move 2", ">", "Round 2, after move 3"),
+    (3, "Round 2, after move 2", ">>", "Round 2, after move 4"),
+    (3, "Round 2, after move 2", "^", "Round 1, at the start"),
+    (3, "Round 2, after move 2", "$", "Round 1, after move 5"),
+    (2, "Round 2, after move 1", "<", "Round 1, after move 5"),
+    (1, "Round 2, at the start", "<", "Round 1, after move 4"),
+    (1, "Round 2, at the start", ">", "Round 2, after move 1"),
+  )
+  expect becomes_true(10s, () => shows_round(tab, 2))
+  expect becomes_true(3s, () => tab.count(css(".sounding:nth-child({beat})")) == 1)
+  wait(200ms)
+  expect place(tab) == named
+  type_keys(tab, key)
+  expect place(tab) == reached
+  wait(2s)
+  expect place(tab) == reached and sounding(tab) == "" and tab.is_visible("Beat")
+}
+
+test "a step in the rest between two rounds counts from the end of the first" {
+  tab = open_creature("Lantern Gulper")
+  type_keys(tab, "BABAC")
+  expect becomes_true(10s, () => face(tab) == "faint")
+  (key, reached, mood) =
+    each(("<", "Round 2, after move 4", "awake"), (">", "Round 3, after move 1", "faint"))
+  type_keys(tab, key)
+  wait(2s)
+  expect place(tab) == reached and face(tab) == mood
+}
+
+test "Beat starts from round 1's end, wherever the cursor is" {
+  tab = open_creature("Lantern Gulper")
+  type_keys(tab, "BABAC" + each("<<", ">>") + "S")
+  expect place(tab) == "Round 1, after move 5" and tallies(tab) == ["5 of 5"]
+  expect becomes_true(1s, () => shows_round(tab, 2) and sounding(tab) == "B")
+}
+
+test "the forecast is that of the cursor's place in round 1, and a later round has none" {
+  tab = open_creature("Common Mudpip")
+  type_keys(tab, "ABAB" + "<")
+  tab.hover("Squeeze B")
+  expect caption(tab) == "This would send 4 beads to A."
+  type_keys(tab, "<")
+  expect tab.count(css(".forecast")) == 0
+  type_keys(tab, "$>")
+  wait(1s)
+  expect contents(tab, "B").ends_with("Room for 0.") and tab.count(css(".forecast")) == 0
+}
+
+test "the caption speaks of the whole sequence, wherever the cursor is" {
+  tab = open_creature("Velvet Mothray")
+  (letters, said) = each(("CACA", "Still hungry: the sun wing."), ("CACBA", "Fed in 5 moves"))
+  type_keys(tab, letters + "^")
+  always(
+    () => caption(tab).starts_with(said),
+    () => {
+      type_keys(tab, ">>>>>")
+      wait(3s)
+    },
+  )
+}
+
+test "a hint or a refusal goes when the cursor moves, and Hint goes to the end" {
+  tab = open_creature("Lantern Gulper")
+  type_keys(tab, "BA" + "<B")
+  expect caption(tab) == "B is empty."
+  type_keys(tab, ">")
+  expect caption(tab) == "Still hungry: the lantern."
+  type_keys(tab, "^H")
+  expect place(tab) == "Round 1, after move 2"
+  expect caption(tab) == "Squeeze B. The shortest way from here takes 3 moves."
+  type_keys(tab, "<")
+  expect tab.count(css(".hinted")) == 0
+}
