@@ -61,6 +61,7 @@ view Page() {
         <panel.Introduction/>
         <panel.Appetites/>
         <panel.Tools/>
+        <panel.Steps/>
         <panel.Awards/>
         if session.reported.is_fed() { <panel.Encore/> }
       </aside>

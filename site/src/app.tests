@@ -242,12 +242,12 @@ const windows = [
   (320, 640), (360, 740), (800, 1100), (901, 700), (1024, 768), (1280, 720), (1920, 1080),
 ]
 
-// Where the chambers, the latch, Undo, Restart and Hint are, in each of those windows.
+// Where the chambers, the latch, the tools and the trace are, in each of those windows.
 fn places_to_press(tab: BrowserTab) -> List<List<BoundingBox>> {
   var places = List<List<BoundingBox>>()
   for (width, height) in windows {
     tab.resize(width, height)
-    places.push(tab.bounding_boxes(css(".limit, .reach, .tools:not(.encore) button")))
+    places.push(tab.bounding_boxes(css(".limit, .reach, .tools:not(.encore) button, .trace")))
   }
 
   places
@@ -258,7 +258,7 @@ test "in any window, what can be pressed stays where it is for a whole game" {
   tab = open_creature("Grand Octarch")
   at_first = places_to_press(tab)
 
-  // A refusal, a hint that misses par, a verdict, and a trace of several rows.
+  // A refusal, a hint that misses par, a verdict, and a trace that has to scroll.
   for keys in ["caa", "llh", "zzdclacbecs", "l".repeat(24)] {
     for key in keys.chars { tab.press("{key}") }
     expect places_to_press(tab) == at_first

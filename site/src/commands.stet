@@ -4,7 +4,17 @@ import ./moves { Move }
 import ./session
 import ./words
 
-pub type Order = play(Move) | delete | undo | restart | hint | toggle_rhythm | back | forward | home | end
+pub type Order =
+  | play(Move)
+  | delete
+  | undo
+  | restart
+  | hint
+  | toggle_rhythm
+  | back
+  | forward
+  | home
+  | end
 
 const chamber_keys: List<shortcuts.Keys> = ["a", "b", "c", "d", "e"]
 

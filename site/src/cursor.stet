@@ -73,9 +73,7 @@ pub fn Cursor.next(self) -> Place? {
 
 // Where Back leads, if anywhere.
 pub fn Cursor.previous(self) -> Place? {
-  if @place.opens_round() {
-    return Place { round: @place.round - 1, done: @rhythm.size }
-  }
+  if @place.opens_round() { return Place { round: @place.round - 1, done: @rhythm.size } }
 
   if @place.done == 0 { none } else { Place { ..@place, done: @place.done - 1 } }
 }

@@ -46,6 +46,28 @@ pub view Tools() {
   </div>
 }
 
+pub view Steps() {
+  live is_at_start = session.cursor.previous() is none
+
+  <div class="tools steps" role="group" aria-label="Cursor">
+    <button disabled={@is_at_start} on.click={session.go_to_start()}>
+      <Icon name={icons.chevron_first}/>"Home"
+    </button>
+    <button disabled={@is_at_start} on.click={session.step_back()}>
+      <Icon name={icons.chevron_left}/>"Back"
+    </button>
+    <button disabled={session.cursor.next() is none} on.click={session.step_forward()}>
+      <Icon name={icons.chevron_right}/>"Forward"
+    </button>
+    <button disabled={session.sequence.is_empty()} on.click={session.go_to_end()}>
+      <Icon name={icons.chevron_last}/>"End"
+    </button>
+    <button disabled={@is_at_start} on.click={session.delete()}>
+      <Icon name={icons.delete}/>"Delete"
+    </button>
+  </div>
+}
+
 pub view Awards() {
   <ul class="awards" aria-label="Hearts to win">
     for award in Award.all {

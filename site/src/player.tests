@@ -62,6 +62,10 @@ pub fn rhythm(tab: BrowserTab) -> Text { tab.texts(css(".trace .made")).join("")
 
 pub fn place(tab: BrowserTab) -> Text { tab.texts(css(".place")).join("") }
 
+pub fn press_spike(tab: BrowserTab, number: Int) {
+  tab.click(css(".made:nth-child({number}) button"))
+}
+
 // The shape over each letter of the trace: "flat", "snap", or how many beads tall its spike is.
 pub fn spikes(tab: BrowserTab) -> Text {
   List

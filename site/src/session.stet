@@ -188,6 +188,8 @@ pub fn go_to_start() { jump_to(Place { round: 1, done: 0 }) }
 
 pub fn go_to_end() { jump_to(Place { round: 1, done: @sequence.size }) }
 
+pub fn go_after(move_number: Size) { jump_to(Place { round: @round, done: move_number }) }
+
 // The cursor is a beat ahead of the last one that ended, so it has that much further to go back.
 pub fn step_back() {
   if @is_mid_beat and @cursor.previous() is some(ended) { @cursor.go_to(ended) }

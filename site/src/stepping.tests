@@ -1,7 +1,8 @@
 // Moving the cursor, on the page.
-import test_tabs { BrowserTab, becomes_true, css, wait }
+import test_tabs { BrowserTab, becomes_true, css, open_blank_tab, wait }
 import ./player {
-  awards, caption, contents, open_creature, place, rhythm, shows_round, spikes, tallies, type_keys,
+  awards, caption, contents, open_creature, place, press_spike, rhythm, shows_round, spikes,
+  tallies, type_keys,
 }
 
 with test_tabs
@@ -132,4 +133,94 @@ test "a hint or a refusal goes when the cursor moves, and Hint goes to the end" 
   expect caption(tab) == "Squeeze B. The shortest way from here takes 3 moves."
   type_keys(tab, "<")
   expect tab.count(css(".hinted")) == 0
+}
+
+test "the Crab can be stepped from a spike in round 1 into round 2, and back" {
+  tab = open_creature("Latchback Crab")
+  type_keys(tab, "DCADBLA")
+  expect becomes_true(10s, () => tab.is_visible("Stop"))
+  tab.click("Stop")
+  always(
+    () => rhythm(tab) == "DCADBLA",
+    () => {
+      press_spike(tab, 3)
+      expect place(tab) == "Round 1, after move 3" and tallies(tab) == ["4 of 4", "0 of 4"]
+      expect contents(tab, "A") == "Holds nothing. Room for 4."
+      expect contents(tab, "C").ends_with("Room for 0.")
+      type_keys(tab, "<")
+      expect contents(tab, "A") == "Holds red, red, red, red. Room for 0."
+      expect contents(tab, "C") == "Holds nothing. Room for 4." and tallies(tab)[0] == "0 of 4"
+      type_keys(tab, ">>>>>>")
+      expect place(tab) == "Round 2, after move 1"
+      wait(3s)
+      expect contents(tab, "D") == "Holds nothing. Room for 5."
+      expect tallies(tab) == ["0 of 4", "0 of 4"] and spikes(tab) == "4 4 4 4 4 snap flat"
+      type_keys(tab, "<")
+      expect place(tab) == "Round 1, after move 7" and tallies(tab) == ["4 of 4", "4 of 4"]
+    },
+  )
+}
+
+test "a spike leads to its move in the round that's beating, and pauses it" {
+  tab = open_creature("Latchback Crab")
+  type_keys(tab, "DCADBLA")
+  expect becomes_true(10s, () => shows_round(tab, 2))
+  press_spike(tab, 7)
+  wait(2s)
+  expect place(tab) == "Round 2, after move 7" and tallies(tab) == ["4 of 4", "0 of 4"]
+  expect face(tab) == "faint" and tab.is_visible("Beat")
+}
+
+test "on a phone, each step has a button that a finger can hit" {
+  set_time_limit(120s)
+  tab = open_blank_tab()
+  tab.add_touch_screen()
+  tab.resize(320, 640)
+  tab.visit("/")
+  for button in tab.bounding_boxes(css(".tools button")) {
+    expect button.width >= 44.0 and button.height >= 44.0
+  }
+
+  type_keys(tab, "ABA")
+  for (target, done) in [("Back", 2), ("Move 1, A", 1), ("Forward", 2), ("End", 3), ("Delete", 2)] {
+    tab.tap(target)
+    expect place(tab) == "Round 1, after move {done}"
+  }
+
+  expect rhythm(tab) == "AB" and tab.is_disabled("Forward")
+  tab.tap("Home")
+  expect place(tab) == "Round 1, at the start" and tab.is_enabled("Forward")
+  expect tab.is_disabled("Back") and tab.is_disabled("Delete")
+}
+
+// The cursor is inside the trace's frame, on the line after this many moves.
+fn expect_cursor_in_sight(tab: BrowserTab, done: Int) {
+  wait(100ms)
+  (frame, cursor) = (tab.bounding_box(css(".trace ol")), tab.bounding_box(css(".cursor")))
+  expect frame.x <= cursor.x and cursor.x + cursor.width <= frame.x + frame.width
+  spike = tab.bounding_box(css(".trace li:nth-child({max(done, 1)})"))
+  edge = if done == 0 { spike.x } else { spike.x + spike.width }
+  expect (cursor.x + cursor.width / 2.0 - edge).abs() < 1.0
+}
+
+test "on a long trace the cursor stays in sight, and the page doesn't scroll to it" {
+  set_time_limit(120s)
+  tab = open_creature("Latchback Crab")
+  tab.resize(1280, 720)
+  expect_cursor_in_sight(tab, 0)
+  type_keys(tab, "L".repeat(40))
+  expect_cursor_in_sight(tab, 40)
+
+  // The trace is below the bottom of this window.
+  tab.resize(320, 500)
+  button = tab.bounding_box("Back")
+  for (keys, done) in [("", 40), ("^", 0), (">".repeat(15), 15), ("$", 40), ("<".repeat(12), 28)] {
+    type_keys(tab, keys)
+    expect_cursor_in_sight(tab, done)
+    expect tab.bounding_box("Back") == button
+  }
+
+  tab.reload()
+  tab.click("Latchback Crab")
+  expect_cursor_in_sight(tab, 40)
 }

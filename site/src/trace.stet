@@ -1,15 +1,37 @@
 // The player's sequence, drawn as a cardiogram with a spike for each move.
-import ./cursor { Place }
+import page
 import ./moves { Move }
 import ./session
 import ./words
 
 const flat_line = "M 0 32 H 60"
 
+// These are in pixels, as the style sheets have them.
+const narrowest_spike = 24
+const widest_page = 1560
+
 pub view Trace() {
   live count = session.sequence.size
   live par = session.creature.par
-  live sounding = session.playback.beats.first()?.place
+  live sounding = if session.playback.beats.first()?.place is some(beat)
+      and beat.round == session.round {
+    beat.done
+  } else {
+    0
+  }
+
+  live done = session.place.done
+
+  // Only the trace is scrolled, and never the page, so that no button moves from under a finger.
+  task keep_cursor_in_sight {
+    restart on @done, @count, session.creature
+
+    loop {
+      await next_draw()
+      if not surely_fits(@count) { scroll_to_cursor() }
+      await Window.wait_for(["resize"])
+    }
+  }
 
   <section class="trace" aria-label="Your rhythm">
     <p class="count">
@@ -19,16 +41,43 @@ pub view Trace() {
       </span>
     </p>
     <p class="place">{words.place(session.place)}</p>
-    <ol>
+    <ol id="spikes" class.at-start={@done == 0}>
       for number, move in session.sequence key number {
-        <li class="made" class.extra={number >= @par} class.sounding={@sounding == Place { round: session.round, done: number + 1 }}>
-          <Wave path={spike(move, session.strengths[number])}/>
-          {words.symbol(move)}
+        <li class="made" class.extra={number >= @par} class.sounding={@sounding == number + 1}>
+          // The arrow keys reach every place, so Tab doesn't stop at each spike.
+          <button
+            class="plain"
+            tabindex="-1"
+            aria-label="Move {number + 1}, {words.symbol(move)}"
+            on.click={session.go_after(number + 1)}
+          >
+            <Wave path={spike(move, session.strengths[number])}/>
+            {words.symbol(move)}
+          </button>
+          if number + 1 == max(@done, 1) { <i class="cursor"></i> }
         </li>
       }
-      for _ in @count..@par { <li aria-hidden="true"><Wave path={flat_line}/></li> }
+      for number in @count..@par {
+        <li aria-hidden="true">
+          <Wave path={flat_line}/>
+          if number == 0 { <i class="cursor"></i> }
+        </li>
+      }
     </ol>
   </section>
+}
+
+// Measuring takes a layout, so it's skipped for a short trace. Its frame is always more than a third
+// of the page.
+fn surely_fits(count: Int) -> Bool { count * narrowest_spike <= min(Window.size().0, widest_page) / 3 }
+
+// Centers the cursor if it's out of sight, or too near an edge to show the spike beside it.
+fn scroll_to_cursor() {
+  (some(frame), some(first), some(cursor)) =
+    (page.rect("#spikes"), page.rect("#spikes li"), page.rect("#spikes .cursor")) else return
+  if frame.x + first.width <= cursor.x <= frame.x + frame.width - first.width { return }
+  left = cursor.x - first.x - frame.width / 2.0
+  Window.scroll("spikes", left.to_int() else panic("a box has a size"), 0)
 }
 
 view Wave(path: Str) {

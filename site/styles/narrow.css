@@ -8,20 +8,23 @@
   .portrait { flex: 1; width: auto; min-width: 0; padding-inline: 0 }
   .portrait .likeness { max-width: 60px }
 
-  main { display: flex; flex-direction: column; gap: 12px }
+  main { display: flex; flex-direction: column; gap: 8px }
   aside, .tank { display: contents }
-  .introduction { order: -4 }
+  .introduction { order: -5 }
   .introduction h2 { font-size: 1.7rem }
   .introduction .plate { display: none }
-  .stage, .caption { order: -3 }
-  .tools { order: -2 }
+  .stage, .caption { order: -4 }
+  .tools { order: -3 }
+  .trace { order: -2 }
   .tools button { min-height: 44px }
-  .trace, .lesson { order: -1 }
+  .steps { margin-top: 0 }
+  .encore { order: -2 }
+  .lesson { order: -1 }
 
   .stage { width: calc(100% + 28px); max-width: none; max-height: 75dvh; margin: 0 -14px }
-  .caption { display: grid; align-content: center; height: 4.2em; margin: -8px 0 0; font-size: 0.95rem; line-height: 1.35 }
+  .caption { height: 4.2em; margin: -4px 0 0; font-size: 0.95rem }
   .help-columns { grid-template-columns: 1fr }
-  .trace { gap: 4px; padding-inline: 12px }
+  .trace { padding-inline: 10px }
 }
 
 /* The drawing is less than half size here, so its lettering is made larger. */
@@ -30,3 +33,6 @@
   .rank > * { scale: 1.45 }
   .stage .labels text { font-size: 27px }
 }
+
+/* The longest verdict takes a fourth line here. */
+@media (width < 360px) { .caption { line-height: 1.15 } }

@@ -28,10 +28,13 @@ main { display: grid; grid-template-columns: minmax(0, 1fr) 320px; gap: 32px; wi
 
 /* The drawing's place depends only on the window, and not on the caption or the trace, so that a
    chamber never moves from under the pointer. A margin's 100% is the drawing's width. */
-.tank { --room: calc(100dvh - 226px); display: grid; align-content: start; min-width: 0 }
+.tank { --room: calc(100dvh - 240px); display: grid; align-content: start; min-width: 0 }
 .stage { width: 100%; max-height: max(var(--room), 320px); margin-top: max(0px, (var(--room) - 100% * 640 / 900) / 2); overflow: visible }
 @media (width > 900px) { :root { scrollbar-gutter: stable; background: var(--sea) } }
-.caption { min-height: 1.6em; margin: 4px 0; text-align: center; font-size: 1.05rem }
+
+/* The caption has room for its longest wording, so that the spikes under it stay put too. */
+.caption { display: grid; align-content: center; min-height: 2.7em; margin: 4px 0; text-align: center; font-size: 1.05rem; line-height: 1.35 }
+@media (900px < width < 1100px) { .tank { --room: calc(100dvh - 263px) } .caption { min-height: 4.05em } }
 
 .settings { display: flex; gap: 2px }
 .settings svg { width: 22px; height: 22px }

@@ -20,6 +20,8 @@ aside p, aside h2, aside h3, aside ul { margin: 0 }
 
 .tools { display: flex; gap: 8px }
 .tools button { flex: 1; padding-inline: 8px }
+.tools:not(.encore) button { flex-direction: column; gap: 2px; min-width: 0; height: 46px; padding: 0; font-size: 0.8rem; line-height: 1.1; touch-action: manipulation }
+.steps { margin-top: -8px }
 
 .awards { display: grid; gap: 6px; padding: 0; list-style: none }
 .awards li { display: grid; grid-template-columns: 20px 3.6em 1fr; gap: 10px; margin: 0; color: var(--faint) }

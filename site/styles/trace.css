@@ -1,12 +1,23 @@
 /* The cardiogram under the drawing. */
-.trace { display: flex; align-items: center; gap: 18px; padding: 8px 18px 4px; border: 1px solid var(--line); border-radius: 14px; background: #0005 }
-.trace .count { display: grid; flex: none; min-width: 6em; margin: 0 0 4px; color: var(--faint) }
-.trace .count b { color: var(--ink); font: 400 1.25rem var(--font-heading) }
-.trace ol { display: grid; flex: 1; grid-template-columns: repeat(auto-fit, minmax(22px, 1fr)); margin: 0; padding: 0; list-style: none }
-.trace li { min-height: 62px; margin: 0; color: #ffffff40; font: 700 0.95rem/20px var(--font-heading); text-align: center; transition: color 0.5s }
+.trace { display: grid; grid-template-columns: minmax(0, 1fr) auto; align-items: baseline; column-gap: 8px; padding: 4px 14px 0; border: 1px solid var(--line); border-radius: 14px; background: #0005 }
+.trace p { height: 24px; margin: 0; overflow: hidden; line-height: 24px; white-space: nowrap }
+
+/* What doesn't fit beside the place wraps out of sight, so that the trace keeps its height. */
+.trace .count { display: flex; flex-wrap: wrap; align-items: baseline; column-gap: 10px; color: var(--faint) }
+.trace .count b { color: var(--ink); font: 400 1.15rem/24px var(--font-heading) }
+.trace .place { color: var(--gold); font-variant-numeric: tabular-nums }
+
+.trace ol { display: flex; grid-column: 1 / -1; margin: 0; padding: 2px 5px; overflow: auto hidden; scrollbar-width: thin; list-style: none }
+.trace li { position: relative; flex: 1 0 24px; min-width: 0; height: 62px; margin: 0; color: #ffffff40; font: 700 0.95rem/20px var(--font-heading); text-align: center; transition: color 0.5s }
+.trace button { display: block; width: 100%; height: 100%; padding: 0; border-radius: 6px; outline: none; color: inherit; font: inherit; text-align: center }
+.trace button:hover { background: #ffffff12 }
 .trace svg { display: block; width: 100%; height: 42px; overflow: visible }
 .trace path { fill: none; stroke: currentColor; stroke-width: 2; stroke-linejoin: round; vector-effect: non-scaling-stroke }
 .trace li:not(.made) svg { width: calc(100% - 8px); margin: 0 4px }
 .trace .made { color: #ff7d85 }
 .trace .extra { color: #8fb4f5 }
 .trace .sounding { color: #fff; filter: drop-shadow(0 0 6px var(--blood)); transition: none }
+
+.cursor { position: absolute; z-index: 1; inset: 0 -1px 0 auto; width: 2px; background: var(--gold); pointer-events: none }
+.cursor::before { content: ""; position: absolute; top: 0; left: -4px; border: 5px solid transparent; border-top: 6px solid var(--gold) }
+.at-start .cursor { inset: 0 auto 0 -1px }
