@@ -1,6 +1,7 @@
-// What the page tells the player about moves that haven't been made yet.
+// What the page tells the player about moves that haven't been made yet, or that go wrong.
+import ./cursor { Place }
 import ./heart { Heart }
-import ./moves { Move }
+import ./moves { Lapse, Move }
 import ./promises
 import ./solver
 
@@ -47,4 +48,48 @@ pub fn hint(heart: Heart) -> Hint {
   solution = solver.solve(heart) else return :dead_end
   proof promises.shortest_way_goes_on(now, solution)
   :next(solution.first() else panic("a creature that's fed needs no hint"), solution.size)
+}
+
+// The move just before `place` raises the meter of a tube's organ by `gives`, where a round earlier
+// it raised it by `gave`.
+pub data Shortfall { place: Place, move: Move, tube: Size, gave: Int, gives: Int }
+
+// The first move of a lapse's round that does less for its first organ than it did a round earlier.
+pub fn shortfall(start: Heart, rhythm: [Move], lapse: Lapse) -> Shortfall {
+  require lapse.round > 1, not lapse.tubes.is_empty()
+  spec first = start.model()
+  claim result.place.round == lapse.round and result.tube == lapse.tubes[0]
+  claim 1 <= result.place.done <= rhythm.size and result.move == rhythm[result.place.done - 1]
+  claim result.gave == first.rise(rhythm, lapse.round - 1, result.place.done, result.tube)
+  claim result.gives == first.rise(rhythm, lapse.round, result.place.done, result.tube)
+  claim result.gives < result.gave
+  claim every number in 1..result.place.done {
+    first.rise(rhythm, lapse.round, number, result.tube)
+      >= first.rise(rhythm, lapse.round - 1, number, result.tube)
+  }
+
+  tube = lapse.tubes[0]
+  var earlier = moves.start_of_round(start, rhythm, lapse.round - 1)
+  var later = moves.start_of_round(start, rhythm, lapse.round)
+  for done, move in rhythm {
+    (gave, gives) = (raise_meter(edit earlier, move, tube), raise_meter(edit later, move, tube))
+    if gives < gave {
+      return Shortfall {
+        place: Place { round: lapse.round, done: done + 1 },
+        move,
+        tube,
+        gave,
+        gives,
+      }
+    }
+  }
+
+  panic("a meter that ends lower than it did was raised less by some move")
+}
+
+// Plays a move, and returns how far that raised the meter of a tube's organ.
+fn raise_meter(edit heart: Heart, move: Move, tube: Size) -> Int {
+  hunger = heart.tubes[tube].hunger()
+  moves.play(edit heart, move)
+  hunger - heart.tubes[tube].hunger()
 }

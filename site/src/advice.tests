@@ -1,7 +1,7 @@
 import test_tabs { css }
 import ./creatures { Creature }
-import ./player { caption, discs, open_creature, rhythm, squeeze, type_keys }
-import ./samples { spell, steady_rhythm, twin_organs }
+import ./player { caption, contents, discs, open_creature, place, rhythm, squeeze, type_keys }
+import ./samples { brief_rhythm, spell, steady_rhythm, twin_organs }
 import ./words
 
 test "no creature can be played into a dead end" (creature: Creature, picks: List<u8>) {
@@ -118,4 +118,49 @@ test "a hint names its move, and says when par is out of reach" with test_tabs {
   expect caption(tab) == "Squeeze B. The shortest way from here takes 5 moves, so undo to make par."
   tab.click("Undo")
   expect tab.count(css(".hinted")) == 0
+}
+
+test "Show why goes to the Crab's empty beat, and a move from there adds nothing" with test_tabs {
+  tab = open_creature("Latchback Crab")
+  type_keys(tab, "DCADBLA" + "W")
+  expect place(tab) == "Round 2, after move 7" and tab.count(css(".stage .faint")) == 1
+  expect caption(tab) == "Move 7, A, gave the snipper 4 in round 1, but 0 in round 2."
+  type_keys(tab, "<")
+  expect tab.is_visible("Open the latch") and tab.count(css(".stage .faint")) == 0
+  expect contents(tab, "A") == "Holds red, red, red, red. Room for 0."
+  expect caption(tab).starts_with("Fed in 7 moves")
+  type_keys(tab, "D")
+  expect place(tab) == "Round 1, after move 6" and rhythm(tab) == "DCADBLA"
+}
+
+test "Show why compares the first short round with the one before it" with test_tabs {
+  tab = open_creature("Lantern Gulper")
+  type_keys(tab, "ABABA" + "W")
+  expect tab.is_disabled("Show why") and place(tab) == "Round 1, after move 5"
+  type_keys(tab, "C")
+  tab.click("Show why")
+  expect caption(tab) == "Move 6, C, gave the lantern 5 in round 2, but 4 in round 3."
+  expect place(tab) == "Round 3, after move 6" and tab.is_visible("Beat")
+}
+
+test "any sequence that feeds but isn't steady has a move to blame, going by its meters" (
+  creature: Creature,
+  picks: List<u8>,
+) {
+  start = creature.anatomy().heart()
+  choices = moves.choices(start)
+  sequence =
+    spell(start, brief_rhythm(creature)) + picks.map(pick => choices[Int(pick) % choices.size])
+  lapse = moves.first_lapse(start, sequence) else return
+  found = shortfall(start, sequence, lapse)
+  :organ(_, need) = start.tubes[lapse.tubes[0]].tissue else panic("only an organ goes short")
+  rises = [lapse.round - 1, lapse.round].map(round => {
+    opening = moves.start_of_round(start, sequence, round)
+    meters = [found.place.done - 1, found.place.done].map(
+      done => min(moves.after(opening, sequence[..done]).tubes[lapse.tubes[0]].meals, need)
+    )
+    meters[1] - meters[0]
+  })
+
+  expect rises == [found.gave, found.gives] and found.gives < found.gave
 }

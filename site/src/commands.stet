@@ -10,6 +10,7 @@ pub type Order =
   | undo
   | restart
   | hint
+  | show_why
   | toggle_rhythm
   | back
   | forward
@@ -25,6 +26,7 @@ pub live commands = moves.choices(session.start).map(move => command_for(move)) 
   Command { id: Order.undo, label: "Undo", keys: "z" },
   Command { id: Order.restart, label: "Restart", keys: "r" },
   Command { id: Order.hint, label: "Hint", keys: "h" },
+  Command { id: Order.show_why, label: "Show why", keys: "w" },
   Command { id: Order.toggle_rhythm, label: "Stop or beat the rhythm", keys: "s" },
   Command { id: Order.back, label: "Back a beat", keys: "left" },
   Command { id: Order.forward, label: "Forward a beat", keys: "right" },
@@ -54,6 +56,7 @@ pub fn press(event: KeyEvent) {
     :undo => session.undo(is_repeat: event.repeat)
     :restart => session.restart()
     :hint => session.ask_for_hint()
+    :show_why => session.show_why()
     :toggle_rhythm => session.toggle_rhythm()
     :back => session.step_back()
     :forward => session.step_forward()

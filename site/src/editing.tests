@@ -16,7 +16,7 @@ test "a move that's put into the Mothray's rhythm steadies it, and Undo takes it
   expect caption(tab)
     == "Fed in 6 moves, 1 over par. This rhythm is steady, and could beat for ever."
   expect tab.is_visible("Beat") and place(tab) == "Round 1, after move 4"
-  expect tab.is_disabled("Hint")
+  expect tab.is_disabled("Hint") and tab.is_disabled("Show why")
   type_keys(tab, "Z")
   expect rhythm(tab) == "CACBA" and place(tab) == "Round 1, after move 3"
   expect awards(tab) == ["Fed", "Brief", "Steady"]

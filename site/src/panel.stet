@@ -43,6 +43,9 @@ pub view Tools() {
     <button disabled={session.heart.is_fed()} on.click={session.ask_for_hint()}>
       <Icon name={icons.stethoscope}/>"Hint"
     </button>
+    <button disabled={not session.is_unsteady} on.click={session.show_why()}>
+      <Icon name={icons.search}/>"Show why"
+    </button>
   </div>
 }
 

@@ -173,6 +173,20 @@ pub spec fn Model.end_of_round(self, rhythm: [Move], round: Int) -> Model {
   @start_of_round(rhythm, round).after(rhythm)
 }
 
+// An organ's meter shows its meals, up to the number that it needs.
+pub spec fn Model.meter(self, index: Int) -> Int {
+  tube = @tubes.get(index) else return 0
+  if tube.tissue is :organ(_, need) { min(tube.meals, need) } else { 0 }
+}
+
+// How far a rhythm's move, counted from 1, raises a meter in one of its rounds.
+pub spec fn Model.rise(self, rhythm: [Move], round: Int, number: Int, index: Int) -> Int {
+  require 1 <= number <= rhythm.size
+
+  before = @start_of_round(rhythm, round).after(rhythm[..number - 1])
+  before.played(rhythm[number - 1]).meter(index) - before.meter(index)
+}
+
 pub spec fn Model.feeds_before(self, rhythm: [Move], round: Int) -> Bool {
   every earlier in 1..round { @end_of_round(rhythm, earlier).is_fed() }
 }

@@ -1,6 +1,6 @@
 // The game that's being played. Its heart is worked out afresh from the sequence of moves.
 import storage
-import ./advice { Flow, Hint }
+import ./advice { Flow, Hint, Shortfall }
 import ./creatures { Creature }
 import ./cursor { Cursor, Place }
 import ./history { History }
@@ -57,6 +57,9 @@ pub live is_faint = if @playback.is_idle() { @cursor.is_faint() } else { @cursor
 pub var refused: Size? = none
 pub var hint: Hint? = none
 
+// What Show why found, for as long as the cursor stays on it.
+pub var shortfall: Shortfall? = none
+
 // The chamber that has the pointer or the focus.
 pub var considered: Size? = none
 
@@ -73,6 +76,7 @@ var is_playing_on = false
 pub live reported = if @is_playing_on { @pose.heart() } else { @heart }
 
 pub live lapse = moves.first_lapse(@start, @sequence)
+pub live is_unsteady = @heart.is_fed() and @lapse is not none
 
 live round_start = @cursor.opening
 pub live strengths = moves.strengths(@round_start, @sequence)
@@ -114,6 +118,8 @@ tested claim if @refused is some(chamber) {
 
 tested claim if @hint is some(shown) { shown == advice.hint(@playback.destination()) }
 
+tested claim if @shortfall is some(shown) { shown.place == @place }
+
 pub fn consider(chamber: Size?) { @considered = chamber }
 
 pub fn ask_for_hint() {
@@ -121,6 +127,13 @@ pub fn ask_for_hint() {
   if not @cursor.is_at_end() { go_to_end() }
   @refused = none
   @hint = advice.hint(@heart)
+}
+
+pub fn show_why() {
+  if not @is_unsteady { return }
+  found = advice.shortfall(@start, @sequence, @lapse else panic("an unsteady rhythm has a lapse"))
+  jump_to(found.place)
+  @shortfall = found
 }
 
 pub fn visit(other: Creature) {
@@ -169,6 +182,7 @@ pub fn undo(is_repeat: Bool = false) {
 fn clear_remarks() {
   @refused = none
   @hint = none
+  @shortfall = none
 }
 
 // Drops whatever is being shown, and draws the heart at the cursor.

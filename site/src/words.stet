@@ -1,5 +1,5 @@
 // How the page names and explains things.
-import ./advice { Flow, Hint }
+import ./advice { Flow, Hint, Shortfall }
 import ./anatomy { Anatomy }
 import ./cursor { Place }
 import ./heart { Chamber, Heart }
@@ -66,6 +66,12 @@ pub fn verdict(anatomy: Anatomy, move_count: Int, par: Int, first_lapse: Lapse?)
   lapse = first_lapse else return "{opening} This rhythm is steady, and could beat for ever."
   organs = organ_names(anatomy, lapse.tubes)
   "{opening} Round {lapse.round} of this rhythm leaves {organs} short, but more moves may steady it."
+}
+
+pub fn shortfall(anatomy: Anatomy, found: Shortfall) -> Text {
+  (round, organ) = (found.place.round, organ_name(anatomy, found.tube))
+  opening = "Move {found.place.done}, {symbol(found.move)}, gave {organ}"
+  "{opening} {found.gave} in round {round - 1}, but {found.gives} in round {round}."
 }
 
 fn organ_names(anatomy: Anatomy, tubes: [Size]) -> Text {
