@@ -19,6 +19,13 @@ pub fn choices(heart: Heart) -> List<Move> {
   moves
 }
 
+// The player can't add a squeeze that would move nothing.
+pub fn is_refused(heart: Heart, move: Move) -> Bool {
+  claim result == heart.model().refuses(move)
+
+  move is :squeeze(chamber) and (heart.chambers[chamber].beads.is_empty() or heart.route(chamber) is none)
+}
+
 // Returns the number of beads that left a chamber.
 pub fn play(edit heart: Heart, move: Move) -> ignorable Int {
   claim heart.bead_count() == old heart.bead_count()

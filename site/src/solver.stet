@@ -62,7 +62,7 @@ pub fn solve(start: Heart) -> List<Move>? {
   none
 }
 
-fn progress(heart: Heart) -> Text {
+pub fn progress(heart: Heart) -> Text {
   claim result == likeness.spelled_with_hunger(heart.model())
 
   moves.pattern(heart) + heart.tubes.map(tube => "{tube.hunger()}").join(",")
