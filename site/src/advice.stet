@@ -4,6 +4,10 @@ import ./heart { Heart }
 import ./moves { Lapse, Move }
 import ./promises
 import ./solver
+import ./steadier
+
+// How many moves a hint for Steady looks ahead.
+pub const steady_reach = 8
 
 // `beads` would go down a tube, and as many would come out into the chamber `to`.
 pub data Flow { tube: Size, to: Size, beads: Int }
@@ -35,11 +39,16 @@ pub fn forecast(take heart: Heart, chamber: Size) -> List<Flow> {
 }
 
 // The first move of a shortest way to feed the creature from here, and how many moves that way
-// takes.
-pub type Hint = next(move: Move, remaining: Int) | dead_end
+// takes. `steadying` is the same for the fewest moves that would steady its rhythm.
+pub type Hint =
+  | next(move: Move, remaining: Int)
+  | dead_end
+  | steadying(move: Move, remaining: Int)
+  | out_of_reach
 
 pub fn hint(heart: Heart) -> Hint {
   spec now = heart.model()
+  claim result is :next(..) | :dead_end
   claim (result is :dead_end) == not now.can_be_fed()
   claim if result is :next(move, remaining) {
     now.needs(remaining) and now.played(move).needs(remaining - 1)
@@ -48,6 +57,11 @@ pub fn hint(heart: Heart) -> Hint {
   solution = solver.solve(heart) else return :dead_end
   proof promises.shortest_way_goes_on(now, solution)
   :next(solution.first() else panic("a creature that's fed needs no hint"), solution.size)
+}
+
+pub fn steady_hint(start: Heart, rhythm: [Move]) -> Hint {
+  way = steadier.solve(start, rhythm, steady_reach) else return :out_of_reach
+  :steadying(way.first() else panic("a rhythm that's steady needs no hint"), way.size)
 }
 
 // The move just before `place` raises the meter of a tube's organ by `gives`, where a round earlier

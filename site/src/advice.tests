@@ -1,6 +1,8 @@
 import test_tabs { css }
 import ./creatures { Creature }
-import ./player { caption, contents, discs, open_creature, place, rhythm, squeeze, type_keys }
+import ./player {
+  awards, caption, contents, discs, open_creature, place, rhythm, squeeze, type_keys,
+}
 import ./samples { brief_rhythm, spell, steady_rhythm, twin_organs }
 import ./words
 
@@ -105,7 +107,8 @@ test "following the hints feeds each creature in par" with test_tabs {
     tab.click(css(".hinted"))
   }
 
-  expect tab.is_disabled("Hint") and rhythm(tab).size == creature.par
+  expect awards(tab).has("Brief") and rhythm(tab).size == creature.par
+  expect tab.is_disabled("Hint") == awards(tab).has("Steady")
 }
 
 test "a hint names its move, and says when par is out of reach" with test_tabs {

@@ -15,6 +15,7 @@ fn message() -> Text {
   (move_count, par) = (session.sequence.size, session.creature.par)
   if session.refused is some(chamber) { return words.obstacle(session.cursor.heart, chamber) }
   if session.hint is some(hint) { return words.hint(hint, par - move_count) }
+  if session.seek_steady_hint.running { return "Looking for a way to steady it…" }
   if session.shortfall is some(found) { return words.shortfall(session.anatomy, found) }
   if not session.forecast.is_empty() { return words.forecast(session.forecast) }
   if session.reported.is_fed() {

@@ -139,7 +139,7 @@ test "the keys squeeze, snap, undo, hint and restart" {
   expect rhythm(tab) == "" and tab.is_visible("Open the latch")
 }
 
-test "S stops and starts a rhythm, and a hint isn't offered once the creature is fed" {
+test "S stops and starts a rhythm, and a hint isn't offered once it's steady" {
   tab = open_creature("Common Mudpip")
   squeeze(tab, "ABAB")
   tab.press("s")

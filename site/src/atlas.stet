@@ -1,5 +1,5 @@
-// Numbers the hearts that a search meets, and remembers where each move leads from them. Twins share
-// a number, so thousands of rhythms can be tried for the price of a few moves each.
+// Numbers the hearts that a search meets, and remembers where each move leads from them. Twins
+// share a number, so thousands of rhythms can be tried for the price of a few moves each.
 import ./heart { Heart }
 import ./likeness { are_twins }
 import ./moves { Move }

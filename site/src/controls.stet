@@ -13,7 +13,7 @@ view Control(move: Move, label: Str, children: view(), ...g) {
     tabindex="0"
     aria-label={label}
     class.pressed={session.playback.pressed() == move}
-    class.hinted={session.hint is some(:next(hinted, _)) and hinted == move}
+    class.hinted={session.hint is some(:next(hinted, _) | :steadying(hinted, _)) and hinted == move}
     on.click={session.play(move)}
     on.keydown.enter.prevent={if not event.repeat { session.play(move) }}
     on.keydown.space.prevent={if not event.repeat { session.play(move) }}

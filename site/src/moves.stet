@@ -23,7 +23,8 @@ pub fn choices(heart: Heart) -> List<Move> {
 pub fn is_refused(heart: Heart, move: Move) -> Bool {
   claim result == heart.model().refuses(move)
 
-  move is :squeeze(chamber) and (heart.chambers[chamber].beads.is_empty() or heart.route(chamber) is none)
+  move is :squeeze(chamber)
+    and (heart.chambers[chamber].beads.is_empty() or heart.route(chamber) is none)
 }
 
 // Returns the number of beads that left a chamber.

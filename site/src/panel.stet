@@ -40,7 +40,7 @@ pub view Tools() {
     <button disabled={session.sequence.is_empty()} on.click={session.restart()}>
       <Icon name={icons.rotate_ccw}/>"Restart"
     </button>
-    <button disabled={session.heart.is_fed()} on.click={session.ask_for_hint()}>
+    <button disabled={session.is_steady} on.click={session.ask_for_hint()}>
       <Icon name={icons.stethoscope}/>"Hint"
     </button>
     <button disabled={not session.is_unsteady} on.click={session.show_why()}>

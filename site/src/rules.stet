@@ -127,7 +127,9 @@ pub spec fn Model.offers(self, move: Move) -> Bool {
 }
 
 // A squeeze is refused if it would move nothing.
-pub spec fn Model.refuses(self, move: Move) -> Bool { move is :squeeze(chamber) and @route(chamber) is none }
+pub spec fn Model.refuses(self, move: Move) -> Bool {
+  move is :squeeze(chamber) and @route(chamber) is none
+}
 
 // A move that isn't offered does nothing.
 pub spec fn Model.played(self, move: Move) -> Model {

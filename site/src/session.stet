@@ -1,5 +1,6 @@
 // The game that's being played. Its heart is worked out afresh from the sequence of moves.
 import storage
+import worker
 import ./advice { Flow, Hint, Shortfall }
 import ./creatures { Creature }
 import ./cursor { Cursor, Place }
@@ -76,6 +77,7 @@ var is_playing_on = false
 pub live reported = if @is_playing_on { @pose.heart() } else { @heart }
 
 pub live lapse = moves.first_lapse(@start, @sequence)
+pub live is_steady = @heart.is_fed() and @lapse is none
 pub live is_unsteady = @heart.is_fed() and @lapse is not none
 
 live round_start = @cursor.opening
@@ -116,17 +118,37 @@ tested claim if @refused is some(chamber) {
   advice.forecast(@playback.destination(), chamber).is_empty()
 }
 
-tested claim if @hint is some(shown) { shown == advice.hint(@playback.destination()) }
+tested claim if @hint is some(shown) and not @is_unsteady {
+  shown == advice.hint(@playback.destination())
+}
+
+// A hint for Steady is too slow to work out again on each frame, so it's tied to its question.
+tested claim if @hint is some(:steadying(..) | :out_of_reach) or seek_steady_hint.running {
+  @is_unsteady and @cursor.is_at_end() and not @is_beating
+}
 
 tested claim if @shortfall is some(shown) { shown.place == @place }
 
 pub fn consider(chamber: Size?) { @considered = chamber }
 
 pub fn ask_for_hint() {
-  if @heart.is_fed() { return }
-  if not @cursor.is_at_end() { go_to_end() }
+  if @is_steady { return }
+  if @is_beating or not @cursor.is_at_end() { go_to_end() }
   @refused = none
-  @hint = advice.hint(@heart)
+  if not @heart.is_fed() {
+    @hint = advice.hint(@heart)
+  } else if @hint is none {
+    seek_steady_hint()
+  }
+}
+
+// The search would freeze the page, so it's left to a worker, unless that can't be loaded.
+pub action seek_steady_hint() {
+  skip if running
+
+  (first, rhythm) = (@start, @sequence)
+  @hint = await worker.run(() => advice.steady_hint(first, rhythm)) else advice.steady_hint(first, rhythm)
+  @refused = none
 }
 
 pub fn show_why() {
@@ -162,8 +184,8 @@ fn keep_sequence(done: Size) {
   (played, made) = (@creature, @sequence)
   @saved_notebook.change(it => it.keep(played, made))
   if not @heart.is_fed() { return }
-  (move_count, is_steady) = (@sequence.size, @lapse is none)
-  @saved_logbook.change(it => it.record(played, move_count, is_steady))
+  (move_count, was_steady) = (@sequence.size, @is_steady)
+  @saved_logbook.change(it => it.record(played, move_count, was_steady))
 }
 
 pub fn restart() {
@@ -183,6 +205,7 @@ fn clear_remarks() {
   @refused = none
   @hint = none
   @shortfall = none
+  seek_steady_hint.stop()
 }
 
 // Drops whatever is being shown, and draws the heart at the cursor.

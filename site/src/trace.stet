@@ -67,9 +67,11 @@ pub view Trace() {
   </section>
 }
 
-// Measuring takes a layout, so it's skipped for a short trace. Its frame is always more than a third
-// of the page.
-fn surely_fits(count: Int) -> Bool { count * narrowest_spike <= min(Window.size().0, widest_page) / 3 }
+// Measuring takes a layout, so it's skipped for a short trace. Its frame is always more than a
+// third of the page.
+fn surely_fits(count: Int) -> Bool {
+  count * narrowest_spike <= min(Window.size().0, widest_page) / 3
+}
 
 // Centers the cursor if it's out of sight, or too near an edge to show the spike beside it.
 fn scroll_to_cursor() {

@@ -40,11 +40,22 @@ pub fn forecast(flows: [Flow]) -> Text {
 }
 
 // `moves_to_spare` is what's left of par.
-pub fn hint(advice: Hint, moves_to_spare: Int) -> Text {
-  :next(move, remaining) = advice else return "Nothing will feed it from here. Undo, or restart."
-  order = if move is :squeeze(chamber) { "Squeeze {letter(chamber)}." } else { "Snap the latch." }
-  ending = if remaining > moves_to_spare { ", so undo to make par" } else { "" }
-  "{order} The shortest way from here takes {remaining.with_noun("move", "moves")}{ending}."
+pub fn hint(given: Hint, moves_to_spare: Int) -> Text {
+  match given {
+    :next(move, remaining) => {
+      ending = if remaining > moves_to_spare { ", so undo to make par" } else { "" }
+      "{order(move)} The shortest way from here takes {remaining.with_noun("move", "moves")}{ending}."
+    }
+    :dead_end => "Nothing will feed it from here. Undo, or restart."
+    :steadying(move, remaining) =>
+      "{order(move)} {remaining.with_noun("more move", "more moves")} will steady it."
+    :out_of_reach =>
+      "Adding up to {advice.steady_reach} moves won't steady it. Try changing an earlier one."
+  }
+}
+
+fn order(move: Move) -> Text {
+  if move is :squeeze(chamber) { "Squeeze {letter(chamber)}." } else { "Snap the latch." }
 }
 
 pub fn hunger(anatomy: Anatomy, heart: Heart) -> Text {
