@@ -159,6 +159,18 @@ test "keys don't reach the heart while the rules are open" {
   expect not tab.is_visible("At a fork,") and rhythm(tab) == "A"
 }
 
+test "the rules explain the cursor, edits and hints, and list their keys" {
+  tab = open_creature("Common Mudpip")
+  tab.click("How to play")
+  for topic in ["Step through the rhythm", "Edit at the cursor.", "If a rhythm isn't steady,"] {
+    expect tab.is_visible(topic)
+  }
+
+  for label in ["Back a beat", "Forward a beat", "End of round 1", "Delete", "Show why"] {
+    expect tab.has_text(css(".shortcuts"), label)
+  }
+}
+
 test "pressing things at random breaks nothing" {
   set_time_limit(120s)
   tab = open_creature("Latchback Crab")

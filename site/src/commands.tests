@@ -1,5 +1,5 @@
 import test_tabs { css }
-import ./player { hold, open_creature, rhythm, squeeze }
+import ./player { hold, open_creature, place, rhythm, squeeze, type_keys }
 
 with test_tabs
 
@@ -41,6 +41,14 @@ test "holding Enter or Space on any part of the drawing does what tapping it doe
   set_time_limit(120s)
   part = each(css(".latch"), "Squeeze A", "Squeeze B", "Squeeze C", "Squeeze D")
   expect_hold_is_tap(part, each("enter", "space"))
+}
+
+test "holding an arrow or Backspace acts once" {
+  tab = open_creature("Latchback Crab")
+  type_keys(tab, "DCADB" + "<<")
+  (key, letters, done) = each(("left", "DCADB", 2), ("right", "DCADB", 4), ("backspace", "DCDB", 2))
+  hold(tab, key, 3)
+  expect rhythm(tab) == letters and place(tab) == "Round 1, after move {done}"
 }
 
 test "holding Z goes on undoing" {

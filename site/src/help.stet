@@ -30,11 +30,23 @@ pub view Help(on.close) {
         </li>
         <li>
           <b>"Feed every organ,"</b>
-          " and your moves repeat as a rhythm. You can go on adding to it until round 2 begins, and after that a press stops it. The organs are hungry again in each round. If one goes short, the creature turns faint, so stop the rhythm and add moves that set the heart up for the next round."
+          " and your moves repeat as a rhythm. You can go on adding to it until round 2 begins, and after that a press stops it. The organs are hungry again in each round. If one goes short, the creature turns faint."
         </li>
         <li>
-          <b>"Undo takes back a move."</b>
-          " When none is left, it brings back the sequence that Restart dropped."
+          <b>"Step through the rhythm"</b>
+          " with Back and Forward, or press a spike to put the trace's cursor after that move. Once the creature is fed, Forward goes on into later rounds. Home and End go to the start and end of round 1."
+        </li>
+        <li>
+          <b>"Edit at the cursor."</b>
+          " In round 1, a move goes in there, and Delete removes the one before it. Later moves stay, and count toward par even if they now move nothing. In a later round, either only takes you back to round 1."
+        </li>
+        <li>
+          <b>"If a rhythm isn't steady,"</b>
+          " Show why goes to the move that first gives a starved organ less than it did a round earlier. Hint finds the fewest moves to add at the end, up to eight."
+        </li>
+        <li>
+          <b>"Undo takes back an edit,"</b>
+          " or else the last move. When none is left, it brings back the sequence that Restart dropped."
         </li>
       </ul>
       <shortcuts.Sheet commands={commands.commands}/>
