@@ -60,8 +60,23 @@ pub fn hint(heart: Heart) -> Hint {
 }
 
 pub fn steady_hint(start: Heart, rhythm: [Move]) -> Hint {
+  spec first = start.model()
+  claim result is :steadying(..) | :out_of_reach
+  claim (result is :out_of_reach) == first.lapses_within(rhythm, 8)
+  claim if result is :steadying(_, remaining) {
+    1 <= remaining <= 8 and first.steadies_in(rhythm, remaining)
+  }
+
+  // A player who follows it isn't refused, and is then a move nearer.
+  claim if result is :steadying(move, remaining) {
+    first.end_of_round(rhythm, 1).takes([move])
+      and first.steadies_in(rhythm + [move], remaining - 1)
+  }
+
   way = steadier.solve(start, rhythm, steady_reach) else return :out_of_reach
-  :steadying(way.first() else panic("a rhythm that's steady needs no hint"), way.size)
+  move = way.first() else panic("a rhythm that's steady needs no hint")
+  proof promises.fewest_moves_go_on(first, rhythm, way)
+  :steadying(move, way.size)
 }
 
 // The move just before `place` raises the meter of a tube's organ by `gives`, where a round earlier
@@ -86,6 +101,9 @@ pub fn shortfall(start: Heart, rhythm: [Move], lapse: Lapse) -> Shortfall {
   var earlier = moves.start_of_round(start, rhythm, lapse.round - 1)
   var later = moves.start_of_round(start, rhythm, lapse.round)
   for done, move in rhythm {
+    invariant earlier.model() == first.start_of_round(rhythm, lapse.round - 1).after(rhythm[..done])
+    invariant later.model() == first.start_of_round(rhythm, lapse.round).after(rhythm[..done])
+
     (gave, gives) = (raise_meter(edit earlier, move, tube), raise_meter(edit later, move, tube))
     if gives < gave {
       return Shortfall {
@@ -103,6 +121,10 @@ pub fn shortfall(start: Heart, rhythm: [Move], lapse: Lapse) -> Shortfall {
 
 // Plays a move, and returns how far that raised the meter of a tube's organ.
 fn raise_meter(edit heart: Heart, move: Move, tube: Size) -> Int {
+  claim heart.model() == (old heart).model().played(move)
+  claim result == heart.model().meter(tube) - (old heart).model().meter(tube)
+
+  proof promises.plumbing_is_kept(heart.model(), [move])
   hunger = heart.tubes[tube].hunger()
   moves.play(edit heart, move)
   hunger - heart.tubes[tube].hunger()

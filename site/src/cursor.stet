@@ -1,6 +1,7 @@
 // A place in a rhythm, and the heart that the rules give for it.
 import ./heart { Heart }
 import ./moves { Move }
+import ./promises
 
 // Just after the first `done` moves of a round. Rounds are counted from 1.
 pub data Place { round: Int, done: Size }
@@ -39,6 +40,7 @@ pub fn Cursor.new(take start: Heart, take rhythm: List<Move>, done: Size) -> Cur
   opening = moves.start_of_round(start, rhythm, 1)
   heart = moves.after(opening, rhythm[..done])
   outcome = moves.after(heart, rhythm[done..])
+  proof promises.play_in_two_parts(opening.model(), rhythm[..done], rhythm[done..])
   Cursor {
     start,
     rhythm,
@@ -83,6 +85,9 @@ pub fn Cursor.forward(edit self) {
   claim @start == old @start and @rhythm == old @rhythm
   claim @place == ((old self).next() else old @place)
 
+  // Back retraces it.
+  claim (old self).next() is none or @previous() == some(old @place)
+
   place = @next() else return
   if place.opens_round() {
     @follows_lapse = not @heart.is_fed()
@@ -108,14 +113,4 @@ pub fn Cursor.go_to(edit self, place: Place) {
 
   @heart = moves.after(@opening, @rhythm[..place.done])
   @place = place
-}
-
-spec fn Cursor.advanced(self) -> Cursor {
-  var cursor = self
-  cursor.forward()
-  cursor
-}
-
-pub proof fn back_retraces_forward(cursor: Cursor) {
-  claim cursor.next() is none or cursor.advanced().previous() == some(cursor.place)
 }

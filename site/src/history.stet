@@ -56,7 +56,7 @@ pub fn History.can_undo(self) -> Bool {
 
 // Returns where the cursor goes. `is_repeat` is true for a key that's being held down.
 pub fn History.undo(edit self, is_repeat: Bool) -> Size {
-  // The lemmas below say what it does while there's an edit left.
+  // The lemma below says what it does while there's an edit left.
   claim if (old @edits).is_empty() {
     result == @sequence.size
       and @edits.is_empty()
@@ -85,47 +85,44 @@ pub fn History.undo(edit self, is_repeat: Bool) -> Size {
   }
 }
 
-spec fn History.undone(self, is_repeat: Bool) -> (History, Size) {
-  var history = self
-  cursor = history.undo(is_repeat)
-  (history, cursor)
+// These two are only for the lemmas. They give the history and the cursor that Undo leaves.
+fn History.inserted_and_undone(
+  take self,
+  cursor: Size,
+  move: Move,
+  is_repeat: Bool,
+) -> (History, Size)? {
+  @insert(cursor, move)
+  restored = @undo(is_repeat)
+  (self, restored)
 }
 
-spec fn History.inserted(self, cursor: Size, move: Move) -> History {
-  require cursor <= @sequence.size
-
-  var history = self
-  history.insert(cursor, move)
-  history
-}
-
-spec fn History.deleted(self, cursor: Size) -> History {
-  require 1 <= cursor <= @sequence.size
-
-  var history = self
-  history.delete(cursor)
-  history
-}
-
-spec fn History.restarted(self) -> History {
-  var history = self
-  history.restart()
-  history
+fn History.deleted_and_undone(take self, cursor: Size, is_repeat: Bool) -> (History, Size)? {
+  @delete(cursor)
+  restored = @undo(is_repeat)
+  (self, restored)
 }
 
 // Undo gives back the cursor and the whole history, so the edit before can be taken back in turn.
-pub proof fn undo_takes_back_insertion(history: History, cursor: Size, move: Move, is_held: Bool) {
+pub proof fn undo_takes_back_an_edit(history: History, cursor: Size, move: Move, is_repeat: Bool) {
   require cursor <= history.sequence.size
-  claim history.inserted(cursor, move).undone(is_held) == (history, cursor)
+  claim if history.inserted_and_undone(cursor, move, is_repeat) is some(undone) {
+    undone == (history, cursor)
+  }
+
+  claim if cursor > 0 and history.deleted_and_undone(cursor, is_repeat) is some(undone) {
+    undone == (history, cursor)
+  }
 }
 
-pub proof fn undo_takes_back_deletion(history: History, cursor: Size, is_held: Bool) {
-  require 1 <= cursor <= history.sequence.size
-  claim history.deleted(cursor).undone(is_held) == (history, cursor)
+spec fn History.restarted_and_undone(self) -> History {
+  var history = self
+  history.restart()
+  _ = history.undo(false)
+  history
 }
 
 // A slip onto Restart costs nothing.
 pub proof fn undo_takes_back_restart(history: History) {
-  claim history.sequence.is_empty()
-    or history.restarted().undone(false).0.sequence == history.sequence
+  claim history.sequence.is_empty() or history.restarted_and_undone().sequence == history.sequence
 }

@@ -63,6 +63,13 @@ proof fn twins_take_one_route(a: Model, b: Model, chamber: Int) {
   claim a.route(chamber) == b.route(chamber)
 }
 
+pub proof fn twins_refuse_alike(a: Model, b: Model, move: Move) {
+  require are_twins(a, b)
+  claim a.refuses(move) == b.refuses(move)
+
+  if move is :squeeze(chamber) { twins_take_one_route(a, b, chamber) }
+}
+
 proof fn pump_keeps_twins(a: Model, b: Model, chamber: Int, index: Int) {
   require are_twins(a, b), a.is_open(chamber, index), b.is_open(chamber, index)
   claim are_twins(a.pumped(chamber, index), b.pumped(chamber, index))
@@ -86,6 +93,36 @@ pub proof fn old_pattern_feeds_for_ever(heart: Model, rhythm: [Move], earlier: I
   } by {
     cycle_feeds(heart, rhythm, earlier, round, later)
   }
+}
+
+// The same holds once a round ends on a twin of an earlier round's ending.
+pub proof fn old_ending_feeds_for_ever(heart: Model, rhythm: [Move], earlier: Int, round: Int) {
+  require 1 <= earlier < round, heart.feeds_before(rhythm, round)
+  require are_twins(heart.end_of_round(rhythm, earlier), heart.end_of_round(rhythm, round))
+  claim heart.feeds_for_ever(rhythm)
+
+  prove heart.feeds_before(rhythm, round + 1)
+  prove every later: Int {
+    if later >= 1 { heart.end_of_round(rhythm, later).is_fed() }
+  } by {
+    cycle_feeds(heart, rhythm, earlier + 1, round + 1, later)
+  }
+}
+
+// A round can be played in two parts, from a twin of the last one's end, and by way of another.
+pub proof fn next_round_keeps_twins(
+  a: Model,
+  b: Model,
+  middle: Model,
+  first: [Move],
+  rest: [Move],
+) {
+  require are_twins(a, b), are_twins(middle, a.digested().after(first))
+  claim are_twins(middle.after(rest), b.digested().after(first + rest))
+
+  twins_stay_twins(a.digested(), b.digested(), first)
+  twins_stay_twins(middle, b.digested().after(first), rest)
+  promises.play_in_two_parts(b.digested(), first, rest)
 }
 
 proof fn rounds_keep_plumbing(heart: Model, rhythm: [Move], round: Int) {

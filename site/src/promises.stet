@@ -136,3 +136,52 @@ proof fn play_first(heart: Model, move: Move, rest: [Move]) {
 
   if rest.size > 0 { play_first(heart, move, rest[..rest.size - 1]) }
 }
+
+pub proof fn play_in_two_parts(heart: Model, first: [Move], rest: [Move]) {
+  claim heart.after(first + rest) == heart.after(first).after(rest)
+
+  if rest.size > 0 { play_in_two_parts(heart, first, rest[..rest.size - 1]) }
+}
+
+// The first of the fewest moves that steady a rhythm brings it just one move nearer.
+pub proof fn fewest_moves_go_on(heart: Model, rhythm: [Move], moves: [Move]) {
+  require moves.size > 0, heart.is_steadied_by(rhythm, Sequence { moves })
+  require heart.lapses_within(rhythm, moves.size - 1)
+  claim heart.steadies_in(rhythm + [moves[0]], moves.size - 1)
+
+  prove moves == [moves[0]] + moves[1..]
+
+  add_first(heart, rhythm, moves[0], moves[1..])
+
+  // A shorter way from there would make a shorter way from here.
+  prove every way: Sequence {
+    heart.is_steadied_by(rhythm + [moves[0]], way)
+      == heart.is_steadied_by(rhythm, Sequence { moves: [moves[0]] + way.moves })
+  } by {
+    add_first(heart, rhythm, moves[0], way.moves)
+  }
+}
+
+proof fn add_first(heart: Model, rhythm: [Move], move: Move, rest: [Move]) {
+  spec end = heart.end_of_round(rhythm, 1)
+  claim heart.is_steadied_by(rhythm, Sequence { moves: [move] + rest })
+    == (end.offers(move)
+      and not end.refuses(move)
+      and heart.is_steadied_by(rhythm + [move], Sequence { moves: rest }))
+
+  prove rhythm + ([move] + rest) == (rhythm + [move]) + rest
+  prove heart.end_of_round(rhythm + [move], 1) == end.played(move)
+  take_first_move(end, move, rest)
+}
+
+proof fn take_first_move(heart: Model, move: Move, rest: [Move]) {
+  claim heart.takes([move] + rest)
+    == (heart.offers(move) and not heart.refuses(move) and heart.played(move).takes(rest))
+
+  plumbing_is_kept(heart, [move])
+  prove every at in 0..rest.size {
+    heart.after(([move] + rest)[..at + 1]) == heart.played(move).after(rest[..at])
+  } by {
+    play_first(heart, move, rest[..at])
+  }
+}

@@ -218,3 +218,28 @@ pub spec fn Model.needs(self, count: Int) -> Bool {
       if way.moves.size < count { not @is_fed_by(way) }
     })
 }
+
+// A player could make each of these moves in turn.
+pub spec fn Model.takes(self, moves: [Move]) -> Bool {
+  every at in 0..moves.size {
+    @offers(moves[at]) and not @after(moves[..at]).refuses(moves[at])
+  }
+}
+
+// These moves can be added at the end of round 1, and make the rhythm steady.
+pub spec fn Model.is_steadied_by(self, rhythm: [Move], way: Sequence) -> Bool {
+  @end_of_round(rhythm, 1).takes(way.moves) and @feeds_for_ever(rhythm + way.moves)
+}
+
+// Adding this many moves, or fewer, can't steady the rhythm.
+pub spec fn Model.lapses_within(self, rhythm: [Move], count: Int) -> Bool {
+  every way: Sequence {
+    if way.moves.size <= count { not @is_steadied_by(rhythm, way) }
+  }
+}
+
+// Adding this many moves can steady the rhythm, and adding fewer can't.
+pub spec fn Model.steadies_in(self, rhythm: [Move], count: Int) -> Bool {
+  (any way: Sequence { way.moves.size == count and @is_steadied_by(rhythm, way) })
+    and @lapses_within(rhythm, count - 1)
+}

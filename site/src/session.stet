@@ -147,7 +147,8 @@ pub action seek_steady_hint() {
   skip if running
 
   (first, rhythm) = (@start, @sequence)
-  @hint = await worker.run(() => advice.steady_hint(first, rhythm)) else advice.steady_hint(first, rhythm)
+  @hint =
+    await worker.run(() => advice.steady_hint(first, rhythm)) else advice.steady_hint(first, rhythm)
   @refused = none
 }
 
