@@ -124,7 +124,6 @@ fn raise_meter(edit heart: Heart, move: Move, tube: Size) -> Int {
   claim heart.model() == (old heart).model().played(move)
   claim result == heart.model().meter(tube) - (old heart).model().meter(tube)
 
-  proof promises.plumbing_is_kept(heart.model(), [move])
   hunger = heart.tubes[tube].hunger()
   moves.play(edit heart, move)
   hunger - heart.tubes[tube].hunger()

@@ -101,7 +101,6 @@ pub proof fn old_ending_feeds_for_ever(heart: Model, rhythm: [Move], earlier: In
   require are_twins(heart.end_of_round(rhythm, earlier), heart.end_of_round(rhythm, round))
   claim heart.feeds_for_ever(rhythm)
 
-  prove heart.feeds_before(rhythm, round + 1)
   prove every later: Int {
     if later >= 1 { heart.end_of_round(rhythm, later).is_fed() }
   } by {
@@ -122,7 +121,6 @@ pub proof fn next_round_keeps_twins(
 
   twins_stay_twins(a.digested(), b.digested(), first)
   twins_stay_twins(middle, b.digested().after(first), rest)
-  promises.play_in_two_parts(b.digested(), first, rest)
 }
 
 proof fn rounds_keep_plumbing(heart: Model, rhythm: [Move], round: Int) {

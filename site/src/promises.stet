@@ -149,8 +149,6 @@ pub proof fn fewest_moves_go_on(heart: Model, rhythm: [Move], moves: [Move]) {
   require heart.lapses_within(rhythm, moves.size - 1)
   claim heart.steadies_in(rhythm + [moves[0]], moves.size - 1)
 
-  prove moves == [moves[0]] + moves[1..]
-
   add_first(heart, rhythm, moves[0], moves[1..])
 
   // A shorter way from there would make a shorter way from here.
@@ -169,8 +167,6 @@ proof fn add_first(heart: Model, rhythm: [Move], move: Move, rest: [Move]) {
       and not end.refuses(move)
       and heart.is_steadied_by(rhythm + [move], Sequence { moves: rest }))
 
-  prove rhythm + ([move] + rest) == (rhythm + [move]) + rest
-  prove heart.end_of_round(rhythm + [move], 1) == end.played(move)
   take_first_move(end, move, rest)
 }
 
@@ -181,7 +177,5 @@ proof fn take_first_move(heart: Model, move: Move, rest: [Move]) {
   plumbing_is_kept(heart, [move])
   prove every at in 0..rest.size {
     heart.after(([move] + rest)[..at + 1]) == heart.played(move).after(rest[..at])
-  } by {
-    play_first(heart, move, rest[..at])
   }
 }

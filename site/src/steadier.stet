@@ -42,7 +42,6 @@ pub fn solve(start: Heart, rhythm: [Move], most_moves: Size) -> List<Move>? {
   end = search.play_rhythm(0)
   for count in 0..=most_moves {
     invariant search.start() == first and search.rhythm == rhythm
-    invariant search.atlas.shows(end, first.end_of_round(rhythm, 1))
     invariant first.lapses_within(rhythm, count - 1)
 
     if search.extend([], end, count) is some(way) { return way }
@@ -75,7 +74,6 @@ fn Search.extend(edit self, added: [Move], end: Size, more: Size) -> List<Move>?
   proof promises.plumbing_is_kept(first.digested(), rhythm)
   choices = copy @choices
   for tried, move in choices {
-    invariant @extends(old self)
     invariant every way: Sequence {
       if goes_on(way, added, more) and choices[..tried].has(way.moves[added.size]) {
         not first.is_steadied_by(rhythm, way)
@@ -103,7 +101,6 @@ fn Search.is_steady(edit self, added: [Move], first_end: Size) -> Bool {
   proved require @atlas.shows(first_end, @start().end_of_round(@rhythm, 1).after(added))
   claim @extends(old self) and result == first.feeds_for_ever(whole)
 
-  proof promises.play_in_two_parts(first.digested(), @rhythm, added)
   var end = first_end, seen = List<Size>()
   while not seen.has(end) {
     invariant @extends(old self) and first.feeds_before(whole, seen.size + 1)
