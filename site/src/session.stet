@@ -228,7 +228,7 @@ pub fn go_to_end() { jump_to(Place { round: 1, done: @sequence.size }) }
 
 pub fn go_after(move_number: Size) { jump_to(Place { round: @round, done: move_number }) }
 
-// The cursor is a beat ahead of the last one that ended, so it has that much further to go back.
+// In the middle of a beat, the cursor is already one past the last beat that ended.
 pub fn step_back() {
   if @is_mid_beat and @cursor.previous() is some(ended) { @cursor.go_to(ended) }
   if @cursor.previous() is some(previous) { jump_to(previous) }
@@ -271,7 +271,7 @@ pub fn play(move: Move) {
     return
   }
 
-  if move is :squeeze(chamber) and moves.after(@cursor.heart, [move]) == @cursor.heart {
+  if move is :squeeze(chamber) and moves.is_refused(@cursor.heart, move) {
     @refused = chamber
     return
   }

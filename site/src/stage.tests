@@ -106,6 +106,26 @@ test "on the page, beads go forward and in order through three rounds of a rhyth
   expect watcher.entries == moves.strengths(start, rhythm + rhythm + rhythm).sum()
 }
 
+test "quick Forwards play every beat into the next round, and Back draws its place at once" {
+  set_time_limit(120s)
+  anatomy = Creature.gulper.anatomy()
+  (start, rhythm) = (anatomy.heart(), spell(anatomy.heart(), "BABAC"))
+  tab = open_creature("Lantern Gulper")
+  tab.set_frame_rate(50)
+  player.type_keys(tab, "BABAC" + "<<")
+  var watcher = Watcher(anatomy)
+  watcher.see(drawn_beads(tab))
+  player.type_keys(tab, ">>>")
+  for _ in 0..60 {
+    wait(20ms)
+    watcher.see(drawn_beads(tab))
+  }
+
+  expect watcher.entries == moves.strengths(start, rhythm + rhythm)[3..6].sum()
+  player.type_keys(tab, "<")
+  expect_at_rest(drawn_beads(tab), anatomy, moves.after(start, rhythm))
+}
+
 test "undoing or stopping draws the beads where the sequence leaves them" {
   anatomy = Creature.gulper.anatomy()
   start = anatomy.heart()
