@@ -146,6 +146,14 @@ test "Show why compares the first short round with the one before it" with test_
   expect place(tab) == "Round 3, after move 6" and tab.is_visible("Beat")
 }
 
+test "Show why speaks of the first organ that the verdict names" with test_tabs {
+  tab = open_creature("Grand Octarch")
+  type_keys(tab, "CADCLACBEC" + "S")
+  expect caption(tab).contains("Round 2 of this rhythm leaves the brain, the egg and the ink sac")
+  type_keys(tab, "W")
+  expect caption(tab) == "Move 6, A, gave the brain 3 in round 1, but 0 in round 2."
+}
+
 test "any sequence that feeds but isn't steady has a move to blame, going by its meters" (
   creature: Creature,
   picks: List<u8>,

@@ -191,6 +191,10 @@ test "on a phone, each step has a button that a finger can hit" {
   tab.tap("Home")
   expect place(tab) == "Round 1, at the start" and tab.is_enabled("Forward")
   expect tab.is_disabled("Back") and tab.is_disabled("Delete")
+
+  // The button that had the focus is now disabled, and the keys still work.
+  type_keys(tab, ">")
+  expect place(tab) == "Round 1, after move 1"
 }
 
 // The cursor is inside the trace's frame, on the line after this many moves.
