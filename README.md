@@ -129,17 +129,28 @@ that never runs, and the code is proved to do just what it says.
   round that's named is the first to fall short, and the organs are those that go short in it.
 - A hint's move begins a shortest way to feed the creature, and its count is that way's length. It
   reports a dead end just when no sequence of any length would feed it.
+- A hint for Steady counts the fewest moves that steady the rhythm when they're added at its end,
+  none of them a refused squeeze. After its move, the fewest is one less. It gives up just when no
+  eight moves or fewer would do.
+- Given a short round and an organ, Show why names the first move that raises that organ's meter
+  less than it did a round earlier, with both amounts.
 - Recording a win gives that creature the hearts that were earned and no others, and never takes one
   away.
-- Undo takes off the last move and no other. With none left, it gives back exactly the sequence that
-  Restart last dropped, once, unless it's told that the key is being held.
+- An insertion or a deletion changes the sequence at the cursor and nowhere else. Undo then gives
+  back exactly the sequence, the cursor and the earlier edits.
+- With no edit left, Undo takes off the last move and no other. With no move left, it gives back
+  exactly the sequence that Restart last dropped, once, unless it's told that the key is being held.
 - Saving a sequence leaves every other creature's as it was. One that's recalled is the one that was
   saved, unless it has a move that the creature doesn't offer, and then it's empty.
 
 **What's played back**
 
-- Each beat takes up where the last one ends, and finishes on the heart that the rules give. Beats
-  finish in order, and none is left out. How much of each is seen depends on the frame rate.
+- However the cursor got to its place, it has the heart that the rules give for that beat of that
+  round, and is faint just when the last round to end, after round 1, fell short. Moving it leaves
+  its sequence as it was, and Back leads to where Forward came from.
+- Each beat takes up where the last one ends, with the meters emptied for a new round, and finishes
+  on the heart that the rules give. Until a jump drops them, beats finish in order, and none is left
+  out. How much of each is seen depends on the frame rate.
 - At any instant of a beat, either nothing is moving, or one bead is being pumped by the rules.
 
 **Where the proofs stop**
@@ -148,8 +159,9 @@ that never runs, and the code is proved to do just what it says.
   that the page passes in the right heart and sequence.
 - They're about calls that return. A squeeze is proved to end, but the searches for a hint and for a
   lapse aren't, and nothing is proved about their speed.
-- A move has to name one of the heart's chambers or tubes, and a hint needs a hungry creature. Both
-  are checked at run time, as is each creature's heart when it's built.
+- A move has to name one of the heart's chambers or tubes, and the cursor a place in the rhythm. A
+  hint needs a hungry creature, or for Steady an unsteady rhythm, and Show why has to find its move.
+  These are checked at run time, as is each creature's heart when it's built.
 
 ## What's only tested
 
@@ -157,11 +169,15 @@ that never runs, and the code is proved to do just what it says.
   Following the hints from the start makes par, and every creature has a steady rhythm.
 - No creature has a dead end. A test feeds each one from every way that play can fill its chambers
   and leave its latch, with every bead blue. That red beads can only help is proved.
-- That the playback is heading for the game's own heart, and in a later round for the heart that the
-  rhythm was judged by. That the trace has the beads that each beat pumps, and that the creature is
-  faint just when the last round fell short. That every move is saved, and that a refusal or a hint
-  is shown only while it's true. The `tested claim`s in `session.stet` check those after every event
-  of every page test.
+- That the playback is heading for the cursor's heart, in the game's own sequence. That the trace
+  has the beads that each beat pumps, and that the creature is faint just when the last round fell
+  short. That every move is saved, and that a refusal or a hint is shown only while it's true. The
+  `tested claim`s in `session.stet` check those after every event of every page test.
+- Where each key and button takes the cursor, and that moving it changes neither the saved sequence
+  nor the hearts. `game.tests` plays random keys beside a plain model of the cursor, edits and Undo.
+- That a tie between hints for Steady goes to the earliest letter, against a search that tries every
+  way of up to four moves. That a search is called off, so that no stale hint appears.
+- That Show why takes the verdict's first organ, and always finds a move.
 - That the spikes, the glows and the face are true of the round that's being shown, through three
   rounds of each creature.
 - That a beat moves on and shows each of its beads in turn, and that beads are drawn going forward,
@@ -173,16 +189,22 @@ that never runs, and the code is proved to do just what it says.
 - That a squeeze that moves nothing isn't a move but keeps its beat, and when a win is recorded.
 - That before round 2 the same moves give the same sequence at any speed, and that round 2 waits
   until they've all been shown.
-- What ends Undo's offer of a restarted sequence, and that neither Undo nor Restart costs a heart.
+- What makes Undo forget its edits or its offer of a restarted sequence, and that neither Undo nor
+  Restart costs a heart.
 - That valves point forward, and that marks, cuffs and latches are drawn where they act. That a bolt
   lies across its tube just when it's shut, as Chromium lays it out.
 - That a forecast's badge is beside its chamber, and clear of beads, sockets and tie marks. That a
   latch is clear of its valve and its mark.
-- That chambers, the latch, Undo, Restart and Hint stay put during a game, and that nothing is cut
-  off at the side, in seven windows from 320 to 1920 wide.
+- That chambers, the latch, the trace and the buttons from Undo to Delete stay put during a game,
+  and that nothing is cut off at the side, in seven windows from 320 to 1920 wide. That the cursor
+  stays in sight on a long trace.
 - Meters, forecasts, captions, the trace, keys, touch, and the browser's storage.
 
 One test plays with the sound on, but nothing checks how it sounds.
+
+A hint for Steady was timed by hand in Chromium. On the Octarch it took from 0.2 to 0.7 seconds, for
+sequences of 10 to 5,000 moves. It runs in a worker, or on the page's own thread if the worker's
+script can't be loaded.
 
 ## The code
 
@@ -190,7 +212,7 @@ It's all in `site/src`, and the styles are in `site/styles`.
 
 | | |
 |-|-|
-| Rules | `tube`, `heart`, `moves`, `solver`, `advice`, `history`, `logbook`, `notebook` |
+| Rules | `tube`, `heart`, `moves`, `cursor`, `solver`, `steadier` and its `atlas`, `advice`, `history`, `logbook`, `notebook` |
 | Only for proofs | `rules`, what follows from them in `promises`, and why the searches are right in `likeness`, `search` and `redness` |
 | The creatures | `creatures`, `circulations`, `anatomy`, and their drawings in `bodies` and `features` |
 | From a heart to a picture | `playback`, `layout`, `geometry` |
@@ -201,5 +223,6 @@ To change a rule, change both `rules` and the code. They're kept apart so that o
 both.
 
 The page uses Stet's look, icons, dialog, tooltips and shortcuts. It leaves out `extra/undo`, which
-keeps copies of a document. Here the sequence of moves is already the history, so Undo just drops
-its last move, and only the sequence that Restart dropped is kept beside it.
+keeps a whole copy for each step and forgets the oldest. Here an edit is one move, and once the
+edits run out Undo goes on into the sequence itself. It also leaves out `widgets/list_keys`, since
+the cursor's keys work anywhere on the page, and lead on through rounds that no list holds.
