@@ -24,6 +24,8 @@ acts once, apart from Z. Each creature has three hearts to win, which the browse
   takes more moves than par, so go straight on after the win, or stop the rhythm and add some. Show
   why and Hint help with it.
 
+Press a heart that you've won to get back the shortest sequence that has earned it.
+
 ## Rules
 
 From [the brief](SPEC.md):
@@ -61,6 +63,7 @@ The cursor:
 - It's normally at the end of round 1, and the trace names its place. Beads, latch, meters, glows,
   face and spikes are those of that place, and so is the forecast in round 1. Moving it never
   changes the sequence or the hearts.
+- Only its place names the round. Par stays beside the count of moves in every round.
 - Back and Forward step one beat, Home and End go to round 1's start and end, and pressing a spike
   goes to just after that move, in the round that's shown. Each pauses a beating rhythm. Forward
   plays its beat, and the others jump.
@@ -82,13 +85,28 @@ Editing:
   sequence changes, by Undo too, it's saved and wins the hearts that it earns.
 - The rhythm starts by itself only when a move that's added at the end turns a hungry creature fed.
   Delete and Undo stop it.
-- Undo takes back the last insertion or deletion, and puts the cursor back as it was. A Restart that
-  drops moves, a visit, a reload or another tab's change to this sequence forgets those edits, and
-  puts the cursor at the end. With no edit left, Undo takes off the last move.
+- Undo takes back the last insertion, deletion or press of a heart, and puts the cursor back as it
+  was. A Restart that drops moves, a visit, a reload or another tab's change to this sequence
+  forgets those edits, and puts the cursor at the end. With no edit left, Undo takes off the last
+  move.
 - With no move left either, Undo brings back the last sequence that Restart dropped, with its rhythm
   stopped. It comes back once, and never for a held Z's repeats. The offer ends with a visit to
   another creature, a reload, or another tab's change to this creature's sequence.
 - Restarting an empty sequence does nothing. No edit, Restart or Undo ever costs a heart.
+
+A heart's sequence:
+
+- Each heart keeps the shortest sequence that has earned it, however that was made. Of two that are
+  as short, the earlier stays. The browser keeps these with the hearts.
+- The sequence that a heart brings back always earns that heart, and is never swapped for a longer
+  one. One that's saved but doesn't earn its heart is treated as none.
+- In the list of hearts, one that has a sequence shows its length, and is a button. Pressing it puts
+  that sequence in place of the player's, with the rhythm stopped and the cursor at round 1's end.
+- The press is an edit, unless the trace already has that sequence. If it was made in a later round,
+  Undo puts the cursor where Delete would have: at that place in round 1, or at round 1's end if the
+  rhythm was beating.
+- A heart that was won before hearts kept sequences has none, until a change to the sequence earns
+  it again. Just opening a saved sequence isn't a change.
 
 Hints:
 
