@@ -80,7 +80,7 @@ pub fn spikes(tab: BrowserTab) -> Text {
 }
 
 pub fn shows_round(tab: BrowserTab, round: Int) -> Bool {
-  tab.texts(css(".count span")) == ["Round {round}"]
+  place(tab).starts_with("Round {round},")
 }
 
 // Where something is on the drawing, going by its `transform`.

@@ -36,9 +36,7 @@ pub view Trace() {
   <section class="trace" aria-label="Your rhythm">
     <p class="count">
       <b>{@count.with_noun("move", "moves")}</b>
-      <span>
-        if session.round > 1 { "Round {session.round}" } else { "Par {@par}" }
-      </span>
+      <span>"Par {@par}"</span>
     </p>
     <p class="place">{words.place(session.place)}</p>
     <ol id="spikes" class.at-start={@done == 0}>

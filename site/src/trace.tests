@@ -48,7 +48,19 @@ test "a squeeze that moves nothing in a later round still takes its beat" {
   expect becomes_true(1s, () => tab.texts(css(".sounding")) == ["A"])
   wait(400ms)
   expect tab.texts(css(".sounding")) == ["A"] and contents(tab, "A") == held
-  expect tab.texts(css(".count > *")) == ["7 moves", "Round 2"]
+  expect tab.texts(css(".count > *")) == ["7 moves", "Par 7"] and shows_round(tab, 2)
+}
+
+test "on a phone, par is in sight between the count of moves and a later round's place" {
+  set_time_limit(120s)
+  tab = open_creature("Grand Octarch")
+  type_keys(tab, "CADCLACBEC" + "S" + ">".repeat(10))
+  expect tab.texts(css(".count > *, .place")) == ["10 moves", "Par 10", "Round 2, after move 10"]
+  for width in [320, 360, 390] {
+    tab.resize(width, 740)
+    [count, par, named] = tab.bounding_boxes(css(".count > *, .place")) else panic("three parts")
+    expect count.x + count.width < par.x and par.x + par.width < named.x
+  }
 }
 
 test "stopping goes back to the end of the sequence, which can then be added to" {
@@ -84,7 +96,7 @@ test "the meters start again with each round, and show the lapse that the captio
 
   // C starts round 2 empty, and B brings it only two beads in each of its two squeezes.
   expect tallies(tab) == ["4 of 5"] and tab.count(css(".stage .faint")) == 1
-  expect tab.texts(css(".count > *")) == ["5 moves", "Round 2"]
+  expect tab.texts(css(".count > *")) == ["5 moves", "Par 5"] and shows_round(tab, 2)
 }
 
 test "pressing a chamber while the rhythm repeats stops it, without making a move" {
@@ -146,7 +158,7 @@ test "a move in the rest after Beat is added, and is shown in full before round 
   wait(400ms)
   tab.click(css(".latch"))
   wait(700ms)
-  expect tab.texts(css(".sounding")) == ["L"] and tab.texts(css(".count span")) == ["Par 7"]
+  expect tab.texts(css(".sounding")) == ["L"] and shows_round(tab, 1)
   expect second_round(tab) == "DCADBLAL" and awards(tab) == ["Fed", "Brief", "Steady"]
 }
 

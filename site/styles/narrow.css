@@ -34,5 +34,12 @@
   .stage .labels text { font-size: 27px }
 }
 
+/* The count, par and the place have to share one line. */
+@media (width < 390px) {
+  .trace p { font-size: 0.78rem }
+  .trace .count { column-gap: 6px }
+  .trace .count b { font-size: 1rem }
+}
+
 /* The longest verdict takes a fourth line here. */
 @media (width < 360px) { .caption { line-height: 1.15 } }
