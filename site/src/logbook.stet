@@ -1,6 +1,9 @@
 // The best that the player has done with each creature.
 import json { Json }
 import ./creatures { Creature }
+import ./heart { Heart }
+import ./moves { Move }
+import ./rules { Model }
 
 pub table Award | label: Str {
   fed           | "Fed"
@@ -8,7 +11,29 @@ pub table Award | label: Str {
   steady        | "Steady"
 }
 
-pub data Entry { fewest_moves: Int, was_steady: Bool }
+// What each award asks of a sequence, for a creature whose heart begins as `first`.
+spec fn Award.is_earned(self, creature: Creature, first: Model, sequence: [Move]) -> Bool {
+  (every move in sequence { first.offers(move) }) and match self {
+    :fed => first.end_of_round(sequence, 1).is_fed()
+    :brief => first.end_of_round(sequence, 1).is_fed() and sequence.size <= creature.par
+    :steady => first.feeds_for_ever(sequence)
+  }
+}
+
+// Here and below, `start` is the creature's heart.
+fn earns(creature: Creature, start: Heart, award: Award, sequence: [Move]) -> Bool {
+  claim result == award.is_earned(creature, start.model(), sequence)
+
+  offered = moves.choices(start)
+  if not sequence.all(move => offered.has(move)) { return false }
+  if award == :steady { return moves.first_lapse(start, sequence) is none }
+  if award == :brief and sequence.size > creature.par { return false }
+  moves.after(moves.start_of_round(start, sequence, 1), sequence).is_fed()
+}
+
+// `sequences` has the shortest for each award, under its name. An award that was won before the
+// page kept these has none.
+pub data Entry { fewest_moves: Int, was_steady: Bool, sequences: Map<Text, List<Move>> = Map() }
 Entry is Json
 
 // A creature has an entry, under its name, once it has been fed.
@@ -27,11 +52,43 @@ pub fn Logbook.has(self, creature: Creature, award: Award) -> Bool {
   }
 }
 
-// Notes a sequence that fed a creature.
-pub fn Logbook.record(edit self, creature: Creature, moves: Int, is_steady: Bool) {
-  claim @has(creature, :fed)
-  claim @has(creature, :brief) == ((old self).has(creature, :brief) or moves <= creature.par)
-  claim @has(creature, :steady) == ((old self).has(creature, :steady) or is_steady)
+// What's saved may be from another version of the page, so a sequence only counts if it earns its
+// award today.
+spec fn Logbook.kept(self, creature: Creature, first: Model, award: Award) -> List<Move>? {
+  sequence = try (try @entries.get(creature.name)).sequences.get(award.name)
+  if @has(creature, award) and award.is_earned(creature, first, sequence) { sequence } else { none }
+}
+
+// The sequence that an award brings back.
+pub fn Logbook.best(self, creature: Creature, start: Heart, award: Award) -> List<Move>? {
+  claim result == @kept(creature, start.model(), award)
+  claim if result is some(sequence) {
+    @has(creature, award) and award.is_earned(creature, start.model(), sequence)
+  }
+
+  if not @has(creature, award) { return none }
+  sequence = try @entries[creature.name].sequences.get(award.name)
+  if earns(creature, start, award, sequence) { sequence } else { none }
+}
+
+// Gives a creature the awards that a sequence earns.
+pub fn Logbook.record(edit self, creature: Creature, start: Heart, sequence: [Move]) {
+  spec first = start.model()
+  claim every award: Award {
+    @has(creature, award)
+      == ((old self).has(creature, award) or award.is_earned(creature, first, sequence))
+  }
+
+  // Each keeps the shortest sequence that has earned it, and the earlier of two that are as short.
+  claim every award: Award {
+    had = (old self).kept(creature, first, award)
+    is_beaten = if had is some(earlier) { sequence.size < earlier.size } else { true }
+    if is_beaten and award.is_earned(creature, first, sequence) {
+      @kept(creature, first, award) is some(now) and now == sequence
+    } else {
+      @kept(creature, first, award) == had
+    }
+  }
 
   // A worse try never costs the player an award.
   claim every other: Creature {
@@ -40,18 +97,30 @@ pub fn Logbook.record(edit self, creature: Creature, moves: Int, is_steady: Bool
     }
   }
 
-  // Nor does it win one for another creature.
-  claim every other: Creature {
-    every award: Award {
-      other == creature or @has(other, award) == (old self).has(other, award)
+  // Nor does it lose a sequence, or swap one for a longer.
+  claim every award: Award {
+    if (old self).kept(creature, first, award) is some(earlier) {
+      @kept(creature, first, award) is some(now) and now.size <= earlier.size
     }
   }
 
-  best = @entries.get(creature.name) else Entry { fewest_moves: moves, was_steady: is_steady }
-  @entries[creature.name] = Entry {
-    fewest_moves: min(best.fewest_moves, moves),
-    was_steady: best.was_steady or is_steady,
+  // Nothing changes for another creature.
+  claim every other: Creature {
+    other == creature or @entries.get(other.name) == (old @entries).get(other.name)
   }
+
+  earned = Award.all.filter(award => earns(creature, start, award, sequence))
+  if earned.is_empty() { return }
+  var entry = @entries.get(creature.name)
+    else Entry { fewest_moves: sequence.size, was_steady: false }
+  entry.fewest_moves = min(entry.fewest_moves, sequence.size)
+  entry.was_steady = entry.was_steady or earned.has(:steady)
+  for award in earned {
+    if @best(creature, start, award) is some(earlier) and earlier.size <= sequence.size { continue }
+    entry.sequences[award.name] = copy sequence
+  }
+
+  @entries[creature.name] = entry
 }
 
 pub fn Logbook.first_hungry(self) -> Creature? {

@@ -73,16 +73,21 @@ pub view Steps() {
 
 pub view Awards() {
   <ul class="awards" aria-label="Hearts to win">
-    for award in Award.all {
-      is_won = session.logbook.has(session.creature, award)
-      <li class.won={is_won}>
-        <Icon name={icons.heart} class="award" class.won={is_won}/>
-        <b>{award.label}</b>
-        <span>{words.goal(award, session.creature.par)}</span>
-        if is_won { <span class="sr-only">"Won."</span> }
-      </li>
-    }
+    for award in Award.all { <Prize award={award}/> }
   </ul>
+}
+
+view Prize(award: Award) {
+  live is_won = session.logbook.has(session.creature, award)
+  live best = session.best(award)
+
+  <li class.won={@is_won}>
+    <Icon name={icons.heart} class="award" class.won={@is_won}/>
+    <b>{award.label}</b>
+    if @best is some(best) { <span class="best">"Best: {best.size.with_noun("move", "moves")}"</span> }
+    <span class="goal">{words.goal(award, session.creature.par)}</span>
+    if @is_won { <span class="sr-only">"Won."</span> }
+  </li>
 }
 
 // What can be done once the sequence feeds the creature.

@@ -56,6 +56,16 @@ pub fn tallies(tab: BrowserTab) -> List<Text> { tab.texts(css(".tally")) }
 
 pub fn awards(tab: BrowserTab) -> List<Text> { tab.texts(css(".awards li.won b")) }
 
+// What Fed, Brief and Steady each show of their sequences, as in "7 7 -", where - is no length.
+pub fn bests(tab: BrowserTab) -> Text {
+  [1, 2, 3]
+    .map(row => match tab.texts(css(".awards li:nth-child({row}) .best")) {
+      [shown] => shown.replace("Best: ", "").replace(" moves", "")
+      else => "-"
+    })
+    .join(" ")
+}
+
 pub fn caption(tab: BrowserTab) -> Text { tab.texts(css(".caption")).join("") }
 
 pub fn rhythm(tab: BrowserTab) -> Text { tab.texts(css(".trace .made")).join("") }

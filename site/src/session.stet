@@ -5,7 +5,7 @@ import ./advice { Flow, Hint, Shortfall }
 import ./creatures { Creature }
 import ./cursor { Cursor, Place }
 import ./history { History }
-import ./logbook { Logbook }
+import ./logbook { Award, Logbook }
 import ./moves { Move }
 import ./notebook { Notebook }
 import ./playback { Playback }
@@ -129,6 +129,8 @@ tested claim if @hint is some(:steadying(..) | :out_of_reach) or seek_steady_hin
 
 tested claim if @shortfall is some(shown) { shown.place == @place }
 
+pub fn best(award: Award) -> List<Move>? { @logbook.best(@creature, @start, award) }
+
 pub fn consider(chamber: Size?) { @considered = chamber }
 
 pub fn ask_for_hint() {
@@ -182,11 +184,9 @@ fn load_sequence() {
 // Follows any change that the player makes. The cursor goes after the first `done` moves.
 fn keep_sequence(done: Size) {
   @cursor = Cursor(@start, @sequence, done)
-  (played, made) = (@creature, @sequence)
+  (played, first, made) = (@creature, @start, @sequence)
   @saved_notebook.change(it => it.keep(played, made))
-  if not @heart.is_fed() { return }
-  (move_count, was_steady) = (@sequence.size, @is_steady)
-  @saved_logbook.change(it => it.record(played, move_count, was_steady))
+  if @heart.is_fed() { @saved_logbook.change(it => it.record(played, first, made)) }
 }
 
 pub fn restart() {

@@ -23,10 +23,12 @@ aside p, aside h2, aside h3, aside ul { margin: 0 }
 .tools:not(.encore) button { flex-direction: column; gap: 2px; min-width: 0; height: 46px; padding: 0; font-size: 0.8rem; line-height: 1.1; touch-action: manipulation }
 .steps { margin-top: -8px }
 
-.awards { display: grid; gap: 6px; padding: 0; list-style: none }
-.awards li { display: grid; grid-template-columns: 20px 3.6em 1fr; gap: 10px; margin: 0; color: var(--faint) }
-.awards .award { width: 20px; height: 20px }
+.awards { display: grid; gap: 4px; padding: 0; list-style: none }
+.awards li { display: grid; grid-template-columns: 20px 1fr auto; gap: 0 10px; margin: 0; line-height: 1.2 }
+.awards .award { grid-row: span 2; align-self: center; width: 20px; height: 20px }
 .awards b { color: var(--ink) }
+.awards .best { color: var(--gold) }
+.awards .goal { grid-column: 2 / -1; color: var(--faint); font-size: 0.8rem }
 
 .encore { align-items: center; animation: rise 0.5s }
 .encore .primary, .finale { flex: 2 }
