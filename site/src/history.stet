@@ -1,8 +1,12 @@
 // The player's sequence, and what edits, Undo and Restart do to it.
 import ./moves { Move }
 
-// `at` is the number of moves before the one that went in or came out.
-type Edit = inserted(at: Size) | deleted(at: Size, move: Move)
+// `at` is the number of moves before the one that went in or came out. A replacement keeps the
+// sequence and the cursor that it found.
+type Edit =
+  | inserted(at: Size)
+  | deleted(at: Size, move: Move)
+  | replaced(sequence: List<Move>, cursor: Size)
 
 pub type History {
   pub readonly sequence: List<Move>,
@@ -36,6 +40,20 @@ pub fn History.delete(edit self, cursor: Size) {
   claim @dropped == old @dropped
 
   @edits.push(:deleted(cursor - 1, @sequence.remove(cursor - 1)))
+}
+
+// Putting in the sequence that's there already isn't an edit.
+pub fn History.replace(edit self, cursor: Size, take sequence: List<Move>) {
+  claim @sequence == old sequence and @dropped == old @dropped
+  claim if @sequence == old @sequence {
+    @edits == old @edits
+  } else {
+    @edits == old @edits + [:replaced(old @sequence, cursor)]
+  }
+
+  if sequence != @sequence {
+    @edits.push(:replaced(replace(edit @sequence, sequence), cursor))
+  }
 }
 
 pub fn History.restart(edit self) {
@@ -78,6 +96,10 @@ pub fn History.undo(edit self, is_repeat: Bool) -> Size {
       @sequence.insert(at, move)
       at + 1
     }
+    some(:replaced(sequence, cursor)) => {
+      @sequence = sequence
+      cursor
+    }
     none => {
       if @sequence.pop() is none and not is_repeat { @sequence = replace(edit @dropped, []) }
       @sequence.size
@@ -85,7 +107,7 @@ pub fn History.undo(edit self, is_repeat: Bool) -> Size {
   }
 }
 
-// These two are only for the lemmas. They give the history and the cursor that Undo leaves.
+// These three are only for the lemmas. They give the history and the cursor that Undo leaves.
 fn History.inserted_and_undone(
   take self,
   cursor: Size,
@@ -103,6 +125,17 @@ fn History.deleted_and_undone(take self, cursor: Size, is_repeat: Bool) -> (Hist
   (self, restored)
 }
 
+fn History.replaced_and_undone(
+  take self,
+  cursor: Size,
+  take sequence: List<Move>,
+  is_repeat: Bool,
+) -> (History, Size)? {
+  @replace(cursor, sequence)
+  restored = @undo(is_repeat)
+  (self, restored)
+}
+
 // Undo gives back the cursor and the whole history, so the edit before can be taken back in turn.
 pub proof fn undo_takes_back_an_edit(history: History, cursor: Size, move: Move, is_repeat: Bool) {
   require cursor <= history.sequence.size
@@ -111,6 +144,19 @@ pub proof fn undo_takes_back_an_edit(history: History, cursor: Size, move: Move,
   }
 
   claim if cursor > 0 and history.deleted_and_undone(cursor, is_repeat) is some(undone) {
+    undone == (history, cursor)
+  }
+}
+
+// A slip onto a heart costs nothing.
+pub proof fn undo_takes_back_a_replacement(
+  history: History,
+  cursor: Size,
+  sequence: List<Move>,
+  is_repeat: Bool,
+) {
+  require sequence != history.sequence
+  claim if history.replaced_and_undone(cursor, sequence, is_repeat) is some(undone) {
     undone == (history, cursor)
   }
 }

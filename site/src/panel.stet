@@ -81,12 +81,17 @@ view Prize(award: Award) {
   live is_won = session.logbook.has(session.creature, award)
   live best = session.best(award)
 
+  // The button is always there, since a heart that was drawn afresh would light up too early.
   <li class.won={@is_won}>
-    <Icon name={icons.heart} class="award" class.won={@is_won}/>
-    <b>{award.label}</b>
-    if @best is some(best) { <span class="best">"Best: {best.size.with_noun("move", "moves")}"</span> }
-    <span class="goal">{words.goal(award, session.creature.par)}</span>
-    if @is_won { <span class="sr-only">"Won."</span> }
+    <button disabled={@best is none} on.click={session.bring_back(award)}>
+      <Icon name={icons.heart} class="award" class.won={@is_won}/>
+      <b>{award.label}</b>
+      if @best is some(best) {
+        <span class="best">"Best: {best.size.with_noun("move", "moves")}"</span>
+      }
+      <span class="goal">{words.goal(award, session.creature.par)}</span>
+      if @is_won { <span class="sr-only">"Won."</span> }
+    </button>
   </li>
 }
 

@@ -66,6 +66,12 @@ pub fn bests(tab: BrowserTab) -> Text {
     .join(" ")
 }
 
+pub fn heart_button(label: Str) -> Text { css(".awards button", showing: label) }
+
+pub fn pressable_hearts(tab: BrowserTab) -> List<Text> {
+  tab.texts(css(".awards button:not([disabled]) b"))
+}
+
 pub fn caption(tab: BrowserTab) -> Text { tab.texts(css(".caption")).join("") }
 
 pub fn rhythm(tab: BrowserTab) -> Text { tab.texts(css(".trace .made")).join("") }
@@ -89,9 +95,7 @@ pub fn spikes(tab: BrowserTab) -> Text {
     .join(" ")
 }
 
-pub fn shows_round(tab: BrowserTab, round: Int) -> Bool {
-  place(tab).starts_with("Round {round},")
-}
+pub fn shows_round(tab: BrowserTab, round: Int) -> Bool { place(tab).starts_with("Round {round},") }
 
 // Where something is on the drawing, going by its `transform`.
 pub fn place_of(tab: BrowserTab, target: Str) -> Point {

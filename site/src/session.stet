@@ -296,6 +296,14 @@ pub fn delete() {
   }
 }
 
+pub fn bring_back(award: Award) {
+  kept = best(award) else return
+  if @round > 1 { leave_later_round() }  // Undo can only put the cursor back in round 1.
+  @history.replace(@cursor.place.done, kept)
+  keep_sequence(@sequence.size)
+  settle()
+}
+
 task repeat_sequence {
   run while @is_beating
   restart on @sequence  // A move that's added in round 1 is shown before round 2 begins.

@@ -16,10 +16,13 @@
   .stage, .caption { order: -4 }
   .tools { order: -3 }
   .trace { order: -2 }
-  .tools button { min-height: 44px }
+  .tools button, .awards button { min-height: 44px }
   .steps { margin-top: 0 }
   .encore { order: -2 }
   .lesson { order: -1 }
+
+  /* Pressing a heart brings Beat in above it, so room is left for that. */
+  aside:has(.awards button:enabled):not(:has(.encore)) .lesson { margin-top: 52px }
 
   .stage { width: calc(100% + 28px); max-width: none; max-height: 75dvh; margin: 0 -14px }
   .caption { height: 4.2em; margin: -4px 0 0; font-size: 0.95rem }
