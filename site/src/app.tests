@@ -171,6 +171,12 @@ test "the rules explain the cursor, edits and hints, and list their keys" {
   }
 }
 
+test "the rules say that a heart can be pressed" {
+  tab = open_creature("Common Mudpip")
+  tab.click("How to play")
+  expect tab.is_visible("Press a heart")
+}
+
 test "pressing things at random breaks nothing" {
   set_time_limit(120s)
   tab = open_creature("Latchback Crab")

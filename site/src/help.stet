@@ -45,6 +45,10 @@ pub view Help(on.close) {
           " Show why goes to the move that first gives a starved organ less than it did a round earlier. Hint finds the fewest moves to add at the end, up to eight."
         </li>
         <li>
+          <b>"Press a heart"</b>
+          " that shows your best, to put the shortest sequence that has earned it on the trace. That counts as an edit."
+        </li>
+        <li>
           <b>"Undo takes back an edit,"</b>
           " or else the last move. When none is left, it brings back the sequence that Restart dropped."
         </li>
