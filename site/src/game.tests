@@ -1,9 +1,12 @@
-// Plays the page beside a plain model of README.md's rules for the cursor, edits and Undo.
+// Plays the page beside a plain model of README.md's rules for the cursor, edits, Undo and hearts.
 import test_tabs { wait }
 import ./creatures { Creature }
 import ./heart { Heart }
 import ./moves
-import ./player { awards, contents, open_creature, place, rhythm, tallies, type_keys }
+import ./player {
+  awards, bests, contents, heart_button, open_creature, place, pressable_hearts, rhythm, tallies,
+  type_keys,
+}
 import ./samples { spell }
 import ./words
 
@@ -16,7 +19,8 @@ type Game {
   before_edits: List<(Text, Int)> = [],
   dropped: Text = "",
   is_beating: Bool = false,
-  won: Set<Text> = Set(),
+  // Every sequence that has earned each heart, in order.
+  won: Map<Text, List<Text>> = Map(),
 }
 
 fn Game.heart_after(self, beats: Int) -> Heart {
@@ -42,13 +46,19 @@ fn Game.go(edit self, beats: Int) {
   @is_beating = false
 }
 
+fn Game.win(edit self, award: Str) { @won.get_or_insert(award, []).push(@letters) }
+
+fn Game.best(self, award: Str) -> Text? {
+  (try @won.get(award)).sorted_by(letters => letters.size).first()
+}
+
 fn Game.change(edit self, take letters: Text, beats: Int) {
   @letters = letters
   @beats = beats
   if not @feeds() { return }
-  @won.add("Fed")
-  if @letters.size <= 5 { @won.add("Brief") }
-  if moves.first_lapse(mothray, spell(mothray, @letters)) is none { @won.add("Steady") }
+  @win("Fed")
+  if @letters.size <= 5 { @win("Brief") }
+  if moves.first_lapse(mothray, spell(mothray, @letters)) is none { @win("Steady") }
 }
 
 fn Game.press(edit self, key: Str) {
@@ -73,6 +83,12 @@ fn Game.press(edit self, key: Str) {
 
       @is_beating = false
     }
+    "Fed" | "Brief" | "Steady" => if @best(key) is some(best) {
+      in_round_1 = if beats > end { (beats - 1) % end + 1 } else { beats }
+      if best != letters { @before_edits.push((letters, in_round_1)) }
+      @change(copy best, best.size)
+      @is_beating = false
+    }
     _ if beats > end => @go((beats - 1) % end + 1)
     "-" => if beats > 0 {
       @before_edits.push((letters, beats))
@@ -88,7 +104,8 @@ fn Game.press(edit self, key: Str) {
   }
 }
 
-const keys = ["A", "B", "C", "<", "<", ">", ">", "^", "$", "-", "Z", "Z", "R", "S"]
+const hearts: List<Text> = ["Fed", "Brief", "Steady"]
+const keys = hearts + ["A", "B", "C", "<", "<", ">", ">", "^", "$", "-", "Z", "Z", "R", "S"]
 
 type Picks = List<u8> where it.size <= 12
 
@@ -99,10 +116,18 @@ test "whatever is typed, the page has the model's sequence, place, hearts and he
   tab.set_frame_rate(4)
   var game = Game {}
   for key in ["C", "A", "C", "B", "A"] + picks.map(pick => keys[Int(pick) % keys.size]) {
-    type_keys(tab, key)
+    if not hearts.has(key) {
+      type_keys(tab, key)
+    } else if game.won.has(key) {
+      tab.click(heart_button(key))
+    }
+
     game.press(key)
     expect rhythm(tab) == game.letters and place(tab) == game.place()
     expect awards(tab).sorted() == game.won.keys().sorted()
+    expect pressable_hearts(tab) == awards(tab)
+    expect bests(tab)
+      == hearts.map(award => game.best(award).map(best => "{best.size}") else "-").join(" ")
   }
 
   // Stop goes to the end, where the model already is. Otherwise the last beats are left to play.

@@ -57,6 +57,8 @@ test "pressing a heart in round 2 stops the rhythm, and its sequence can be give
   expect rhythm(tab) == "BABAC" and place(tab) == "Round 1, after move 5" and tab.is_visible("Beat")
   type_keys(tab, "H")
   expect becomes_true(10s, () => caption(tab) == "Squeeze B. 2 more moves will steady it.")
+  type_keys(tab, "Z")
+  expect rhythm(tab) == "BABACBA" and place(tab) == "Round 1, after move 7"
 }
 
 test "Undo takes back a press, however often it's made, and then the edits and the Restart before" {
