@@ -115,7 +115,18 @@ pub fn Logbook.record(edit self, creature: Creature, start: Heart, sequence: [Mo
     else Entry { fewest_moves: sequence.size, was_steady: false }
   entry.fewest_moves = min(entry.fewest_moves, sequence.size)
   entry.was_steady = entry.was_steady or earned.has(:steady)
-  for award in earned {
+  spec before = entry.sequences
+  for done, award in earned {
+    invariant every other: Award {
+      had = @kept(creature, first, other)
+      is_beaten = if had is some(earlier) { sequence.size < earlier.size } else { true }
+      if is_beaten and earned[..done].has(other) {
+        entry.sequences.get(other.name) is some(now) and now == sequence
+      } else {
+        entry.sequences.get(other.name) == before.get(other.name)
+      }
+    }
+
     if @best(creature, start, award) is some(earlier) and earlier.size <= sequence.size { continue }
     entry.sequences[award.name] = copy sequence
   }
