@@ -107,6 +107,8 @@ A heart's sequence:
   rhythm was beating.
 - A heart that was won before hearts kept sequences has none, until a change to the sequence earns
   it again. Just opening a saved sequence isn't a change.
+- A tab that's still running a version from before then keeps the hearts when it saves a win, but
+  drops their sequences.
 
 Hints:
 
@@ -152,10 +154,15 @@ that never runs, and the code is proved to do just what it says.
   eight moves or fewer would do.
 - Given a short round and an organ, Show why names the first move that raises that organ's meter
   less than it did a round earlier, with both amounts.
-- Recording a win gives that creature the hearts that were earned and no others, and never takes one
-  away.
+- Recording a sequence gives that creature the hearts that it earns by the rules and no others, and
+  never takes one away.
+- Whatever was saved, a heart only gives back a sequence if it's won and that sequence earns it.
+- A sequence that's recorded becomes a heart's just when it earns that heart, and the heart has none
+  or a longer one. So recording never loses a heart's sequence or swaps it for a longer one, and it
+  leaves every other creature's alone.
 - An insertion or a deletion changes the sequence at the cursor and nowhere else. Undo then gives
-  back exactly the sequence, the cursor and the earlier edits.
+  back exactly the sequence, the cursor and the earlier edits. It does the same after a different
+  sequence is put in place of the player's.
 - With no edit left, Undo takes off the last move and no other. With no move left, it gives back
   exactly the sequence that Restart last dropped, once, unless it's told that the key is being held.
 - Saving a sequence leaves every other creature's as it was. One that's recalled is the one that was
@@ -192,7 +199,11 @@ that never runs, and the code is proved to do just what it says.
   short. That every move is saved, and that a refusal or a hint is shown only while it's true. The
   `tested claim`s in `session.stet` check those after every event of every page test.
 - Where each key and button takes the cursor, and that moving it changes neither the saved sequence
-  nor the hearts. `game.tests` plays random keys beside a plain model of the cursor, edits and Undo.
+  nor the hearts. `game.tests` plays random keys and hearts beside a plain model of the cursor, edits,
+  Undo and each heart's sequence.
+- That every change to the sequence is recorded, and that each heart shows its own sequence's length
+  and puts that one on the trace, stopped, by mouse, touch or keyboard. That hearts which were saved
+  with no sequence still open.
 - That a tie between hints for Steady goes to the earliest letter, against a search that tries every
   way of up to four moves. That a search is called off, so that no stale hint appears.
 - That Show why takes the verdict's first organ, and always finds a move.
@@ -241,6 +252,6 @@ To change a rule, change both `rules` and the code. They're kept apart so that o
 both.
 
 The page uses Stet's look, icons, dialog, tooltips and shortcuts. It leaves out `extra/undo`, which
-keeps a whole copy for each step and forgets the oldest. Here an edit is one move, and once the
+keeps a whole copy for each step and forgets the oldest. Here most edits are one move, and once the
 edits run out Undo goes on into the sequence itself. It also leaves out `widgets/list_keys`, since
 the cursor's keys work anywhere on the page, and lead on through rounds that no list holds.
