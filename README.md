@@ -199,8 +199,8 @@ that never runs, and the code is proved to do just what it says.
   short. That every move is saved, and that a refusal or a hint is shown only while it's true. The
   `tested claim`s in `session.stet` check those after every event of every page test.
 - Where each key and button takes the cursor, and that moving it changes neither the saved sequence
-  nor the hearts. `game.tests` plays random keys and hearts beside a plain model of the cursor, edits,
-  Undo and each heart's sequence.
+  nor the hearts. `game.tests` plays random keys and hearts beside a plain model of the cursor,
+  edits, Undo and each heart's sequence.
 - That every change to the sequence is recorded, and that each heart shows its own sequence's length
   and puts that one on the trace, stopped, by mouse, touch or keyboard. That hearts which were saved
   with no sequence still open.
