@@ -107,8 +107,9 @@ A heart's sequence:
   rhythm was beating.
 - A heart that was won before hearts kept sequences has none, until a change to the sequence earns
   it again. Just opening a saved sequence isn't a change.
-- A tab that's still running a version from before then keeps the hearts when it saves a win, but
-  drops their sequences.
+- A tab that's still running a version from before then can't save a win once this version has saved
+  one, and says so. If the old version is opened after this one, its wins are saved, but the hearts
+  lose their sequences.
 
 Hints:
 
@@ -122,8 +123,8 @@ Hints:
 
 ## What's proved
 
-These hold for any heart, and not just these eight. `rules.stet` states the rules as a plain model
-that never runs, and the code is proved to do just what it says.
+These hold for any circulation, and not just these eight. `rules.stet` states the rules as a plain
+model that never runs, and the code that makes the moves is proved to do just what it says.
 
 **Moves**
 
@@ -142,51 +143,63 @@ that never runs, and the code is proved to do just what it says.
 
 **What the player is told**
 
-- A forecast lists just the tubes that the squeeze would use, with the number of beads for each. The
-  trace is given the number that each move pushed out.
+- A forecast lists just the tubes that the squeeze would use, with the number of beads for each.
+- The count behind each spike of the trace is the number of beads that its move pushed out.
 - A creature is fed just when every organ has had the meals that it needs.
 - A rhythm is judged steady just when it feeds every organ in every round, for ever. Otherwise the
   round that's named is the first to fall short, and the organs are those that go short in it.
 - A hint's move begins a shortest way to feed the creature, and its count is that way's length. It
   reports a dead end just when no sequence of any length would feed it.
 - A hint for Steady counts the fewest moves that steady the rhythm when they're added at its end,
-  none of them a refused squeeze. After its move, the fewest is one less. It gives up just when no
-  eight moves or fewer would do.
-- Given a short round and an organ, Show why names the first move that raises that organ's meter
-  less than it did a round earlier, with both amounts.
-- Recording a sequence gives that creature the hearts that it earns by the rules and no others, and
-  never takes one away.
-- Whatever was saved, a heart only gives back a sequence if it's won and that sequence earns it.
-- A sequence that's recorded becomes a heart's just when it earns that heart, and the heart has none
-  or a longer one. So recording never loses a heart's sequence or swaps it for a longer one, and it
-  leaves every other creature's alone.
-- An insertion or a deletion changes the sequence at the cursor and nowhere else. Undo then gives
-  back exactly the sequence, the cursor and the earlier edits. It does the same after a different
-  sequence is put in place of the player's.
+  none of them a squeeze that moves nothing. After its move, the fewest is one less. It gives up
+  just when no eight moves or fewer would do.
+- Given a round that leaves an organ short, Show why names the first move that raises that organ's
+  meter less than it did a round earlier, with both amounts.
+
+**Fed, Brief and Steady**
+
+- When the page records a sequence, the creature gains just the hearts that it earns, and no heart
+  is lost. Brief goes by par, and it's only tested that each par is the fewest moves.
+- A heart only gives back a sequence if the heart is won and that sequence earns it.
+- A recorded sequence becomes a heart's best just when it earns that heart, and the heart has no
+  best or a longer one. So recording never loses a best or swaps it for a longer one. It leaves the
+  other creatures' alone.
+
+**Editing**
+
+- An insertion or a deletion changes the sequence at the cursor and nowhere else.
+- Straight after either, or after a heart's best replaces a different sequence, Undo gives back
+  exactly the sequence, the cursor and the earlier edits.
 - With no edit left, Undo takes off the last move and no other. With no move left, it gives back
-  exactly the sequence that Restart last dropped, once, unless it's told that the key is being held.
-- Saving a sequence leaves every other creature's as it was. One that's recalled is the one that was
-  saved, unless it has a move that the creature doesn't offer, and then it's empty.
+  exactly the sequence that Restart last dropped, once, and not for a held key. A visit, a reload or
+  another tab's change makes Undo forget, which is only tested.
+- Setting one creature's sequence aside leaves the others' alone. It comes back as it was, unless it
+  has a move that the creature doesn't offer, and then it's empty.
 
 **What's played back**
 
-- However the cursor got to its place, it has the heart that the rules give for that beat of that
-  round, and is faint just when the last round to end, after round 1, fell short. Moving it leaves
-  its sequence as it was, and Back leads to where Forward came from.
-- Each beat takes up where the last one ends, with the meters emptied for a new round, and finishes
-  on the heart that the rules give. Until a jump drops them, beats finish in order, and none is left
-  out. How much of each is seen depends on the frame rate.
+- However the cursor got to its place, the beads, latch and meters there are those that the rules
+  give for that beat of that round. The creature counts as faint just when the last round to end,
+  after round 1, fell short.
+- Moving the cursor leaves the sequence as it was, and Back leads to where Forward came from. Where
+  Forward leads is only tested.
+- Each beat takes up where the last one ends, with the meters emptied for a new round, and ends as
+  the rules say. No beat finishes out of turn, or is skipped unless the player jumps. It's only
+  tested that beats move on at all, and how much of each is seen depends on the frame rate.
 - At any instant of a beat, either nothing is moving, or one bead is being pumped by the rules.
 
 **Where the proofs stop**
 
-- They end at the values that the page is given. No claim says what's drawn or worded from those, or
-  that the page passes in the right heart and sequence.
-- They're about calls that return. A squeeze is proved to end, but the searches for a hint and for a
-  lapse aren't, and nothing is proved about their speed.
-- A move has to name one of the heart's chambers or tubes, and the cursor a place in the rhythm. A
-  hint needs a hungry creature, or for Steady an unsteady rhythm, and Show why has to find its move.
-  These are checked at run time, as is each creature's heart when it's built.
+- They cover the answers, and not the page's use of them. No proof says what's drawn or worded, that
+  a key or button does the right thing, or that the page asks about the right creature and sequence.
+- They don't cover the browser's storage, so it's only tested that anything outlasts a reload or is
+  shared with another tab. If any part of the saved hearts can't be read, every creature's hearts
+  count as none. The same goes for the saved sequences.
+- They say that an answer is right if one comes. A squeeze is proved to end, but the searches for a
+  hint and for a round that falls short aren't, and nothing is proved about their speed.
+- Some things are checked as the page runs: that each circulation is well formed, that a move names
+  one of its chambers or tubes, and that the cursor is at a place in the rhythm. So is that a hint
+  is needed, and that Show why finds its move.
 
 ## What's only tested
 
