@@ -81,3 +81,10 @@ test "a sequence that another tab puts on the trace wins its hearts" {
   wait(3s)
   expect bests(tab) == "8 - 8" and place(tab) == "Round 1, after move 8" and tab.is_visible("Beat")
 }
+
+test "hearts that go from storage are won again by the sequence that's still on the trace" {
+  tab = open_creature("Latchback Crab")
+  type_keys(tab, "DCADBLAL" + "S")
+  tab.store(:local, "logbook", each(none, "not a logbook", `{"entries":{}}`))
+  expect bests(tab) == "8 - 8"
+}

@@ -113,6 +113,18 @@ tested claim if @round > 1 and not @playback.is_idle() {
 // No move is left unsaved.
 tested claim @sequence == @saved_sequence
 
+// However the sequence came to be on the trace, Restart can't lose what it has earned.
+tested claim every award in Award.all {
+  is_earned = match award {
+    :fed => @heart.is_fed()
+    :brief => @heart.is_fed() and @sequence.size <= @creature.par
+    :steady => @is_steady
+  }
+
+  not is_earned
+    or (@logbook.best(@creature, @start, award) is some(kept) and kept.size <= @sequence.size)
+}
+
 // A refusal or a hint is shown only while it's true of the heart that the drawing is heading for.
 tested claim if @refused is some(chamber) {
   advice.forecast(@playback.destination(), chamber).is_empty()
