@@ -55,7 +55,8 @@ Where the brief is silent:
   move has been shown, and beats the whole sequence. From then on, a press or Delete only stops the
   rhythm, and goes back to the end of the sequence.
 - The browser keeps each creature's sequence until it's restarted, and two tabs on one creature show
-  the same game. A reload opens the first creature that has never been fed.
+  the same game. A reload opens the first creature that has never been fed. A browser that crashes
+  may lose its latest saves.
 - Saved hearts or sequences that can't be read are treated as none.
 
 The cursor:
@@ -105,8 +106,10 @@ A heart's sequence:
 - The press is an edit, unless the trace already has that sequence. If it was made in a later round,
   Undo puts the cursor where Delete would have: at that place in round 1, or at round 1's end if the
   rhythm was beating.
-- A heart that was won before hearts kept sequences has none, until a change to the sequence earns
-  it again. Just opening a saved sequence isn't a change.
+- Every heart that the sequence on the trace earns is won, and has a sequence that's no longer than
+  it. So one that comes onto the trace by a visit, a reload or another tab wins what it earns. Only
+  the whole sequence counts. That's no edit, and doesn't start the rhythm.
+- A heart that was won before hearts kept sequences has none, until it's earned again.
 - A tab that's still running a version from before then can't save a win once this version has saved
   one, and says so. If the old version is opened after this one, its wins are saved, but the hearts
   lose their sequences.
@@ -209,8 +212,9 @@ model that never runs, and the code that makes the moves is proved to do just wh
   and leave its latch, with every bead blue. That red beads can only help is proved.
 - That the playback is heading for the cursor's heart, in the game's own sequence. That the trace
   has the beads that each beat pumps, and that the creature is faint just when the last round fell
-  short. That every move is saved, and that a refusal or a hint is shown only while it's true. The
-  `tested claim`s in `session.stet` check those after every event of every page test.
+  short. That every move is saved, that whatever the trace's sequence earns is won, and that a
+  refusal or a hint is shown only while it's true. The `tested claim`s in `session.stet` check those
+  after every event of every page test.
 - Where each key and button takes the cursor, and that moving it changes neither the saved sequence
   nor the hearts. `game.tests` plays random keys and hearts beside a plain model of the cursor,
   edits, Undo and each heart's sequence.

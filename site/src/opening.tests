@@ -85,6 +85,34 @@ test "a sequence that another tab puts on the trace wins its hearts" {
 test "hearts that go from storage are won again by the sequence that's still on the trace" {
   tab = open_creature("Latchback Crab")
   type_keys(tab, "DCADBLAL" + "S")
-  tab.store(:local, "logbook", each(none, "not a logbook", `{"entries":{}}`))
-  expect bests(tab) == "8 - 8"
+
+  // An open page ignores text that it can't read, and goes on with the hearts that it had.
+  (text, shown) = each((none, "8 - 8"), (`{"entries":{}}`, "8 - 8"), ("not a logbook", "7 7 8"))
+  tab.store(:local, "logbook", text)
+  expect bests(tab) == shown
+}
+
+test "opening a sequence that wins nothing new saves nothing, so full storage doesn't matter" {
+  tab = open_creature("Latchback Crab")
+  type_keys(tab, "DCADBLAL")
+  tab.click("Lantern Gulper")
+  tab.set_storage_full(true)
+  tab.click("Latchback Crab")
+  expect bests(tab) == "7 7 8"
+    and not tab.is_visible("Your changes couldn't be saved on this device.")
+  type_keys(tab, "L")
+  expect tab.is_visible("Your changes couldn't be saved on this device.")
+}
+
+test "a visit saves the hearts that full storage had kept from being saved" {
+  tab = open_creature("Latchback Crab")
+  tab.set_storage_full(true)
+  type_keys(tab, "DCADBLAL")
+  tab.set_storage_full(false)
+  tab.click("Lantern Gulper")
+  tab.click("Latchback Crab")
+  tab.click("Restart")
+  tab.reload()
+  tab.click("Latchback Crab")
+  expect rhythm(tab) == "" and bests(tab) == "7 7 8"
 }

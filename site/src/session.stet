@@ -15,7 +15,7 @@ const move_ms = 850.0
 const rhythm_ms = 540.0
 const rest_between_rounds = 560ms
 
-live saved_logbook = storage.slot("logbook", Logbook {})
+live saved_logbook = storage.slot("logbook", Logbook {}, on.outside_change: win_hearts())
 pub live logbook = @saved_logbook.value
 
 pub var creature = @logbook.first_hungry() else Creature.mudpip
@@ -190,16 +190,26 @@ task follow_other_tab {
 fn load_sequence() {
   @history = History(@saved_sequence)
   @cursor = Cursor(@start, @sequence, @sequence.size)
+  win_hearts()
   settle()
 }
 
 // Follows any change that the player makes. The cursor goes after the first `done` moves.
 fn keep_sequence(done: Size) {
   @cursor = Cursor(@start, @sequence, done)
-  (played, first, made) = (@creature, @start, @sequence)
+  (played, made) = (@creature, @sequence)
   @saved_notebook.change(it => it.keep(played, made))
+  win_hearts()
+}
+
+// Follows any change to the sequence, and any that's made to the hearts from outside.
+fn win_hearts() {
+  (played, first, made) = (@creature, @start, @sequence)
   if @heart.is_fed() { @saved_logbook.change(it => it.record(played, first, made)) }
 }
+
+// The page may open on a sequence whose hearts weren't saved.
+task win_opening_hearts { win_hearts() }
 
 pub fn restart() {
   if @sequence.is_empty() { return }
