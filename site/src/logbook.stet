@@ -40,6 +40,8 @@ Entry is Json
 pub data Logbook { entries: Map<Text, Entry> = Map() }
 pub Logbook is Json
 
+pub fn Logbook.from_saved(text: Str) -> Logbook? { json.try_decode<Logbook>(text) }
+
 pub fn Logbook.has(self, creature: Creature, award: Award) -> Bool {
   // Nothing is won for a creature that has never been recorded.
   claim if result { @entries.has(creature.name) }

@@ -8,6 +8,8 @@ import ./moves { Move }
 pub data Notebook { sequences: Map<Text, List<Move>> = Map() }
 pub Notebook is Json
 
+pub fn Notebook.from_saved(text: Str) -> Notebook? { json.try_decode<Notebook>(text) }
+
 // `start` is the creature's heart. What's saved may be from another version of the page, so a
 // sequence is left out if the heart doesn't offer all of its moves.
 pub fn Notebook.recall(self, creature: Creature, start: Heart) -> List<Move> {

@@ -15,14 +15,14 @@ const move_ms = 850.0
 const rhythm_ms = 540.0
 const rest_between_rounds = 560ms
 
-live saved_logbook = storage.slot("logbook", Logbook {}, on.outside_change: win_hearts())
+live saved_logbook = storage.slot("logbook", Logbook {}, from_text: Logbook.from_saved, on.outside_change: win_hearts())
 pub live logbook = @saved_logbook.value
 
 pub var creature = @logbook.first_hungry() else Creature.mudpip
 pub live anatomy = @creature.anatomy()
 pub live start = @anatomy.heart()
 
-live saved_notebook = storage.slot("notebook", Notebook {})
+live saved_notebook = storage.slot("notebook", Notebook {}, from_text: Notebook.from_saved)
 live saved_sequence = @saved_notebook.value.recall(@creature, @start)
 
 var history = History(@saved_sequence)

@@ -1,0 +1,101 @@
+// Damages a finished game anywhere in one creature's record, and looks at what can still be read.
+import json
+import ./creatures { Creature }
+import ./logbook { Award, Logbook }
+import ./notebook { Notebook }
+import ./samples { brief_rhythm, spell, steady_rhythm }
+
+// Every heart has been won, and every creature is left with its steady rhythm.
+fn finished_game() -> (Logbook, Notebook) {
+  var won = Logbook {}, left = Notebook {}
+  for creature in Creature.all {
+    start = creature.anatomy().heart()
+    for letters in [brief_rhythm(creature), steady_rhythm(creature)] {
+      won.record(creature, start, spell(start, letters))
+      left.keep(creature, spell(start, letters))
+    }
+  }
+
+  (won, left)
+}
+
+const finished = finished_game()
+
+// The last three are JSON too, but no Sample is like them.
+type Harm = removed | replaced(json.Sample) | repeated_name | too_deep | too_large
+
+// Each pick goes one level further down, for as long as there is one.
+type Picks = List<u8> where it.size <= 4
+type Damage { picks: Picks, harm: Harm }
+
+fn Damage.done_to(self, saved: Str, part: [Str]) -> Text {
+  var tree = json.parse(saved).tree(), path: List<Text> = part.map(step => "{step}")
+  for pick in @picks {
+    steps = tree.edit_at(path.map(step => step[..]), found => steps_into(found))
+      else panic("no such part")
+    if steps.is_empty() { break }
+    path.push(steps[Int(pick) % steps.size])
+  }
+
+  place = path.map(step => step[..])
+  expect tree.put_at(place, :text("?"))
+  written: Text = match @harm {
+    :removed => {
+      expect tree.remove_at(place) is not none
+      return tree.json()
+    }
+    :replaced(sample) => sample.tree().json()
+    :repeated_name => `{"snap":0,"snap":1}`
+    :too_deep => "[".repeat(500) + "]".repeat(500)
+    :too_large => "1e999"
+  }
+
+  tree.json().replace(`"?"`, written)
+}
+
+fn steps_into(tree: json.Tree) -> List<Text> {
+  match tree {
+    :list(items) => List.filled_by(items.size, index => "{index}")
+    :object(fields) => fields.names
+    else => []
+  }
+}
+
+test "damage to a heart's sequence costs no heart, and no other sequence" (
+  creature: Creature,
+  award: Award,
+  damage: Damage,
+) {
+  var won = finished.0
+  saved = damage.done_to(json.encode(won), ["entries", creature.name, "sequences", award.name])
+  var opened = Logbook.from_saved(saved) else panic("every heart is lost")
+  _ = won.entries[creature.name].sequences.swap_remove(award.name)
+  _ = opened.entries[creature.name].sequences.swap_remove(award.name)
+  expect opened == won
+}
+
+test "damage to a creature's hearts costs no other creature's" (
+  creature: Creature,
+  damage: Damage,
+) {
+  var won = finished.0
+  saved = damage.done_to(json.encode(won), ["entries", creature.name])
+  var opened = Logbook.from_saved(saved) else panic("every heart is lost")
+  _ = won.entries.swap_remove(creature.name)
+  _ = opened.entries.swap_remove(creature.name)
+  expect opened == won
+}
+
+test "damage to a creature's trace costs no other creature's" (creature: Creature, damage: Damage) {
+  var left = finished.1
+  saved = damage.done_to(json.encode(left), ["sequences", creature.name])
+  var opened = Notebook.from_saved(saved) else panic("every trace is lost")
+  _ = left.sequences.swap_remove(creature.name)
+  _ = opened.sequences.swap_remove(creature.name)
+  expect opened == left
+}
+
+test "text that can't be read at all is none" {
+  saved = each("", "not a game", "[]", "null", `{"entries":`, `{"entries":3,"sequences":3}`)
+  expect Logbook.from_saved(saved) is none and Notebook.from_saved(saved) is none
+}
