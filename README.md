@@ -57,7 +57,9 @@ Where the brief is silent:
 - The browser keeps each creature's sequence until it's restarted, and two tabs on one creature show
   the same game. A reload opens the first creature that has never been fed. A browser that crashes
   may lose its latest saves.
-- Saved hearts or sequences that can't be read are treated as none.
+- Damage to one creature's saved game never costs another creature anything. A move that can't be
+  read costs only the sequence that it's in, and a heart that loses its sequence stays won. Saved
+  text that can't be read at all, such as text that's no longer JSON, is treated as none.
 
 The cursor:
 
@@ -196,8 +198,7 @@ model that never runs, and the code that makes the moves is proved to do just wh
 - They cover the answers, and not the page's use of them. No proof says what's drawn or worded, that
   a key or button does the right thing, or that the page asks about the right creature and sequence.
 - They don't cover the browser's storage, so it's only tested that anything outlasts a reload or is
-  shared with another tab. If any part of the saved hearts can't be read, every creature's hearts
-  count as none. The same goes for the saved sequences.
+  shared with another tab, and how much damage costs.
 - They say that an answer is right if one comes. A squeeze is proved to end, but the searches for a
   hint and for a round that falls short aren't, and nothing is proved about their speed.
 - Some things are checked as the page runs: that each circulation is well formed, that a move names
@@ -221,6 +222,8 @@ model that never runs, and the code that makes the moves is proved to do just wh
 - That every change to the sequence is recorded, and that each heart shows its own sequence's length
   and puts that one on the trace, stopped, by mouse, touch or keyboard. That hearts which were saved
   with no sequence still open.
+- That damage costs no more than the rules say. `salvage.tests` draws it anywhere in one creature's
+  record, and `damage.tests` follows it on the page through later saves.
 - That a tie between hints for Steady goes to the earliest letter, against a search that tries every
   way of up to four moves. That a search is called off, so that no stale hint appears.
 - That Show why takes the verdict's first organ, and always finds a move.
@@ -258,7 +261,7 @@ It's all in `site/src`, and the styles are in `site/styles`.
 
 | | |
 |-|-|
-| Rules | `tube`, `heart`, `moves`, `cursor`, `solver`, `steadier` and its `atlas`, `advice`, `history`, `logbook`, `notebook` |
+| Rules | `tube`, `heart`, `moves`, `cursor`, `solver`, `steadier` and its `atlas`, `advice`, `history`, `logbook`, `notebook`, `salvage` |
 | Only for proofs | `rules`, what follows from them in `promises`, and why the searches are right in `likeness`, `search` and `redness` |
 | The creatures | `creatures`, `circulations`, `anatomy`, and their drawings in `bodies` and `features` |
 | From a heart to a picture | `playback`, `layout`, `geometry` |

@@ -99,3 +99,15 @@ test "text that can't be read at all is none" {
   saved = each("", "not a game", "[]", "null", `{"entries":`, `{"entries":3,"sequences":3}`)
   expect Logbook.from_saved(saved) is none and Notebook.from_saved(saved) is none
 }
+
+test "a sequence with a move that can't be read is dropped whole, and not cut short or closed up" {
+  made = `[{"squeeze":0},` + each(`{"squeeze":-3}`, `{"pinch":1}`, "null") + `,{"squeeze":1}]`
+  expect Notebook.from_saved(`{"sequences":{"crab":` + made + "}}") == Notebook {}
+}
+
+test "a creature that's saved twice costs no other creature, in text that's indented too" {
+  (won, left) = finished
+  (sound, twice) = (`"crab":`, `"crab":null,"crab":`)
+  expect Logbook.from_saved(json.pretty(json.encode(won)).replace(sound, twice)) == won
+  expect Notebook.from_saved(json.pretty(json.encode(left)).replace(sound, twice)) == left
+}
