@@ -228,3 +228,29 @@ test "on a long trace the cursor stays in sight, and the page doesn't scroll to 
   tab.click("Latchback Crab")
   expect_cursor_in_sight(tab, 40)
 }
+
+test "however quickly Forward is pressed, the creature faints as the drawing ends the short round" {
+  tab = open_creature("Lantern Gulper")
+  type_keys(tab, "BABAC" + "$" + ">>>>>>")
+  expect place(tab) == "Round 3, after move 1" and face(tab) == "awake"
+
+  // The spikes are round 3's, so none lights up until the drawing has got there.
+  always(
+    () => face(tab) == if sounding(tab) == "" { "awake" } else { "faint" },
+    () => expect becomes_true(5s, () => sounding(tab) == "B"),
+  )
+  always(() => face(tab) == "faint", () => wait(2s))
+  type_keys(tab, "$")
+  expect face(tab) == "awake"
+}
+
+test "a creature doesn't wake before its meal is drawn, even if the cursor has gone on to round 2" {
+  tab = open_creature("Common Mudpip")
+  type_keys(tab, "ABAB" + "^" + ">>>>>")
+  expect place(tab) == "Round 2, after move 1" and face(tab) == "asleep"
+  always(
+    () => face(tab) != "awake" or tallies(tab) == ["5 of 5"],
+    () => expect becomes_true(5s, () => tallies(tab) == ["5 of 5"]),
+  )
+  expect face(tab) == "awake"
+}
