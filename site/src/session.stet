@@ -102,12 +102,17 @@ tested claim every beat in @playback.beats {
   beat.place.round < @round or @strengths[beat.place.done - 1] == beat.routes.size
 }
 
-// While a beat is being shown, the creature is faint just when the round before fell short.
 tested claim if @round == 1 { not @is_faint }
 
-tested claim if @round > 1 and not @playback.is_idle() {
-  last_end = moves.after(moves.start_of_round(@start, @sequence, @round - 1), @sequence)
-  @is_faint == not last_end.is_fed()
+// While a beat is being shown, the face is that beat's, however far ahead the cursor is. In a later
+// round, the creature is faint just when the round before fell short.
+tested claim if @playback.beats.first()?.place.round is some(shown) {
+  if shown == 1 {
+    not @is_faint and @is_awake == @pose.heart().is_fed()
+  } else {
+    last_end = moves.after(moves.start_of_round(@start, @sequence, shown - 1), @sequence)
+    @is_awake and @is_faint == not last_end.is_fed()
+  }
 }
 
 // No move is left unsaved.

@@ -254,3 +254,20 @@ test "a creature doesn't wake before its meal is drawn, even if the cursor has g
   )
   expect face(tab) == "awake"
 }
+
+// Rounds 2 and 4 of this rhythm fall short, and round 3 doesn't. The claims in session.stet follow
+// the face from frame to frame.
+test "at any pace, Forward shows each change of face, in order" {
+  set_time_limit(120s)
+  tab = open_creature("Latchback Crab")
+  type_keys(tab, "ADBLADCA" + "$")
+  pause = each(0ms, 100ms, 400ms)
+  var seen: List<Text> = [face(tab)]
+  for step in 0..80 {
+    if step < 25 { type_keys(tab, ">") }
+    if seen.last() != face(tab) { seen.push(face(tab)) }
+    wait(if step < 25 { pause } else { 100ms })
+  }
+
+  expect place(tab) == "Round 5, after move 1" and seen == ["awake", "faint", "awake", "faint"]
+}
