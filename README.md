@@ -49,7 +49,7 @@ Where the brief is silent:
   shown. A squeeze that moves none is a flat line over its letter.
 - An organ glows only while its meter is full. When a round ends with an organ short, the creature
   loses its grin and looks faint, until a round ends with every organ fed. It's never faint in
-  round 1.
+  round 1. However fast Forward is pressed, the face changes when the drawing gets there.
 - From the win, or a press of Beat, until round 2 begins, pressing a chamber or the latch is an
   ordinary move, and hearts that are won on the way are kept. Round 2 begins by itself once every
   move has been shown, and beats the whole sequence. From then on, a press or Delete only stops the
@@ -69,7 +69,8 @@ The cursor:
 - Only its place names the round. Par stays beside the count of moves in every round.
 - Back and Forward step one beat, Home and End go to round 1's start and end, and pressing a spike
   goes to just after that move, in the round that's shown. Each pauses a beating rhythm. Forward
-  plays its beat, and the others jump.
+  plays its beat, and the others jump. The place and the spikes follow the cursor at once, and
+  after a jump so does the face.
 - If the sequence feeds the creature, Forward goes from a round's last move to the next round's
   first, without limit, and Back retraces it. Beat starts from round 1's end, and Stop goes there.
 - While a later round beats, the cursor is after the last beat that ended, and a step counts from
@@ -212,10 +213,10 @@ model that never runs, and the code that makes the moves is proved to do just wh
 - No creature has a dead end. A test feeds each one from every way that play can fill its chambers
   and leave its latch, with every bead blue. That red beads can only help is proved.
 - That the playback is heading for the cursor's heart, in the game's own sequence. That the trace
-  has the beads that each beat pumps, and that the creature is faint just when the last round fell
-  short. That every move is saved, that whatever the trace's sequence earns is won, and that a
-  refusal or a hint is shown only while it's true. The `tested claim`s in `session.stet` check those
-  after every event of every page test.
+  has the beads that each beat pumps, and that the creature is faint just when the last round to be
+  drawn fell short. That every move is saved, that whatever the trace's sequence earns is won, and
+  that a refusal or a hint is shown only while it's true. The `tested claim`s in `session.stet`
+  check those after every event of every page test.
 - Where each key and button takes the cursor, and that moving it changes neither the saved sequence
   nor the hearts. `game.tests` plays random keys and hearts beside a plain model of the cursor,
   edits, Undo and each heart's sequence.

@@ -12,6 +12,8 @@ const flow_share = 0.8
 pub type Beat {
   move: Move,
   pub readonly place: Place,
+  // The round before the beat's left an organ short.
+  pub readonly follows_lapse: Bool,
   hearts: List<Heart>,
   pub readonly routes: List<Size>,
 }
@@ -33,8 +35,9 @@ spec fn Beat.follows(self, last: Model) -> Bool {
   @outcome().model() == before.played(@move) and (@move is :snap(_) or @hearts[0].model() == before)
 }
 
-pub fn Beat.new(take before: Heart, move: Move, place: Place) -> Beat {
+pub fn Beat.new(take before: Heart, move: Move, place: Place, follows_lapse: Bool) -> Beat {
   claim result.follows((old before).model()) and result.move == move and result.place == place
+  claim result.follows_lapse == follows_lapse
   claim terminates
 
   var heart = before
@@ -57,7 +60,7 @@ pub fn Beat.new(take before: Heart, move: Move, place: Place) -> Beat {
     }
   }
 
-  Beat { move, place, hearts, routes }
+  Beat { move, place, follows_lapse, hearts, routes }
 }
 
 fn Beat.outcome(self) -> read Heart {
@@ -107,19 +110,20 @@ pub fn Playback.destination(self) -> read Heart {
 
 pub fn Playback.is_idle(self) -> Bool { @beats.is_empty() }
 
-pub fn Playback.add(edit self, move: Move, place: Place) {
+pub fn Playback.add(edit self, move: Move, place: Place, follows_lapse: Bool = false) {
   spec last = (old self).destination().model()
   claim @destination().model()
     == (if place.round > 1 and place.done == 1 { last.digested() } else { last }).played(move)
   claim @beats.last() is some(beat)
     and beat.move == move
     and beat.place == place
+    and beat.follows_lapse == follows_lapse
     and @beats == old @beats + [beat]
 
   // What's on the screen already isn't disturbed.
   claim @settled == old @settled and identical(@progress, old @progress)
 
-  @beats.push(Beat(@destination(), move, place))
+  @beats.push(Beat(@destination(), move, place, follows_lapse))
 }
 
 // Moves on by a share of a beat. It goes faster while beats are waiting, to keep up with the

@@ -51,8 +51,8 @@ pub live place = if @is_mid_beat {
 }
 
 // The last round to end left an organ short. The face changes on the very frame that its last beat
-// ends.
-pub live is_faint = if @playback.is_idle() { @cursor.is_faint() } else { @cursor.follows_lapse }
+// ends, which may be well after the cursor has passed it.
+pub live is_faint = @playback.beats.first()?.follows_lapse else @cursor.is_faint()
 
 // The chamber that was last squeezed, if nothing came of it.
 pub var refused: Size? = none
@@ -65,9 +65,10 @@ pub var shortfall: Shortfall? = none
 pub var considered: Size? = none
 
 pub live pose = @playback.pose()
+live drawn_round = @playback.beats.first()?.place.round else @round
 
 // The creature is fed, and the drawing has caught up with that.
-pub live is_awake = @heart.is_fed() and (@round > 1 or @pose.heart().is_fed())
+pub live is_awake = @heart.is_fed() and (@drawn_round > 1 or @pose.heart().is_fed())
 
 // The cursor was last moved by adding a move to the end.
 var is_playing_on = false
@@ -270,7 +271,7 @@ pub fn step_forward() {
 
 fn play_next_beat() {
   @cursor.forward()
-  @playback.add(@sequence[@cursor.place.done - 1], @cursor.place)
+  @playback.add(@sequence[@cursor.place.done - 1], @cursor.place, follows_lapse: @cursor.follows_lapse)
   @is_playing_on = false
   clear_remarks()
 }
