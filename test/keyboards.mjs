@@ -1,5 +1,5 @@
 #!/usr/bin/env node
-// Plays the Mudpip on keyboards that aren't American.
+// Plays on keyboards that aren't American.
 import assert from "node:assert/strict";
 import { withTab } from "./chromium.mjs";
 
@@ -32,5 +32,38 @@ await withTab({}, async tab => {
     await tab.nextFrame();
     const shown = (await tab.texts(".trace .made")).join("");
     assert.equal(shown, trace, `${key} at ${code} left "${shown}", and not "${trace}"`);
+  }
+});
+
+// What each keyboard types in the places of the letters that the game uses.
+const places = [..."ABCDEHLRSWZ"];
+const keyboards = {
+  American: "a b c d e h l r s w z",
+  Russian: "ф и с в у р д к ы ц я",
+  Greek: "α β ψ δ ε η λ ρ σ ς ζ",
+  Arabic: "ش لا ؤ ي ث ا م ق س ص ئ",
+  Hindi: "ो व म ् ा प त ी े ै ॆ",
+  Korean: "ㅁ ㅠ ㅊ ㅇ ㄷ ㅗ ㅣ ㄱ ㄴ ㅈ ㅋ",
+};
+
+// A game on the Octarch that uses every one of those, and what the page then has at each stage.
+const game = [
+  ["H", ".caption", /^Squeeze C\./],
+  ["CADCLACBEC", ".trace .made", /^CADCLACBEC$/],
+  ["W", ".caption", /^Move \d+, \w, gave/],
+  ["S", ".encore", /^Stop/],
+  ["Z", ".trace .made", /^CADCLACBE$/],
+  ["R", ".trace .made", /^$/],
+];
+
+await withTab({}, async tab => {
+  await tab.click("Grand Octarch");
+  for (const [name, typed] of Object.entries(keyboards)) {
+    const keys = typed.split(" ");
+    for (const [letters, part, expected] of game) {
+      for (const letter of letters) await tab.press(keys[places.indexOf(letter)], `Key${letter}`);
+      await tab.nextFrame();
+      assert.match((await tab.texts(part)).join(""), expected, `${name}, after ${letters}`);
+    }
   }
 });
