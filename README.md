@@ -24,6 +24,10 @@ acts once, apart from Z. Each creature has three hearts to win, which the browse
   takes more moves than par, so go straight on after the win, or stop the rhythm and add some. Show
   why and Hint help with it.
 
+A key that types a letter outside A to Z acts as the letter in its place on a US keyboard, so a
+Russian keyboard's ф squeezes A. The marks that Hindi or Thai keys type count as letters. Any other
+key goes by what it types, so a French keyboard's A is the key that types "a".
+
 Press a heart that you've won to get back the shortest sequence that has earned it.
 
 ## Rules

@@ -41,7 +41,7 @@ const keyboards = {
   American: "a b c d e h l r s w z",
   Russian: "ф и с в у р д к ы ц я",
   Greek: "α β ψ δ ε η λ ρ σ ς ζ",
-  Arabic: "ش لا ؤ ي ث ا م ق س ص ئ",
+  Arabic: "ش ﻻ ؤ ي ث ا م ق س ص ئ",
   Hindi: "ो व म ् ा प त ी े ै ॆ",
   Korean: "ㅁ ㅠ ㅊ ㅇ ㄷ ㅗ ㅣ ㄱ ㄴ ㅈ ㅋ",
 };

@@ -1,4 +1,5 @@
 // The keyboard's shortcuts.
+import unicode
 import widgets/shortcuts { Command }
 import ./moves { Move }
 import ./session
@@ -45,8 +46,22 @@ fn command_for(move: Move) -> Command<Order> {
   }
 }
 
+// A key that types a letter outside A to Z acts as the letter in its place on a US keyboard.
+// `place` is the browser's name for that, such as "KeyA".
+fn acts_as(typed: Str, place: Str) -> Text {
+  us_letter = place.strip_prefix("Key") else return typed
+  is_foreign = typed.chars.all(is_letter) and typed.bytes.any(byte => byte > 127)
+  if is_foreign { us_letter.lower_ascii() } else { typed }
+}
+
+// Scripts such as Hindi's write many of their letters as marks.
+fn is_letter(character: Char) -> Bool {
+  unicode.is_letter(character) or unicode.mark_category(character) is not none
+}
+
 pub fn press(event: KeyEvent) {
-  order = @listener.press(event, @commands) else return
+  key = acts_as(event.key, event.code)
+  order = @listener.press(KeyEvent { ..event, key }, @commands) else return
 
   // A key that's held down acts once, apart from Undo's.
   if event.repeat and order != :undo { return }

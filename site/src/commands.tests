@@ -57,3 +57,21 @@ test "holding Z goes on undoing" {
   hold(tab, "z", 2)
   expect rhythm(tab) == "D"
 }
+
+test acts_as {
+  "ф", "KeyA"         => "a"
+  "Я", "KeyZ"         => "z"
+  "ı", "KeyI"         => "i"
+  "لا", "KeyB"        => "b"
+  "a", "KeyQ"         => "a"
+  "Q", "KeyA"         => "Q"
+  "ö", "Semicolon"    => "ö"
+  "é", "Digit2"       => "é"
+  "ф", ""             => "ф"
+  "'", "KeyW"         => "'"
+  "€", "KeyE"         => "€"
+  "٣", "KeyC"         => "٣"
+  "Dead", "KeyE"      => "Dead"
+  "Backspace", "KeyA" => "Backspace"
+  "", "KeyA"          => ""
+}
