@@ -26,14 +26,15 @@ function faults() {
     && Math.min(a.bottom, b.bottom) - Math.max(a.top, b.top) > slack;
 
   const hasDialog = all("dialog").length > 0;
-  const parts = all(hasDialog ? "dialog button" : ".count > *, .place, .caption, .finale, button");
+  const isScrolledAway = part => part.closest("#spikes") && !holds(box(part.closest("ol")), box(part));
+  const parts = all(hasDialog ? "dialog button" : ".count > *, .place, .caption, .finale, button")
+    .filter(part => !isScrolledAway(part));
   const taken = parts.map(part => ({ part, boxes: part.matches("button") ? [box(part)] : lines(part) }));
   if (!hasDialog) taken.push(...all(".stage .body").map(part => ({ part, boxes: [box(part)] })));
   const page = { left: 0, right: innerWidth, top: -Infinity, bottom: Infinity };
   const found = new Set();
   for (const part of parts) {
-    // Spikes scroll out of sight on purpose.
-    const frames = [box(part.closest("button, p")), ...part.closest("#spikes") ? [] : [page]];
+    const frames = [box(part.closest("button, p")), page];
     for (const line of lines(part)) {
       if (!frames.every(frame => holds(frame, line))) found.add(`"${part.textContent}" doesn't fit`);
       for (const other of taken) {
@@ -79,3 +80,64 @@ for (const fontSize of [20, 24]) {
     assert.deepEqual(await tab.run(boxesOf, ".tools:not(.encore) button"), tools);
   });
 }
+
+// These are on both sides of each width at which the layout changes.
+const widths = [360, 389, 390, 430, 560, 900, 901, 1099, 1100, 1920];
+
+const otherSolutions = {
+  "Common Mudpip": "abab", "Lantern Gulper": "babac", "Velvet Mothray": "cacba",
+  "Parlor Jelly": "cdabada", "Latchback Crab": "dcadbla", "Leaky Whelk": "badbacbd",
+  "Pocket Leviathan": "bdlbabcdc",
+};
+
+async function feedTheOthers(tab) {
+  for (const [title, letters] of Object.entries(otherSolutions)) {
+    await tab.click(title);
+    await type(tab, letters);
+  }
+  await tab.click("Grand Octarch");
+}
+
+// Each stage is played on from the last, and has some words to show that it was reached.
+const stages = [
+  ["Press a chamber", tab => type(tab, "")],
+  ["A is empty.", tab => type(tab, "caa")],
+  ["so undo to make par", tab => type(tab, "llh")],
+  ["the fewest possible", tab => type(tab, "zzdclacbec$")],
+  [", gave the brain", tab => type(tab, "w")],
+  ["Round 11, after move 10", tab => type(tab, "$" + ">".repeat(100))],
+  ["100 over par", tab => type(tab, "$" + "l".repeat(100) + "$")],
+  ["Stop", tab => type(tab, "s")],
+  ["You've woken them all.", feedTheOthers],
+  ["0 moves", tab => type(tab, "r")],
+  ["Back to the creature", tab => tab.click("How to play")],
+];
+
+// The hearts are only buttons once they're won.
+const pressable = ".limit, .reach, .tools:not(.encore) button, .trace, .awards button:enabled";
+
+const problems = [];
+
+function playAt(fontSize) {
+  return withTab({ fontSize }, async tab => {
+    await openOctarch(tab);
+    const firstPlaces = new Map();
+    for (const [words, play] of stages) {
+      await play(tab);
+      assert.ok((await tab.texts(".page"))[0].includes(words), `the page doesn't say "${words}"`);
+      for (const width of widths) {
+        await resize(tab, width);
+        const found = await tab.run(faults);
+        for (const [index, place] of (await tab.run(boxesOf, pressable)).entries()) {
+          const key = `${width} ${index}`, first = firstPlaces.get(key) ?? place;
+          firstPlaces.set(key, first);
+          if (place !== first) found.push(`a control moved from ${first} to ${place}`);
+        }
+        problems.push(...found.map(it => `${fontSize} px, ${width} wide, at "${words}": ${it}`));
+      }
+    }
+  });
+}
+
+await Promise.all([16, 18, 20, 24].map(playAt));
+assert.equal(problems.length, 0, problems.join("\n"));
