@@ -15,7 +15,13 @@ const move_ms = 850.0
 const rhythm_ms = 540.0
 const rest_between_rounds = 560ms
 
-live saved_logbook = storage.slot("logbook", Logbook {}, from_text: Logbook.from_saved, on.outside_change: win_hearts())
+live saved_logbook = storage.slot(
+  "logbook",
+  Logbook {},
+  from_text: Logbook.from_saved,
+  on.outside_change: win_hearts(),
+)
+
 pub live logbook = @saved_logbook.value
 
 pub var creature = @logbook.first_hungry() else Creature.mudpip
@@ -271,7 +277,11 @@ pub fn step_forward() {
 
 fn play_next_beat() {
   @cursor.forward()
-  @playback.add(@sequence[@cursor.place.done - 1], @cursor.place, follows_lapse: @cursor.follows_lapse)
+  @playback.add(
+    @sequence[@cursor.place.done - 1],
+    @cursor.place,
+    follows_lapse: @cursor.follows_lapse,
+  )
   @is_playing_on = false
   clear_remarks()
 }
