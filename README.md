@@ -4,9 +4,10 @@ A puzzle in HTML and SVG. Eight invented animals are asleep, each with a circula
 chambers and tubes full of beads. Squeeze the chambers until every organ is fed. The creature wakes,
 and your moves beat on as its rhythm.
 
-    stet run --watch    # serves it at http://127.0.0.1:8080
-    stet test           # checks the code and runs its tests, some of them in Chromium
-    stet release        # writes the site to site/dist
+    stet run --watch       # serves it at http://127.0.0.1:8080
+    stet test              # checks the code and runs its tests, some of them in Chromium
+    stet test --scripts    # also tries larger fonts and other keyboards, by the scripts in test/
+    stet release           # writes the site to site/dist
 
 It's written in Stet, whose pages are experimental. It has only been tried in Chromium.
 
@@ -61,6 +62,8 @@ Where the brief is silent:
 - The browser keeps each creature's sequence until it's restarted, and two tabs on one creature show
   the same game. A reload opens the first creature that has never been fed. A browser that crashes
   may lose its latest saves.
+- With fonts from 16 to 24 px, in windows from 360 wide, the count, par, place, caption and every
+  button's label can be read, and overlap nothing. The page grows taller to make room.
 - Damage to one creature's saved game never costs another creature anything. A move that can't be
   read costs only the sequence that it's in, and a heart that loses its sequence stays won. Saved
   text that can't be read at all, such as text that's no longer JSON, is treated as none.
@@ -252,6 +255,9 @@ model that never runs, and the code that makes the moves is proved to do just wh
 - That chambers, the latch, the trace and the buttons from Undo to Delete stay put during a game,
   and that nothing is cut off at the side, in seven windows from 320 to 1920 wide. That the cursor
   stays in sight on a long trace.
+- That wordings fit and controls stay put with a larger font. `test/fonts.mjs` plays the Octarch at
+  16, 18, 20 and 24 px, in ten windows from 360 to 1920 wide.
+- That letter keys work on other keyboards. `test/keyboards.mjs` sends the keys of seven.
 - Meters, forecasts, captions, the trace, keys, touch, and the browser's storage.
 
 One test plays with the sound on, but nothing checks how it sounds.

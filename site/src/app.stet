@@ -28,6 +28,7 @@ fn message() -> Text {
 
 view Page() {
   var shows_help = false
+  live longest = words.longest_caption(session.anatomy, session.start, session.creature.par)
 
   <div class="page dark {session.creature.name}" on.keydown={commands.press(event)}>
     <header class="masthead">
@@ -56,7 +57,7 @@ view Page() {
     <main>
       <div class="tank">
         <Stage key={session.creature}/>
-        <p class="caption" role="status">{message()}</p>
+        <p class="caption" role="status" data-longest={@longest}><span>{message()}</span></p>
         <Trace/>
       </div>
       <aside>

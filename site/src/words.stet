@@ -79,6 +79,11 @@ pub fn verdict(anatomy: Anatomy, move_count: Int, par: Int, first_lapse: Lapse?)
   "{opening} Round {lapse.round} of this rhythm leaves {organs} short, but more moves may steady it."
 }
 
+// No caption is longer than a verdict that names every organ. `start` has them all hungry.
+pub fn longest_caption(anatomy: Anatomy, start: Heart, par: Int) -> Text {
+  verdict(anatomy, par, par, Lapse { round: 2, tubes: moves.hungry_tubes(start) })
+}
+
 pub fn shortfall(anatomy: Anatomy, found: Shortfall) -> Text {
   (round, organ) = (found.place.round, organ_name(anatomy, found.tube))
   opening = "Move {found.place.done}, {symbol(found.move)}, gave {organ}"

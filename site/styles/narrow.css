@@ -10,6 +10,7 @@
 
   main { display: flex; flex-direction: column; gap: 8px }
   aside, .tank { display: contents }
+  aside { --encore-height: max(44px, 2.75rem) }
   .introduction { order: -5 }
   .introduction h2 { font-size: 1.7rem }
   .introduction .plate { display: none }
@@ -18,14 +19,14 @@
   .trace { order: -2 }
   .tools button, .awards button { min-height: 44px }
   .steps { margin-top: 0 }
-  .encore { order: -2 }
+  .encore { order: -2; height: var(--encore-height) }
   .lesson { order: -1 }
 
   /* Pressing a heart brings Beat in above it, so room is left for that. */
-  aside:has(.awards button:enabled):not(:has(.encore)) .lesson { margin-top: 52px }
+  aside:has(.awards button:enabled):not(:has(.encore)) .lesson { margin-top: calc(var(--encore-height) + 8px) }
 
   .stage { width: calc(100% + 28px); max-width: none; max-height: 75dvh; margin: 0 -14px }
-  .caption { height: 4.2em; margin: -4px 0 0; font-size: 0.95rem }
+  .caption { min-height: 4.2em; margin: max(-4px, 1rem - 20px) 0 0; font-size: 0.95rem }
   .help-columns { grid-template-columns: 1fr }
   .trace { padding-inline: 10px }
 }
@@ -37,12 +38,12 @@
   .stage .labels text { font-size: 27px }
 }
 
-/* The count, par and the place have to share one line. */
+/* This lets the count, par and the place share one line. */
 @media (width < 390px) {
   .trace p { font-size: 0.78rem }
   .trace .count { column-gap: 6px }
   .trace .count b { font-size: 1rem }
 }
 
-/* The longest verdict takes a fourth line here. */
-@media (width < 360px) { .caption { line-height: 1.15 } }
+/* The longest verdict takes a fourth line here, which is squeezed in unless the font is larger. */
+@media (20em <= width < 360px) { .caption { height: 4.2em; line-height: 1.15 } }

@@ -32,8 +32,10 @@ main { display: grid; grid-template-columns: minmax(0, 1fr) 320px; gap: 32px; wi
 .stage { width: 100%; max-height: max(var(--room), 320px); margin-top: max(0px, (var(--room) - 100% * 640 / 900) / 2); overflow: visible }
 @media (width > 900px) { :root { scrollbar-gutter: stable; background: var(--sea) } }
 
-/* The caption has room for its longest wording, so that the spikes under it stay put too. */
+/* The caption holds its longest wording unseen, so that in any font what's under it stays put too. */
 .caption { display: grid; align-content: center; min-height: 2.7em; margin: 4px 0; text-align: center; font-size: 1.05rem; line-height: 1.35 }
+.caption::before { content: attr(data-longest); visibility: hidden }
+.caption::before, .caption span { grid-area: 1 / 1; align-self: center }
 @media (900px < width < 1100px) { .tank { --room: calc(100dvh - 263px) } .caption { min-height: 4.05em } }
 
 .settings { display: flex; gap: 2px }

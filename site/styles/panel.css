@@ -19,8 +19,9 @@ aside p, aside h2, aside h3, aside ul { margin: 0 }
 .pips i.filled { border-color: var(--blood); background: var(--blood) }
 
 .tools { display: flex; gap: 8px }
+.tools:not(.encore) { flex-wrap: wrap }
 .tools button { flex: 1; padding-inline: 8px }
-.tools:not(.encore) button { flex-direction: column; gap: 2px; min-width: 0; height: 46px; padding: 0; font-size: 0.8rem; line-height: 1.1; touch-action: manipulation }
+.tools:not(.encore) button { flex-direction: column; gap: 2px; min-width: max-content; height: max(46px, 2.5rem); padding: 0 0.1em; font-size: 0.8rem; line-height: 1.1; touch-action: manipulation }
 .steps { margin-top: -8px }
 
 .awards { display: grid; gap: 4px; padding: 0; list-style: none }

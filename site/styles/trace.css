@@ -1,14 +1,18 @@
 /* The cardiogram under the drawing. */
-.trace { display: grid; grid-template-columns: minmax(0, 1fr) auto; align-items: baseline; column-gap: 8px; padding: 4px 14px 0; border: 1px solid var(--line); border-radius: 14px; background: #0005 }
-.trace p { height: 24px; margin: 0; overflow: hidden; line-height: 24px; white-space: nowrap }
-
-/* What doesn't fit beside the place wraps out of sight, so that the trace keeps its height. */
+.trace { container-type: inline-size; display: grid; grid-template-columns: minmax(0, 1fr) auto; align-items: baseline; column-gap: 8px; padding: 4px 14px 0; border: 1px solid var(--line); border-radius: 14px; background: #0005 }
+.trace p { margin: 0; line-height: 1.5rem; white-space: nowrap }
 .trace .count { display: flex; flex-wrap: wrap; align-items: baseline; column-gap: 10px; color: var(--faint) }
-.trace .count b { color: var(--ink); font: 400 1.15rem/24px var(--font-heading) }
+.trace .count b { color: var(--ink); font: 400 1.15rem/1.5rem var(--font-heading) }
+.trace .count span { line-height: 1 }
 .trace .place { color: var(--gold); font-variant-numeric: tabular-nums }
 
+/* In a larger font, the place has a line of its own. That goes by the width and not by the wording,
+   so that the trace keeps its height. Both ranges are empty at 16px, and the first is for the
+   smaller words of a narrow phone. */
+@container (264px <= width < 16.5rem) or (320px <= width < 20rem) { .trace p { grid-column: 1 / -1 } }
+
 .trace ol { display: flex; grid-column: 1 / -1; margin: 0; padding: 2px 5px; overflow: auto hidden; scrollbar-width: thin; list-style: none }
-.trace li { position: relative; flex: 1 0 24px; min-width: 0; height: 62px; margin: 0; color: #ffffff40; font: 700 0.95rem/20px var(--font-heading); text-align: center; transition: color 0.5s }
+.trace li { position: relative; flex: 1 0 24px; min-width: 0; height: calc(42px + 1.25rem); margin: 0; color: #ffffff40; font: 700 0.95rem/1.25rem var(--font-heading); text-align: center; transition: color 0.5s }
 .trace button { display: block; width: 100%; height: 100%; padding: 0; border-radius: 6px; outline: none; color: inherit; font: inherit; text-align: center }
 .trace button:hover { background: #ffffff12 }
 .trace svg { display: block; width: 100%; height: 42px; overflow: visible }
