@@ -83,7 +83,8 @@ export async function withTab({ fontSize = 16 }, steps) {
     "--headless", "--no-sandbox", "--mute-audio", "--hide-scrollbars", "--remote-debugging-pipe",
     `--user-data-dir=${profile}`, `--blink-settings=defaultFontSize=${fontSize}`,
   ];
-  const browser = spawn(findChromium(), flags, { stdio: ["ignore", "ignore", "ignore", "pipe", "pipe"] });
+  const stdio = ["ignore", "ignore", "ignore", "pipe", "pipe"];
+  const browser = spawn(findChromium(), flags, { stdio });
   const exited = once(browser, "exit");
   const send = connect(browser);
   try {

@@ -26,17 +26,19 @@ function faults() {
     && Math.min(a.bottom, b.bottom) - Math.max(a.top, b.top) > slack;
 
   const hasDialog = all("dialog").length > 0;
-  const isScrolledAway = part => part.closest("#spikes") && !holds(box(part.closest("ol")), box(part));
+  const isScrolledAway = part =>
+    part.closest("#spikes") && !holds(box(part.closest("ol")), box(part));
   const parts = all(hasDialog ? "dialog button" : ".count > *, .place, .caption, .finale, button")
     .filter(part => !isScrolledAway(part));
-  const taken = parts.map(part => ({ part, boxes: part.matches("button") ? [box(part)] : lines(part) }));
+  const taken =
+    parts.map(part => ({ part, boxes: part.matches("button") ? [box(part)] : lines(part) }));
   if (!hasDialog) taken.push(...all(".stage .body").map(part => ({ part, boxes: [box(part)] })));
   const page = { left: 0, right: innerWidth, top: -Infinity, bottom: Infinity };
   const found = new Set();
   for (const part of parts) {
     const frames = [box(part.closest("button, p")), page];
     for (const line of lines(part)) {
-      if (!frames.every(frame => holds(frame, line))) found.add(`"${part.textContent}" doesn't fit`);
+      if (!frames.every(it => holds(it, line))) found.add(`"${part.textContent}" doesn't fit`);
       for (const other of taken) {
         if (other.part === part || !other.boxes.some(it => overlap(it, line))) continue;
         found.add(`"${part.textContent}" lies over "${other.part.textContent || "the creature"}"`);
@@ -64,7 +66,8 @@ function resize(tab, width) {
 
 // > is Right, and $ is End.
 async function type(tab, letters) {
-  for (const letter of letters) await tab.press({ ">": "ArrowRight", $: "End" }[letter] ?? letter, "");
+  const named = { ">": "ArrowRight", $: "End" };
+  for (const letter of letters) await tab.press(named[letter] ?? letter, "");
   await tab.nextFrame();
 }
 
@@ -74,7 +77,8 @@ for (const fontSize of [20, 24]) {
     await openOctarch(tab);
     const tools = await tab.run(boxesOf, ".tools:not(.encore) button");
     await type(tab, "cadclacbec$");
-    assert.deepEqual(await tab.texts(".count > *, .place"), ["10 moves", "Par 10", "Round 1, after move 10"]);
+    const heading = await tab.texts(".count > *, .place");
+    assert.deepEqual(heading, ["10 moves", "Par 10", "Round 1, after move 10"]);
     assert.match((await tab.texts(".caption"))[0], /may steady it\.$/);
     assert.deepEqual(await tab.run(faults), []);
     assert.deepEqual(await tab.run(boxesOf, ".tools:not(.encore) button"), tools);
