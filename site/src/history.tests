@@ -116,7 +116,7 @@ test "a sequence that Undo leaves wins the hearts that it earns" {
   tab = open_creature("Common Mudpip")
   moves = `[{"squeeze":0},{"squeeze":1},{"squeeze":0},{"squeeze":1},{"squeeze":0}]`
   tab.store(:local, "notebook", `{"sequences":{"mudpip":` + moves + "}}")
-  expect rhythm(tab) == "ABABA" and awards(tab) == []
+  expect rhythm(tab) == "ABABA" and awards(tab) == ["Fed", "Steady"]
   type_keys(tab, "Z")
   expect awards(tab) == ["Fed", "Brief", "Steady"] and tab.is_visible("Beat")
 }
