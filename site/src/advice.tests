@@ -1,15 +1,14 @@
 import test_tabs { css }
 import ./creatures { Creature }
 import ./player {
-  awards, caption, contents, discs, open_creature, place, rhythm, squeeze, type_keys,
+  awards, caption, contents, discs, face, open_creature, place, rhythm, squeeze, type_keys,
 }
-import ./samples { brief_rhythm, spell, steady_rhythm, twin_organs }
+import ./samples { brief_rhythm, pick_moves, spell, steady_rhythm, twin_organs }
 import ./words
 
 test "no creature can be played into a dead end" (creature: Creature, picks: List<u8>) {
   start = creature.anatomy().heart()
-  choices = moves.choices(start)
-  heart = moves.after(start, picks.map(pick => choices[Int(pick) % choices.size]))
+  heart = moves.after(start, pick_moves(start, picks))
   expect heart.is_fed() or hint(heart) is :next(..)
 }
 
@@ -126,10 +125,10 @@ test "a hint names its move, and says when par is out of reach" with test_tabs {
 test "Show why goes to the Crab's empty beat, and a move from there adds nothing" with test_tabs {
   tab = open_creature("Latchback Crab")
   type_keys(tab, "DCADBLA" + "W")
-  expect place(tab) == "Round 2, after move 7" and tab.count(css(".stage .faint")) == 1
+  expect place(tab) == "Round 2, after move 7" and face(tab) == "faint"
   expect caption(tab) == "Move 7, A, gave the snipper 4 in round 1, but 0 in round 2."
   type_keys(tab, "<")
-  expect tab.is_visible("Open the latch") and tab.count(css(".stage .faint")) == 0
+  expect tab.is_visible("Open the latch") and face(tab) == "awake"
   expect contents(tab, "A") == "Holds red, red, red, red. Room for 0."
   expect caption(tab).starts_with("Fed in 7 moves")
   type_keys(tab, "D")
@@ -159,9 +158,7 @@ test "any sequence that feeds but isn't steady has a move to blame, going by its
   picks: List<u8>,
 ) {
   start = creature.anatomy().heart()
-  choices = moves.choices(start)
-  sequence =
-    spell(start, brief_rhythm(creature)) + picks.map(pick => choices[Int(pick) % choices.size])
+  sequence = spell(start, brief_rhythm(creature)) + pick_moves(start, picks)
   lapse = moves.first_lapse(start, sequence) else return
   found = shortfall(start, sequence, lapse)
   :organ(_, need) = start.tubes[lapse.tubes[0]].tissue else panic("only an organ goes short")

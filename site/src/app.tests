@@ -1,7 +1,10 @@
 import test_tabs { BoundingBox, BrowserTab, css, open_blank_tab, open_tab, wait }
 import ./creatures { Creature }
 import ./layout
-import ./player { caption, contents, open_creature, place_of, rhythm, squeeze, tallies }
+import ./player {
+  caption, contents, face, open_creature, place_of, rhythm, squeeze, tallies, tube_selector,
+  type_keys,
+}
 
 with test_tabs
 
@@ -25,7 +28,7 @@ test "each mark is on its own tube, and is nearer to that tube's valve than to a
   tracks = List.filled_by(anatomy.tubes.size, index => layout.track(anatomy, index))
   valves = tracks.map(track => track.arc.point(track.valve_distance()))
   for index, track in tracks {
-    mark = css(".tube:has(.tube-bore[d='{track.arc.svg()}']) .rank")
+    mark = css("{tube_selector(track)} .rank")
     rank = anatomy.heart().tie_rank(index) else {
       expect tab.count(mark) == 0
       continue
@@ -122,16 +125,16 @@ test "undoing, restarting or leaving in the middle of a squeeze drops it" {
 test "a creature stirs at its first meal, and wakes when every organ is fed" {
   tab = open_creature("Common Mudpip")
   squeeze(tab, "A")
-  expect tab.count(css(".stage .asleep")) == 1
+  expect face(tab) == "asleep"
   squeeze(tab, "BA")
-  expect tab.count(css(".stage .stirring")) == 1
+  expect face(tab) == "stirring"
   squeeze(tab, "B")
-  expect tab.count(css(".stage .awake")) == 1
+  expect face(tab) == "awake"
 }
 
 test "the keys squeeze, snap, undo, hint and restart" {
   tab = open_creature("Latchback Crab")
-  for key in ["d", "c", "e", "l", "s", "a", "z"] { tab.press(key) }
+  type_keys(tab, "DCELSAZ")
   expect rhythm(tab) == "DCL"
   tab.press("h")
   expect tab.count(css(".hinted")) == 1
@@ -233,7 +236,7 @@ test "pointing at the top of a chamber shows its forecast, even in place of a lo
   set_time_limit(120s)
   tab = open_creature("Parlor Jelly")
   tab.resize(1024, 768)
-  for key in "cdabadas".chars { tab.press("{key}") }
+  type_keys(tab, "CDABADAS")
   tab.point_at(css(".stage"), 730.0, 390.0)
   expect caption(tab) == "This would send 4 beads to A."
 }
@@ -250,7 +253,7 @@ test "on a phone, Undo stays under the finger as the trace gets shorter" {
   set_time_limit(120s)
   tab = open_creature("Latchback Crab")
   tab.resize(360, 740)
-  for key in "dcllllllll".chars { tab.press("{key}") }
+  type_keys(tab, "DCLLLLLLLL")
   before = tab.bounding_box("Undo")
   tab.press("z")
   expect tab.bounding_box("Undo") == before
@@ -277,8 +280,8 @@ test "in any window, what can be pressed stays where it is for a whole game" {
   at_first = places_to_press(tab)
 
   // A refusal, a hint that misses par, a verdict, and a trace that has to scroll.
-  for keys in ["caa", "llh", "zzdclacbecs", "l".repeat(24)] {
-    for key in keys.chars { tab.press("{key}") }
+  for keys in ["CAA", "LLH", "ZZDCLACBECS", "L".repeat(24)] {
+    type_keys(tab, keys)
     expect places_to_press(tab) == at_first
   }
 
@@ -288,7 +291,7 @@ test "in any window, what can be pressed stays where it is for a whole game" {
 test "in any window, no button, wording or part of the drawing is cut off at the side" {
   set_time_limit(120s)
   tab = open_creature("Grand Octarch")
-  for key in "cadclacbecs".chars { tab.press("{key}") }
+  type_keys(tab, "CADCLACBECS")
   for (width, height) in windows {
     tab.resize(width, height)
     for box in tab.bounding_boxes(css(".page :is(button, h1, h2, p, li, .stage)")) {

@@ -21,9 +21,9 @@ test "holding the key that feeds the creature doesn't stop its rhythm" {
 fn expect_hold_is_tap(target: Str, key: Str) {
   tapped = open_creature("Latchback Crab", browser: "tapped")
   held = open_creature("Latchback Crab", browser: "held")
-  typed = each("dc", "dcadbla")
+  typed = each("DC", "DCADBLA")
   for tab in [tapped, held] {
-    for letter in typed.chars { tab.press("{letter}") }
+    type_keys(tab, typed)
     tab.focus(target)
   }
 

@@ -3,7 +3,7 @@ import test_tabs { BrowserTab, css, wait }
 import ./creatures { Creature }
 import ./geometry { at }
 import ./layout { Track }
-import ./player { Disc, discs, heading_of, open_creature }
+import ./player { Disc, discs, heading_of, open_creature, tube_selector }
 
 with test_tabs
 
@@ -35,7 +35,7 @@ fn latched_track(creature: Creature) -> Track {
 
 // The root, the middle and the tip of each flap of the valve that has the latch.
 fn flaps(tab: BrowserTab, creature: Creature) -> List<Disc> {
-  valve = ".tube:has(.tube-bore[d='{latched_track(creature).arc.svg()}']) .valve"
+  valve = "{tube_selector(latched_track(creature))} .valve"
   (center, heading) = (discs(tab, valve)[0].center, heading_of(tab, css(valve)))
   [at(-7.0, -13.0), at(-1.5, -5.0), at(7.0, 0.0), at(-1.5, 5.0), at(-7.0, 13.0)].map(point => Disc {
     center: center.toward(heading, point.x).toward(heading + 90.0, point.y),

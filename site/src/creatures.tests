@@ -1,6 +1,6 @@
 import ./heart { Heart }
 import ./moves
-import ./samples { spell, steady_rhythm }
+import ./samples { pick_moves, spell, steady_rhythm }
 import ./solver
 
 test "par is the fewest moves, and the solver's answer goes on feeding every organ on repeat" {
@@ -37,8 +37,7 @@ fn sorted_ids(heart: Heart) -> List<Int> {
 
 test "whatever is played, each bead is in just one place" (creature: Creature, picks: List<u8>) {
   start = creature.anatomy().heart()
-  choices = moves.choices(start)
-  ids = sorted_ids(moves.after(start, picks.map(pick => choices[Int(pick) % choices.size])))
+  ids = sorted_ids(moves.after(start, pick_moves(start, picks)))
   expect ids == List.filled_by(sorted_ids(start).size, id => id)
 }
 

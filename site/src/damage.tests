@@ -1,6 +1,6 @@
 // What's left of a saved game when part of it can't be read.
-import test_tabs { BrowserTab, css }
-import ./player { awards, bests, heart_button, open_creature, rhythm, type_keys }
+import test_tabs { BrowserTab }
+import ./player { awards, bests, heart_button, open_creature, rhythm, total_awards, type_keys }
 
 with test_tabs
 
@@ -9,8 +9,6 @@ fn damage(tab: BrowserTab, key: Str, sound: Str, damaged: Str) {
   expect saved.contains(sound)
   tab.store(:local, key, saved.replace(sound, damaged))
 }
-
-fn hearts_won(tab: BrowserTab) -> Int { tab.count(css(".gallery .won")) }
 
 fn win_mudpip_and_crab() -> BrowserTab {
   tab = open_creature("Common Mudpip")
@@ -25,12 +23,12 @@ test "a damaged move in a heart's sequence costs just that sequence, until it's 
   damage(tab, "logbook", `"fed":[{"squeeze":3}`, `"fed":[{"squeeze":-3}`)
   if each(true, false) { tab.reload() }
   tab.click("Latchback Crab")
-  expect hearts_won(tab) == 6 and bests(tab) == "- 7 8"
+  expect total_awards(tab) == 6 and bests(tab) == "- 7 8"
   tab.click("Lantern Gulper")
   type_keys(tab, "BABAC")
   tab.reload()
   tab.click("Latchback Crab")
-  expect hearts_won(tab) == 8 and bests(tab) == "- 7 8"
+  expect total_awards(tab) == 8 and bests(tab) == "- 7 8"
   tab.click(heart_button("Brief"))
   expect bests(tab) == "7 7 8"
 }
@@ -61,5 +59,5 @@ test "other damage to the Crab's hearts doesn't cost the Mudpip's, after later s
   tab.reload()
   tab.click("Common Mudpip")
   expect awards(tab) == ["Fed", "Brief", "Steady"] and bests(tab) == "4 4 4"
-  expect hearts_won(tab) == 5
+  expect total_awards(tab) == 5
 }

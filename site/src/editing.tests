@@ -1,8 +1,8 @@
 // Changing the sequence at the cursor, on the page.
 import test_tabs { becomes_true, css, wait }
 import ./player {
-  awards, caption, open_creature, place, press_spike, rhythm, shows_round, spikes, tallies,
-  type_keys,
+  awards, caption, open_creature, place, press_spike, rhythm, shows_round, sounding, spikes,
+  tallies, type_keys,
 }
 
 with test_tabs
@@ -35,7 +35,7 @@ test "a deletion leaves later moves as flat beats, and a reload keeps it but for
   expect tallies(tab) == ["3 of 5", "2 of 5"]
   screen = tab.screen()
   type_keys(tab, ">")
-  expect tab.screen() == screen and tab.count(css(".sounding")) == 0
+  expect tab.screen() == screen and sounding(tab) == ""
   tab.reload()
   tab.click("Velvet Mothray")
   expect rhythm(tab) == "CCBA" and place(tab) == "Round 1, after move 4"
@@ -62,7 +62,7 @@ test "feeding the creature by an earlier move, or by Undo, wins but doesn't star
   type_keys(tab, each("ABA<<-" + "$B^A", "ABAB-Z"))
   wait(3s)
   expect rhythm(tab) == "ABAB" and awards(tab) == ["Fed", "Brief", "Steady"]
-  expect tab.is_visible("Beat") and tab.count(css(".sounding")) == 0
+  expect tab.is_visible("Beat") and sounding(tab) == ""
 }
 
 test "in a later round, a move or Delete only leads back to round 1" {

@@ -1,6 +1,8 @@
 import test_tabs { becomes_true, css, open_tab, role }
 import ./creatures { Creature }
-import ./player { awards, caption, open_creature, rhythm, squeeze, tallies }
+import ./player {
+  awards, caption, open_creature, rhythm, sounding, squeeze, tallies, title, total_awards,
+}
 
 with test_tabs
 
@@ -10,9 +12,9 @@ test "a win is kept after a reload, which opens the first creature that's still 
   squeeze(tab, "ABAB")
   expect awards(tab) == ["Fed", "Brief", "Steady"]
   tab.reload()
-  expect tab.texts(css("h2")) == ["Lantern Gulper"] and awards(tab) == []
+  expect title(tab) == "Lantern Gulper" and awards(tab) == []
   expect tab.attribute("Common Mudpip", "aria-description") == "3 of 3 hearts"
-  expect tab.count(css(".gallery .won")) == 3 and tab.count(css(".gallery .awake")) == 1
+  expect total_awards(tab) == 3 and tab.count(css(".gallery .awake")) == 1
 }
 
 test "a long way round isn't brief, until a shorter one is found" {
@@ -51,14 +53,14 @@ test "two tabs that each win keep both wins" {
   squeeze(first, "ABA")
   squeeze(second, "BABAC")
   squeeze(first, "B")
-  expect first.count(css(".gallery .won")) == 5 and second.count(css(".gallery .won")) == 5
+  expect total_awards(first) == 5 and total_awards(second) == 5
 }
 
 test "a logbook that can't be read is treated as empty" {
   tab = open_tab("/")
   tab.store(:local, "logbook", "not a logbook")
   tab.reload()
-  expect tab.texts(css("h2")) == ["Common Mudpip"] and awards(tab) == []
+  expect title(tab) == "Common Mudpip" and awards(tab) == []
 }
 
 test "pressing the portrait of the creature in play keeps its moves" {
@@ -72,7 +74,7 @@ test "the last creature leads back to one that was skipped" {
   tab = open_creature("Grand Octarch")
   squeeze(tab, "CADCLACBEC")
   tab.click("Next creature")
-  expect tab.texts(css("h2")) == ["Common Mudpip"] and rhythm(tab) == ""
+  expect title(tab) == "Common Mudpip" and rhythm(tab) == ""
 }
 
 test "feeding every creature in turn reaches the end" {
@@ -87,9 +89,9 @@ test "feeding every creature in turn reaches the end" {
   expect tab.is_visible("You've woken them all.") and not tab.is_visible("Next creature")
 
   // Each was fed in par, and only the first rhythm was steady.
-  expect tab.count(css(".gallery .won")) == 17
+  expect total_awards(tab) == 17
   tab.reload()
-  expect tab.texts(css("h2")) == ["Common Mudpip"] and tab.count(css(".gallery .won")) == 17
+  expect title(tab) == "Common Mudpip" and total_awards(tab) == 17
 }
 
 test "an unfinished sequence is still there after a reload" {
@@ -108,7 +110,7 @@ test "a rhythm can be beaten again after a visit to the next creature" {
   tab.click("Lantern Gulper")
   expect rhythm(tab) == "BABAC"
   tab.click("Beat")
-  expect becomes_true(2s, () => tab.texts(css(".sounding")) == ["B"])
+  expect becomes_true(2s, () => sounding(tab) == "B")
 }
 
 type Key = a | b | c | l | z | r | s
@@ -126,8 +128,7 @@ test "wherever the player goes, each creature has the moves that it was left wit
       :reload => tab.reload()
     }
 
-    title = tab.texts(css("h2")).join("")
-    if step is :press(_) { left[title] = rhythm(tab) }
-    expect rhythm(tab) == (left.get(title) else "")
+    if step is :press(_) { left[title(tab)] = rhythm(tab) }
+    expect rhythm(tab) == (left.get(title(tab)) else "")
   }
 }

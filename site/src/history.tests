@@ -1,5 +1,5 @@
-import test_tabs { css, wait }
-import ./player { awards, caption, hold, open_creature, rhythm, tallies, type_keys }
+import test_tabs { wait }
+import ./player { awards, caption, hold, open_creature, rhythm, sounding, tallies, type_keys }
 
 with test_tabs
 
@@ -40,7 +40,7 @@ test "a rhythm comes back stopped, and no heart is lost on the way" {
   expect awards(tab) == ["Fed", "Brief", "Steady"]
   tab.click("Undo")
   wait(2s)
-  expect rhythm(tab) == "ABAB" and tab.is_visible("Beat") and tab.count(css(".sounding")) == 0
+  expect rhythm(tab) == "ABAB" and tab.is_visible("Beat") and sounding(tab) == ""
   type_keys(tab, "ZZZZ")
   expect rhythm(tab) == "" and awards(tab) == ["Fed", "Brief", "Steady"]
 }

@@ -2,13 +2,12 @@ import ./creatures { Creature }
 import ./cursor { Place }
 import ./moves { Move }
 import ./playback { Playback }
-import ./samples { spell, steady_rhythm }
+import ./samples { pick_move, pick_moves, spell, steady_rhythm }
 import ./watcher { Watcher }
 
 test "beads never overlap or leave the drawing" (creature: Creature, picks: List<u8>) {
   anatomy = creature.anatomy()
-  choices = moves.choices(anatomy.heart())
-  heart = moves.after(anatomy.heart(), picks.map(pick => choices[Int(pick) % choices.size]))
+  heart = moves.after(anatomy.heart(), pick_moves(anatomy.heart(), picks))
   points = resting_spots(anatomy, heart).map(spot => spot.point)
   for index, point in points {
     expect 0.0 < point.x < width and 0.0 < point.y < height
@@ -60,10 +59,9 @@ test "beads are drawn going forward and in order, however moves and frames inter
   presses: Presses,
 ) {
   anatomy = creature.anatomy()
-  choices = moves.choices(anatomy.heart())
   var playback = Playback(anatomy.heart()), watcher = Watcher(anatomy), made = List<Move>()
   for (pick, frames) in presses {
-    made.push(choices[Int(pick) % choices.size])
+    made.push(pick_move(anatomy.heart(), pick))
     playback.add(made[made.size - 1], Place { round: 1, done: made.size })
     for _ in 0..frames % 32 {
       watcher.see(spots(anatomy, playback.pose()))

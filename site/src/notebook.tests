@@ -1,5 +1,5 @@
-import test_tabs { css, open_tab, wait }
-import ./player { caption, contents, open_creature, rhythm, squeeze }
+import test_tabs { open_tab, wait }
+import ./player { caption, contents, open_creature, rhythm, squeeze, total_awards }
 
 with test_tabs
 
@@ -9,7 +9,7 @@ test "what this version saves can be read back" {
   tab.store(:local, "notebook", `{"sequences":{"crab":[{"squeeze":0},{"snap":1}]}}`)
   tab.reload()
   tab.click("Latchback Crab")
-  expect rhythm(tab) == "AL" and tab.count(css(".gallery .won")) == 3
+  expect rhythm(tab) == "AL" and total_awards(tab) == 3
 }
 
 test "saved moves that can't be read or played leave that game at its start" {
@@ -61,5 +61,5 @@ test "when nothing can be saved, the page says so and the game goes on" {
   tab.click("Lantern Gulper")
   tab.click("Common Mudpip")
   squeeze(tab, "B")
-  expect rhythm(tab) == "ABAB" and tab.count(css(".gallery .won")) == 3
+  expect rhythm(tab) == "ABAB" and total_awards(tab) == 3
 }

@@ -1,9 +1,10 @@
 // What a sequence wins when it comes onto the trace from storage.
 import json
-import test_tabs { BrowserTab, css, wait }
+import test_tabs { BrowserTab, wait }
 import ./creatures { Creature }
 import ./player {
-  awards, bests, heart_button, open_creature, place, pressable_hearts, rhythm, type_keys,
+  awards, bests, heart_button, open_creature, place, pressable_hearts, rhythm, title, total_awards,
+  type_keys,
 }
 import ./samples { spell }
 
@@ -69,10 +70,10 @@ test "the sequence that a reload opens wins its hearts, and the page stays on th
   tab.click("Lantern Gulper")
   save_trace(tab, :mudpip, "ABAB")
   tab.reload()
-  expect tab.texts(css("h2")) == ["Common Mudpip"] and bests(tab) == "4 4 4"
+  expect title(tab) == "Common Mudpip" and bests(tab) == "4 4 4"
   expect tab.is_visible("Beat")
   tab.reload()
-  expect tab.texts(css("h2")) == ["Lantern Gulper"] and tab.count(css(".gallery .won")) == 3
+  expect title(tab) == "Lantern Gulper" and total_awards(tab) == 3
 }
 
 test "a sequence that another tab puts on the trace wins its hearts" {

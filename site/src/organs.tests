@@ -2,7 +2,7 @@
 import test_tabs { BrowserTab, becomes_true, css, wait }
 import ./creatures { Creature }
 import ./layout
-import ./player { open_creature, shows_round, tallies, type_keys }
+import ./player { open_creature, shows_round, sounding, tallies, tube_selector, type_keys }
 import ./samples { brief_rhythm }
 
 with test_tabs
@@ -13,8 +13,7 @@ fn organs_of(creature: Creature) -> List<(Text, Text)> {
   var found = List<(Text, Text)>()
   for index, tube in anatomy.tubes {
     :organ(organ) = tube.lining else continue
-    path = layout.track(anatomy, index).arc.svg()
-    found.push((organ.kind.name, ".tube:has(.tube-bore[d='{path}']) .organ"))
+    found.push((organ.kind.name, "{tube_selector(layout.track(anatomy, index))} .organ"))
   }
 
   found
@@ -41,9 +40,7 @@ fn await_last_beat(tab: BrowserTab, round: Int) {
   expect becomes_true(15s, () => tab.count(css(".sounding:last-child")) == 1)
 }
 
-fn await_rest(tab: BrowserTab) {
-  expect becomes_true(1s, () => tab.count(css(".sounding")) == 0)
-}
+fn await_rest(tab: BrowserTab) { expect becomes_true(1s, () => sounding(tab) == "") }
 
 test "the Octarch's starved brain doesn't glow, and it loses its grin" {
   tab = open_creature("Grand Octarch")
@@ -97,7 +94,7 @@ test "on every creature, the glows follow the meters, and the face the last roun
   while not shows_round(tab, 4) {
     full = sated(tab, creature)
     expect glowing(tab, creature) == full
-    if tab.count(css(".sounding")) > 0 {
+    if sounding(tab) != "" {
       is_ending = tab.count(css(".sounding:last-child")) == 1
     } else if is_ending {
       was_short = full.size < organs_of(creature).size

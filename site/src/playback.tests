@@ -1,6 +1,6 @@
 import ./creatures { Creature }
 import ./cursor { Place }
-import ./samples { twin_organs }
+import ./samples { pick_move, twin_organs }
 
 test "a squeeze is shown a bead at a time" {
   var playback = Playback(twin_organs(2))
@@ -21,9 +21,8 @@ test "however moves and frames interleave, the drawing ends where the game is" (
   steps: List<(u8, u8)>,
 ) {
   var heart = creature.anatomy().heart(), playback = Playback(heart)
-  choices = moves.choices(heart)
   for (pick, pause) in steps {
-    move = choices[Int(pick) % choices.size]
+    move = pick_move(heart, pick)
     moves.play(edit heart, move)
     playback.add(move, Place { round: 1, done: 1 })
     playback.advance(F64(pause) / 200.0)

@@ -1,15 +1,15 @@
 // What the page tests do and read, in a player's terms.
 import test_tabs { BrowserTab, css, open_tab, wait }
 import ./geometry { Point, at }
-import ./layout
+import ./layout { Track }
 
-pub fn open_creature(title: Str, browser: Str = "tab") -> BrowserTab {
+pub fn open_creature(name: Str, browser: Str = "tab") -> BrowserTab {
   tab = open_tab("/", browser: browser)
   tab.set_frame_rate(10)
 
   // The simulated browser has no sound, and a test that made any would move to Chromium.
   tab.store(:local, "is_muted", "true")
-  tab.click(title)
+  tab.click(name)
   tab
 }
 
@@ -48,6 +48,8 @@ pub fn hold(tab: BrowserTab, key: Str, repeats: Int) {
   tab.key_up(key)
 }
 
+pub fn title(tab: BrowserTab) -> Text { tab.texts(css("h2")).join("") }
+
 pub fn contents(tab: BrowserTab, letter: Str) -> Text {
   tab.attribute("Squeeze {letter}", "aria-description") else ""
 }
@@ -55,6 +57,9 @@ pub fn contents(tab: BrowserTab, letter: Str) -> Text {
 pub fn tallies(tab: BrowserTab) -> List<Text> { tab.texts(css(".tally")) }
 
 pub fn awards(tab: BrowserTab) -> List<Text> { tab.texts(css(".awards li.won b")) }
+
+// This counts every creature's.
+pub fn total_awards(tab: BrowserTab) -> Int { tab.count(css(".gallery .won")) }
 
 // What Fed, Brief and Steady each show of their sequences, as in "7 7 -", where - is no length.
 pub fn bests(tab: BrowserTab) -> Text {
@@ -78,6 +83,15 @@ pub fn rhythm(tab: BrowserTab) -> Text { tab.texts(css(".trace .made")).join("")
 
 pub fn place(tab: BrowserTab) -> Text { tab.texts(css(".place")).join("") }
 
+// The letter of the spike that's lit, if any.
+pub fn sounding(tab: BrowserTab) -> Text { tab.texts(css(".sounding")).join("") }
+
+pub fn face(tab: BrowserTab) -> Text {
+  ["asleep", "stirring", "awake", "faint"]
+    .filter(mood => tab.count(css(".stage .{mood}")) == 1)
+    .join("")
+}
+
 pub fn press_spike(tab: BrowserTab, number: Int) {
   tab.click(css(".made:nth-child({number}) button"))
 }
@@ -96,6 +110,11 @@ pub fn spikes(tab: BrowserTab) -> Text {
 }
 
 pub fn shows_round(tab: BrowserTab, round: Int) -> Bool { place(tab).starts_with("Round {round},") }
+
+// A selector for the group that draws a tube, with its valve, its mark and any gill or organ.
+pub fn tube_selector(track: Track) -> Text {
+  ".stage > .tube:has(.tube-bore[d='{track.arc.svg()}'])"
+}
 
 // Where something is on the drawing, going by its `transform`.
 pub fn place_of(tab: BrowserTab, target: Str) -> Point {

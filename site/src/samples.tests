@@ -31,6 +31,16 @@ pub fn spell(heart: Heart, letters: Str) -> List<Move> {
   })
 }
 
+// Turns a generated number into one of the moves that the heart offers.
+pub fn pick_move(heart: Heart, pick: u8) -> Move {
+  choices = moves.choices(heart)
+  choices[Int(pick) % choices.size]
+}
+
+pub fn pick_moves(heart: Heart, picks: [u8]) -> List<Move> {
+  picks.map(pick => pick_move(heart, pick))
+}
+
 pub table brief_rhythm(creature: Creature) -> Str {
   :mudpip  => "ABAB"
   :gulper  => "BABAC"

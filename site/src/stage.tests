@@ -6,7 +6,9 @@ import ./heart { Heart }
 import ./layout { Spot }
 import ./moves
 import ./playback { Pose }
-import ./player { heading_of, open_creature, place_of, shows_round, squeeze }
+import ./player {
+  caption, heading_of, open_creature, place_of, shows_round, squeeze, tube_selector, type_keys,
+}
 import ./samples { spell }
 import ./tube { Color }
 import ./watcher { Watcher }
@@ -58,7 +60,7 @@ test "each valve points at its tube's first bead, and each cuff and latch is whe
   (tab, anatomy) = (open_creature(creature.title), creature.anatomy())
   beads = drawn_beads(tab)
   for index, tube in anatomy.heart().tubes {
-    drawn = ".stage > .tube:has(.tube-bore[d='{layout.track(anatomy, index).arc.svg()}'])"
+    drawn = tube_selector(layout.track(anatomy, index))
     (valve, first) = (place_of(tab, css("{drawn} .valve")), beads[tube.beads[0].id].point)
     gap = valve.distance_to(first)
     expect gap < 3.0 * layout.bead_radius
@@ -82,8 +84,8 @@ test "on the page, beads go forward and in order through three rounds of a rhyth
   (start, rhythm) = (anatomy.heart(), spell(anatomy.heart(), letters))
   tab.set_frame_rate(20)
   var watcher = Watcher(anatomy)
-  for letter in letters.lower_ascii().chars {
-    tab.press("{letter}")
+  for letter in letters.chars {
+    type_keys(tab, "{letter}")
 
     // The next key comes before this move has been shown.
     for _ in 0..12 {
@@ -112,17 +114,17 @@ test "quick Forwards play every beat into the next round, and Back draws its pla
   (start, rhythm) = (anatomy.heart(), spell(anatomy.heart(), "BABAC"))
   tab = open_creature("Lantern Gulper")
   tab.set_frame_rate(50)
-  player.type_keys(tab, "BABAC" + "<<")
+  type_keys(tab, "BABAC" + "<<")
   var watcher = Watcher(anatomy)
   watcher.see(drawn_beads(tab))
-  player.type_keys(tab, ">>>")
+  type_keys(tab, ">>>")
   for _ in 0..60 {
     wait(20ms)
     watcher.see(drawn_beads(tab))
   }
 
   expect watcher.entries == moves.strengths(start, rhythm + rhythm)[3..6].sum()
-  player.type_keys(tab, "<")
+  type_keys(tab, "<")
   expect_at_rest(drawn_beads(tab), anatomy, moves.after(start, rhythm))
 }
 
@@ -146,8 +148,7 @@ test "stopping a rhythm and starting it at once begins again from the end of the
   squeeze(tab, "BABAC")
   wait(2s)
   expect shows_round(tab, 2)
-  tab.press("s")
-  tab.press("s")
+  type_keys(tab, "SS")
   wait(400ms)
   expect_at_rest(drawn_beads(tab), anatomy, moves.after(start, rhythm))
   wait(400ms)
@@ -165,7 +166,7 @@ test "whatever is typed while a rhythm beats, stopping it shows the sequence's o
   anatomy = Creature.gulper.anatomy()
   start = anatomy.heart()
   tab = open_creature("Lantern Gulper")
-  for key in ["b", "a", "b", "a", "c"] { tab.press(key) }
+  type_keys(tab, "BABAC")
   for (key, pause) in typing {
     wait(10ms * Int(pause))
     tab.press(key.name)
@@ -179,8 +180,8 @@ test "whatever is typed while a rhythm beats, stopping it shows the sequence's o
 test "whatever is typed after a refusal, the caption stays true" (typing: Typing) {
   set_time_limit(120s)
   tab = open_creature("Lantern Gulper")
-  for key in "babacsc".chars { tab.press("{key}") }
-  expect player.caption(tab) == "C is empty."
+  type_keys(tab, "BABACSC")
+  expect caption(tab) == "C is empty."
   for (key, pause) in typing {
     tab.press(key.name)
     wait(10ms * Int(pause))

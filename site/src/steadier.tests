@@ -1,5 +1,5 @@
 import ./creatures { Creature }
-import ./samples { spell }
+import ./samples { pick_moves, spell }
 import ./solver
 import ./words
 
@@ -48,9 +48,8 @@ test "the search agrees with trying every way, ties and all" (
 ) {
   set_time_limit(120s)
   start = creature.anatomy().heart()
-  choices = moves.choices(start)
-  opening = before.map(pick => choices[Int(pick) % choices.size])
+  opening = pick_moves(start, before)
   feeding = solver.solve(moves.after(start, opening)) else panic("no creature has a dead end")
-  rhythm = opening + feeding + after.map(pick => choices[Int(pick) % choices.size])
+  rhythm = opening + feeding + pick_moves(start, after)
   expect solve(start, rhythm, 4) == slowly(start, rhythm, 4)
 }

@@ -1,19 +1,11 @@
 // Moving the cursor, on the page.
 import test_tabs { BrowserTab, becomes_true, css, open_blank_tab, wait }
 import ./player {
-  awards, caption, contents, open_creature, place, press_spike, rhythm, shows_round, spikes,
-  tallies, type_keys,
+  awards, caption, contents, face, open_creature, place, press_spike, rhythm, shows_round, sounding,
+  spikes, tallies, type_keys,
 }
 
 with test_tabs
-
-fn sounding(tab: BrowserTab) -> Text { tab.texts(css(".sounding")).join("") }
-
-fn face(tab: BrowserTab) -> Text {
-  ["asleep", "stirring", "awake", "faint"]
-    .filter(mood => tab.count(css(".stage .{mood}")) == 1)
-    .join("")
-}
 
 test "Back jumps, Forward plays its beat, and the face is that of the cursor's place" {
   tab = open_creature("Common Mudpip")

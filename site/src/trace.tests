@@ -1,8 +1,8 @@
 import test_tabs { BrowserTab, becomes_true, css, wait }
 import ./creatures { Creature }
 import ./player {
-  awards, caption, contents, open_creature, rhythm, shows_round, spikes, squeeze, tallies,
-  type_keys,
+  awards, caption, contents, face, open_creature, rhythm, shows_round, sounding, spikes, squeeze,
+  tallies, type_keys,
 }
 import ./samples { brief_rhythm, spell }
 
@@ -30,8 +30,7 @@ test "once the creature is fed, the sequence beats over and over, in order" {
   wait(400ms)
   var heard = ""
   while heard.size < 11 {
-    sounding = tab.texts(css(".sounding")).join("")
-    if not heard.ends_with(sounding) { heard.add(sounding) }
+    if not heard.ends_with(sounding(tab)) { heard.add(sounding(tab)) }
     wait(200ms)
   }
 
@@ -43,11 +42,11 @@ test "a squeeze that moves nothing in a later round still takes its beat" {
   squeeze(tab, "DCADBLA")
 
   // Round 2 shuts the latch that round 1 opened, and by then C is full, so A can't empty.
-  expect becomes_true(10s, () => tab.texts(css(".sounding")) == ["L"])
+  expect becomes_true(10s, () => sounding(tab) == "L")
   held = contents(tab, "A")
-  expect becomes_true(1s, () => tab.texts(css(".sounding")) == ["A"])
+  expect becomes_true(1s, () => sounding(tab) == "A")
   wait(400ms)
-  expect tab.texts(css(".sounding")) == ["A"] and contents(tab, "A") == held
+  expect sounding(tab) == "A" and contents(tab, "A") == held
   expect tab.texts(css(".count > *")) == ["7 moves", "Par 7"] and shows_round(tab, 2)
 }
 
@@ -70,12 +69,12 @@ test "stopping goes back to the end of the sequence, which can then be added to"
   tab.click("Stop")
   wait(5s)
   expect rhythm(tab) == "ABAB" and contents(tab, "A") == "Holds blue, blue, blue, blue. Room for 0."
-  expect tab.count(css(".sounding")) == 0
+  expect sounding(tab) == ""
   squeeze(tab, "A")
   expect rhythm(tab) == "ABABA" and tab.count(css(".extra")) == 1
   tab.click("Beat")
   wait(900ms)
-  expect tab.count(css(".sounding")) == 1
+  expect sounding(tab).size == 1
 }
 
 test "undoing the winning move stops the rhythm, and leaves the creature hungry" {
@@ -83,7 +82,7 @@ test "undoing the winning move stops the rhythm, and leaves the creature hungry"
   squeeze(tab, "ABAB")
   tab.click("Undo")
   wait(3s)
-  expect tallies(tab) == ["4 of 5"] and tab.count(css(".sounding")) == 0
+  expect tallies(tab) == ["4 of 5"] and sounding(tab) == ""
   expect not tab.is_visible("Stop") and not tab.is_visible("Beat")
 }
 
@@ -91,11 +90,11 @@ test "the meters start again with each round, and show the lapse that the captio
   tab = open_creature("Lantern Gulper")
   squeeze(tab, "BABAC")
   expect tallies(tab) == ["5 of 5"]
-  expect becomes_true(10s, () => tab.texts(css(".sounding")) == ["C"])
-  expect becomes_true(10s, () => tab.count(css(".sounding")) == 0)
+  expect becomes_true(10s, () => sounding(tab) == "C")
+  expect becomes_true(10s, () => sounding(tab) == "")
 
   // C starts round 2 empty, and B brings it only two beads in each of its two squeezes.
-  expect tallies(tab) == ["4 of 5"] and tab.count(css(".stage .faint")) == 1
+  expect tallies(tab) == ["4 of 5"] and face(tab) == "faint"
   expect tab.texts(css(".count > *")) == ["5 moves", "Par 5"] and shows_round(tab, 2)
 }
 
@@ -124,8 +123,7 @@ fn second_round(tab: BrowserTab) -> Text {
   expect becomes_true(10s, () => shows_round(tab, 2))
   var heard = ""
   while shows_round(tab, 2) {
-    sounding = tab.texts(css(".sounding")).join("")
-    if not heard.ends_with(sounding) { heard.add(sounding) }
+    if not heard.ends_with(sounding(tab)) { heard.add(sounding(tab)) }
     wait(200ms)
   }
 
@@ -158,7 +156,7 @@ test "a move in the rest after Beat is added, and is shown in full before round 
   wait(400ms)
   tab.click(css(".latch"))
   wait(700ms)
-  expect tab.texts(css(".sounding")) == ["L"] and shows_round(tab, 1)
+  expect sounding(tab) == "L" and shows_round(tab, 1)
   expect second_round(tab) == "DCADBLAL" and awards(tab) == ["Fed", "Brief", "Steady"]
 }
 
