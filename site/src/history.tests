@@ -1,5 +1,6 @@
 import test_tabs { wait }
 import ./player { awards, caption, hold, open_creature, rhythm, sounding, tallies, type_keys }
+import ./saved_text { save_trace }
 
 with test_tabs
 
@@ -114,8 +115,7 @@ test "a Restart, a visit, a reload or another tab's moves forget the edits" {
 
 test "a sequence that Undo leaves wins the hearts that it earns" {
   tab = open_creature("Common Mudpip")
-  moves = `[{"squeeze":0},{"squeeze":1},{"squeeze":0},{"squeeze":1},{"squeeze":0}]`
-  tab.store(:local, "notebook", `{"sequences":{"mudpip":` + moves + "}}")
+  save_trace(tab, :mudpip, "ABABA")
   expect rhythm(tab) == "ABABA" and awards(tab) == ["Fed", "Steady"]
   type_keys(tab, "Z")
   expect awards(tab) == ["Fed", "Brief", "Steady"] and tab.is_visible("Beat")

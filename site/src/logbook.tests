@@ -1,8 +1,9 @@
-import test_tabs { BrowserTab, becomes_true, css, open_blank_tab, wait }
+import test_tabs { becomes_true, css, open_blank_tab, wait }
 import ./player {
   awards, bests, caption, heart_button, open_creature, place, pressable_hearts, rhythm, shows_round,
   tallies, type_keys,
 }
+import ./saved_text { save_entry, save_trace }
 
 with test_tabs
 
@@ -134,27 +135,12 @@ test "two tabs that each win keep both creatures' sequences" {
   expect bests(tab) == "5 5 -"
 }
 
-// Opens the Crab with its entry in the logbook saved as these fields.
-fn open_crab(fields: Str) -> BrowserTab {
+test "a heart that was won before sequences were kept has none, until it's earned again" {
   tab = open_creature("Common Mudpip")
-  tab.store(:local, "logbook", `{"entries":{"crab":{` + fields + "}}}")
-  tab.store(:local, "notebook", `{"sequences":{"crab":[]}}`)
+  save_entry(tab, :crab, 7, was_steady: true)
+  save_trace(tab, :crab, "")
   tab.reload()
   tab.click("Latchback Crab")
-  tab
-}
-
-// The Crab's moves as they're saved.
-fn saved(letters: Str) -> Text {
-  made = letters.bytes.map(letter => {
-    if letter == 'L' { `{"snap":1}` } else { "\{\"squeeze\":{letter - 'A'}}" }
-  })
-
-  "[{made.join(",")}]"
-}
-
-test "a heart that was won before sequences were kept has none, until it's earned again" {
-  tab = open_crab(`"fewest_moves":7,"was_steady":true`)
   expect awards(tab) == ["Fed", "Brief", "Steady"] and bests(tab) == "- - -"
   expect pressable_hearts(tab) == []
   type_keys(tab, "ADCADBLA")
@@ -164,17 +150,19 @@ test "a heart that was won before sequences were kept has none, until it's earne
 
 test "a saved sequence that doesn't earn its heart is none, and doesn't keep out a longer one" {
   (award, letters, at_first) = each(
-    ("fed", "DCADBLA", "7 - -"),
-    ("fed", "", "- - -"),
-    ("fed", "DCADBL", "- - -"),
-    ("fed", "DCADBLE", "- - -"),
-    ("brief", "DCADBL", "- - -"),
-    ("brief", "DCADBLAL", "- - -"),
-    ("steady", "DCADBLA", "- - -"),
+    (Award.fed, "DCADBLA", "7 - -"),
+    (Award.fed, "", "- - -"),
+    (Award.fed, "DCADBL", "- - -"),
+    (Award.fed, "DCADBLE", "- - -"),
+    (Award.brief, "DCADBL", "- - -"),
+    (Award.brief, "DCADBLAL", "- - -"),
+    (Award.steady, "DCADBLA", "- - -"),
   )
-  tab = open_crab(
-    `"fewest_moves":7,"was_steady":true,"sequences":{` + "\"{award}\":{saved(letters)}}"
-  )
+  tab = open_creature("Common Mudpip")
+  save_entry(tab, :crab, 7, was_steady: true, bests: [(award, letters)])
+  save_trace(tab, :crab, "")
+  tab.reload()
+  tab.click("Latchback Crab")
   expect awards(tab) == ["Fed", "Brief", "Steady"] and bests(tab) == at_first
   type_keys(tab, "DCADBLAL")
   expect bests(tab) == "7 7 8"
@@ -182,8 +170,7 @@ test "a saved sequence that doesn't earn its heart is none, and doesn't keep out
 
 test "a tab that missed another's shorter sequence doesn't save a longer one over it" {
   tab = open_creature("Latchback Crab")
-  entry = `{"fewest_moves":7,"was_steady":false,"sequences":{"fed":` + saved("DCADBLA") + "}}"
-  tab.store(:local, "logbook", `{"entries":{"crab":` + entry + "}}", is_heard: false)
+  save_entry(tab, :crab, 7, bests: [(:fed, "DCADBLA")], is_heard: false)
   type_keys(tab, "ADCADBLA")
   expect bests(tab) == "7 - -"
 }

@@ -1,5 +1,6 @@
 import test_tabs { open_tab, wait }
 import ./player { caption, contents, open_creature, rhythm, squeeze, total_awards }
+import ./saved_text { save_trace }
 
 with test_tabs
 
@@ -46,7 +47,7 @@ test "another tab stops a rhythm only by changing that creature's moves" {
 
 test "a tab that missed another's save doesn't erase it" {
   tab = open_creature("Lantern Gulper")
-  tab.store(:local, "notebook", `{"sequences":{"crab":[{"snap":1}]}}`, is_heard: false)
+  save_trace(tab, :crab, "L", is_heard: false)
   squeeze(tab, "B")
   expect rhythm(tab) == "B"
   tab.click("Latchback Crab")

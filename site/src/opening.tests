@@ -1,25 +1,16 @@
 // What a sequence wins when it comes onto the trace from storage.
-import json
-import test_tabs { BrowserTab, wait }
-import ./creatures { Creature }
+import test_tabs { wait }
 import ./player {
   awards, bests, heart_button, open_creature, place, pressable_hearts, rhythm, title, total_awards,
   type_keys,
 }
-import ./samples { spell }
+import ./saved_text { save_entry, save_trace }
 
 with test_tabs
 
-// Saves a trace and no hearts for it, which the page hears of as another tab's doing.
-fn save_trace(tab: BrowserTab, creature: Creature, letters: Str) {
-  made = spell(creature.anatomy().heart(), letters)
-  sequences = json.object().put(creature.name, made).finish_raw()
-  tab.store(:local, "notebook", json.fill(`{"sequences":?}`, sequences))
-}
-
 test "a visit gives hearts that have no sequence the one on the trace, and Restart can't lose it" {
   tab = open_creature("Common Mudpip")
-  tab.store(:local, "logbook", `{"entries":{"octopus":{"fewest_moves":10,"was_steady":true}}}`)
+  save_entry(tab, :octopus, 10, was_steady: true)
   save_trace(tab, :octopus, "CADCLACBECBECBECBD")
   tab.reload()
   tab.click("Grand Octarch")
