@@ -1,11 +1,41 @@
+// Winning awards and pressing them, on the page. How they're saved is in saves.tests.
 import test_tabs { becomes_true, css, open_blank_tab, wait }
 import ./player {
   awards, bests, caption, heart_button, open_creature, place, pressable_hearts, rhythm, shows_round,
-  tallies, type_keys,
+  squeeze, tallies, type_keys,
 }
-import ./saved_text { save_entry, save_trace }
 
 with test_tabs
+
+test "a long way round isn't brief, until a shorter one is found" {
+  tab = open_creature("Lantern Gulper")
+  squeeze(tab, "CBABCABC")
+  expect caption(tab)
+    == "Fed in 8 moves, 3 over par. Round 2 of this rhythm leaves the lantern short, but more moves may steady it."
+  expect awards(tab) == ["Fed"]
+  tab.click("Restart")
+  squeeze(tab, "BABAC")
+  expect awards(tab) == ["Fed", "Brief"]
+}
+
+test "a rhythm that lapses can be steadied by stopping it and adding a move" {
+  tab = open_creature("Parlor Jelly")
+  squeeze(tab, "CDABADA")
+  expect awards(tab) == ["Fed", "Brief"]
+  tab.click("Stop")
+  squeeze(tab, "D")
+  expect caption(tab)
+    == "Fed in 8 moves, 1 over par. This rhythm is steady, and could beat for ever."
+  expect awards(tab) == ["Fed", "Brief", "Steady"]
+}
+
+test "a rhythm that only lapses in its third round isn't steady" {
+  tab = open_creature("Lantern Gulper")
+  squeeze(tab, "ABABAC")
+  expect caption(tab)
+    == "Fed in 6 moves, 1 over par. Round 3 of this rhythm leaves the lantern short, but more moves may steady it."
+  expect awards(tab) == ["Fed"]
+}
 
 test "each heart shows the length of the shortest sequence that has earned it" {
   tab = open_creature("Latchback Crab")
@@ -120,57 +150,4 @@ test "a sequence that's made by an edit counts, and undoing the edit doesn't tak
   expect rhythm(tab) == "DCADBLA" and bests(tab) == "7 7 -"
   type_keys(tab, "Z")
   expect rhythm(tab) == "ADCADBLA" and bests(tab) == "7 7 -"
-}
-
-test "two tabs that each win keep both creatures' sequences" {
-  (first, second) = (open_creature("Common Mudpip"), open_creature("Lantern Gulper"))
-  type_keys(first, "ABA")
-  type_keys(second, "BABAC")
-  type_keys(first, "B")
-  tab = each(first, second)
-  tab.reload()
-  tab.click("Common Mudpip")
-  expect bests(tab) == "4 4 4"
-  tab.click("Lantern Gulper")
-  expect bests(tab) == "5 5 -"
-}
-
-test "a heart that was won before sequences were kept has none, until it's earned again" {
-  tab = open_creature("Common Mudpip")
-  save_entry(tab, :crab, 7, was_steady: true)
-  save_trace(tab, :crab, "")
-  tab.reload()
-  tab.click("Latchback Crab")
-  expect awards(tab) == ["Fed", "Brief", "Steady"] and bests(tab) == "- - -"
-  expect pressable_hearts(tab) == []
-  type_keys(tab, "ADCADBLA")
-  expect awards(tab) == ["Fed", "Brief", "Steady"] and bests(tab) == "8 - -"
-  expect pressable_hearts(tab) == ["Fed"]
-}
-
-test "a saved sequence that doesn't earn its heart is none, and doesn't keep out a longer one" {
-  (award, letters, at_first) = each(
-    (Award.fed, "DCADBLA", "7 - -"),
-    (Award.fed, "", "- - -"),
-    (Award.fed, "DCADBL", "- - -"),
-    (Award.fed, "DCADBLE", "- - -"),
-    (Award.brief, "DCADBL", "- - -"),
-    (Award.brief, "DCADBLAL", "- - -"),
-    (Award.steady, "DCADBLA", "- - -"),
-  )
-  tab = open_creature("Common Mudpip")
-  save_entry(tab, :crab, 7, was_steady: true, bests: [(award, letters)])
-  save_trace(tab, :crab, "")
-  tab.reload()
-  tab.click("Latchback Crab")
-  expect awards(tab) == ["Fed", "Brief", "Steady"] and bests(tab) == at_first
-  type_keys(tab, "DCADBLAL")
-  expect bests(tab) == "7 7 8"
-}
-
-test "a tab that missed another's shorter sequence doesn't save a longer one over it" {
-  tab = open_creature("Latchback Crab")
-  save_entry(tab, :crab, 7, bests: [(:fed, "DCADBLA")], is_heard: false)
-  type_keys(tab, "ADCADBLA")
-  expect bests(tab) == "7 - -"
 }

@@ -1,8 +1,13 @@
-// Damages a finished game anywhere in one creature's record, and looks at what can still be read.
+// What's left of a saved game when part of it can't be read. The first tests damage a finished game
+// anywhere in one creature's record.
 import json
+import test_tabs { BrowserTab, open_tab }
 import ./creatures { Creature }
 import ./logbook { Award, Logbook }
 import ./notebook { Notebook }
+import ./player {
+  awards, bests, caption, heart_button, open_creature, rhythm, title, total_awards, type_keys,
+}
 import ./samples { brief_rhythm, spell, steady_rhythm }
 
 // Every heart has been won, and every creature is left with its steady rhythm.
@@ -110,4 +115,82 @@ test "a creature that's saved twice costs no other creature, in text that's inde
   (sound, twice) = (`"crab":`, `"crab":null,"crab":`)
   expect Logbook.from_saved(json.pretty(json.encode(won)).replace(sound, twice)) == won
   expect Notebook.from_saved(json.pretty(json.encode(left)).replace(sound, twice)) == left
+}
+
+// The rest follow damage on the page, and through later saves.
+
+test "saved moves that can't be read or played leave that game at its start" with test_tabs {
+  tab = open_tab("/")
+  made = each(`{"squeeze":2}`, `{"squeeze":-1}`, `{"snap":0}`, `{"snap":9}`, `"A"`)
+  tab.store(:local, "notebook", `{"sequences":{"mudpip":[{"squeeze":0},` + made + "]}}")
+  tab.reload()
+  expect rhythm(tab) == "" and caption(tab) == "Press a chamber to squeeze it."
+}
+
+test "a logbook that can't be read is treated as empty" with test_tabs {
+  tab = open_tab("/")
+  tab.store(:local, "logbook", "not a logbook")
+  tab.reload()
+  expect title(tab) == "Common Mudpip" and awards(tab) == []
+}
+
+fn damage_saved(tab: BrowserTab, key: Str, sound: Str, damaged: Str) {
+  saved = tab.stored(:local, key) else panic("nothing is saved")
+  expect saved.contains(sound)
+  tab.store(:local, key, saved.replace(sound, damaged))
+}
+
+fn win_mudpip_and_crab() -> BrowserTab {
+  tab = open_creature("Common Mudpip")
+  type_keys(tab, "ABAB")
+  tab.click("Latchback Crab")
+  type_keys(tab, "DCADBLAL" + "R")
+  tab
+}
+
+test "a damaged move in a heart's sequence costs just that sequence, until it's earned again"
+    with test_tabs {
+  tab = win_mudpip_and_crab()
+  damage_saved(tab, "logbook", `"fed":[{"squeeze":3}`, `"fed":[{"squeeze":-3}`)
+  if each(true, false) { tab.reload() }
+  tab.click("Latchback Crab")
+  expect total_awards(tab) == 6 and bests(tab) == "- 7 8"
+  tab.click("Lantern Gulper")
+  type_keys(tab, "BABAC")
+  tab.reload()
+  tab.click("Latchback Crab")
+  expect total_awards(tab) == 8 and bests(tab) == "- 7 8"
+  tab.click(heart_button("Brief"))
+  expect bests(tab) == "7 7 8"
+}
+
+test "a damaged move on one creature's trace leaves the others', after later saves too"
+    with test_tabs {
+  tab = open_creature("Common Mudpip")
+  type_keys(tab, "ABA")
+  tab.click("Latchback Crab")
+  type_keys(tab, "DCA")
+  damage_saved(tab, "notebook", `"crab":[{"squeeze":3}`, `"crab":[{"squeeze":-3}`)
+  tab.reload()
+  expect rhythm(tab) == "ABA"
+  tab.click("Latchback Crab")
+  expect rhythm(tab) == ""
+  tab.click("Lantern Gulper")
+  type_keys(tab, "B")
+  tab.reload()
+  expect rhythm(tab) == "ABA"
+}
+
+test "other damage to the Crab's hearts doesn't cost the Mudpip's, after later saves too"
+    with test_tabs {
+  tab = win_mudpip_and_crab()
+  tab.click("Common Mudpip")
+  tab.click("Restart")
+  damage_saved(tab, "logbook", `"fewest_moves":7`, `"fewest_moves":"seven"`)
+  tab.reload()
+  type_keys(tab, "BABAC")
+  tab.reload()
+  tab.click("Common Mudpip")
+  expect awards(tab) == ["Fed", "Brief", "Steady"] and bests(tab) == "4 4 4"
+  expect total_awards(tab) == 5
 }
