@@ -3,6 +3,26 @@ import ./player { hold, open_creature, place, rhythm, squeeze, type_keys }
 
 with test_tabs
 
+test "the keys squeeze, snap, undo, hint and restart" {
+  tab = open_creature("Latchback Crab")
+  type_keys(tab, "DCELSAZ")
+  expect rhythm(tab) == "DCL"
+  tab.press("h")
+  expect tab.count(css(".hinted")) == 1
+  tab.press("r")
+  expect rhythm(tab) == "" and tab.is_visible("Open the latch")
+}
+
+test "S stops and starts a rhythm, and a hint isn't offered once it's steady" {
+  tab = open_creature("Common Mudpip")
+  squeeze(tab, "ABAB")
+  tab.press("s")
+  tab.press("h")
+  expect tab.is_visible("Beat") and tab.count(css(".hinted")) == 0
+  tab.press("s")
+  expect tab.is_visible("Stop")
+}
+
 test "holding a key on the latch snaps it once" {
   tab = open_creature("Latchback Crab")
   tab.focus("Open the latch")

@@ -1,5 +1,6 @@
+// What the drawing shows of chambers, valves and beads, at rest and as they move.
 import codec
-import test_tabs { BrowserTab, css, wait }
+import test_tabs { BrowserTab, css, open_tab, wait }
 import ./anatomy { Anatomy }
 import ./creatures { Creature }
 import ./heart { Heart }
@@ -7,13 +8,97 @@ import ./layout { Spot }
 import ./moves
 import ./playback { Pose }
 import ./player {
-  caption, heading_of, open_creature, place_of, shows_round, squeeze, tube_selector, type_keys,
+  caption, contents, heading_of, open_creature, place_of, rhythm, shows_round, squeeze, tallies,
+  tube_selector, type_keys,
 }
 import ./samples { spell }
 import ./tube { Color }
 import ./watcher { Watcher }
 
 with test_tabs
+
+test "the first creature is drawn with its beads, and the room that its chambers have" {
+  tab = open_tab("/")
+  expect tab.texts(css(".chamber text")) == ["A", "B"]
+  expect (tab.count(css(".bead.red")), tab.count(css(".bead.blue"))) == (7, 15)
+  expect tab.count(css(".socket")) == 4
+  expect tab.count(css(".rank")) == 0
+}
+
+test "each fork's valves are marked with their tie order" {
+  tab = open_tab("/")
+  tab.click("Parlor Jelly")
+  expect tab.texts(css(".rank")) == ["1", "2", "3", "1", "2"]
+}
+
+test "each mark is on its own tube, and is nearer to that tube's valve than to any other" {
+  creature = each(Creature.all)
+  (tab, anatomy) = (open_creature(creature.title), creature.anatomy())
+  tracks = List.filled_by(anatomy.tubes.size, index => layout.track(anatomy, index))
+  valves = tracks.map(track => track.arc.point(track.valve_distance()))
+  for index, track in tracks {
+    mark = css("{tube_selector(track)} .rank")
+    rank = anatomy.heart().tie_rank(index) else {
+      expect tab.count(mark) == 0
+      continue
+    }
+
+    expect tab.texts(mark) == ["{rank}"]
+    expect valves.min_by(valve => valve.distance_to(place_of(tab, mark))) == valves[index]
+  }
+}
+
+test "a squeezed chamber shrinks, a far one swells, and each bead is drawn where it has got to" {
+  tab = open_creature("Common Mudpip")
+  squeeze(tab, "A")
+  expect tab.attribute(css("[aria-label='Squeeze A'] .wall"), "r") == "35.0"
+  expect tab.attribute(css("[aria-label='Squeeze B'] .wall"), "r") == "51.8"
+
+  // B is centered at (590, 320), and its four beads sit in a ring of radius 34.
+  for place in ["590.0 286.0", "624.0 320.0", "590.0 354.0", "556.0 320.0"] {
+    expect tab.count(css(".bead.red[transform='translate({place})']")) == 1
+  }
+}
+
+test "the latch is drawn shut or open, and only the valve that's in use opens" {
+  tab = open_creature("Latchback Crab")
+  expect tab.count(css(".latch.shut")) == 1
+  squeeze(tab, "L")
+  expect tab.count(css(".latch.shut")) == 0
+  tab.click("Squeeze D")
+  wait(400ms)
+  expect tab.count(css(".valve.open")) == 1 and tab.count(css(".tube:has(.gill) .valve.open")) == 1
+}
+
+test "quick squeezes are all shown, and no bead is lost on the way" {
+  tab = open_creature("Common Mudpip")
+  always(
+    () => tab.count(css(".bead")) == 22,
+    () => {
+      for letter in ["A", "B", "A"] { tab.click("Squeeze {letter}") }
+      wait(3s)
+    },
+  )
+  expect tallies(tab) == ["4 of 5"] and contents(tab, "A") == "Holds nothing. Room for 4."
+}
+
+test "undoing, restarting or leaving in the middle of a squeeze drops it" {
+  tab = open_creature("Grand Octarch")
+  tab.click("Squeeze D")
+  wait(400ms)
+  expect tab.count(css(".valve.open")) == 1
+  way_out = each("Undo", "Restart", "Common Mudpip")
+  tab.click(way_out)
+  wait(2s)
+  expect tab.count(css(".valve.open")) == 0 and rhythm(tab) == ""
+  expect tab.is_disabled("Undo") == (way_out != "Restart")
+  expect contents(tab, "A")
+    == if way_out == "Common Mudpip" {
+      "Holds blue, blue, blue, blue. Room for 0."
+    } else {
+      "Holds red, red. Room for 3."
+    }
+}
 
 // Beads are drawn in the order of their ids.
 fn drawn_beads(tab: BrowserTab) -> List<Spot> {
