@@ -63,9 +63,12 @@ class Tab {
     await this.nextFrame();
   }
 
-  // `key` is what the key types, and `code` names its place.
-  async press(key, code, { alt = false, ctrl = false, shift = false, repeat = false } = {}) {
-    const event = { key, code, modifiers: 1 * alt + 2 * ctrl + 8 * shift };
+  // `key` is what the key types, and `code` says where it is on the keyboard. The browser itself
+  // only acts on a key that has a `keyCode`, as when Escape closes a dialog.
+  async press(key, code, how = {}) {
+    const { alt = false, ctrl = false, shift = false, repeat = false, keyCode } = how;
+    const modifiers = 1 * alt + 2 * ctrl + 8 * shift;
+    const event = { key, code, modifiers, windowsVirtualKeyCode: keyCode };
     await this.send("Input.dispatchKeyEvent", { ...event, type: "keyDown", autoRepeat: repeat });
     await this.send("Input.dispatchKeyEvent", { ...event, type: "keyUp" });
   }

@@ -35,6 +35,19 @@ await withTab({}, async tab => {
   }
 });
 
+// No key reaches the game while How to play is open.
+await withTab({}, async tab => {
+  await tab.click("How to play");
+  await tab.press("ф", "KeyA");
+  await tab.nextFrame();
+  assert.deepEqual(await tab.texts(".trace .made"), []);
+  await tab.press("Escape", "Escape", { keyCode: 27 });
+  await tab.nextFrame();
+  await tab.press("ф", "KeyA");
+  await tab.nextFrame();
+  assert.deepEqual(await tab.texts(".trace .made"), ["A"]);
+});
+
 // What each keyboard types in the places of the letters that the game uses.
 const places = [..."ABCDEHLRSWZ"];
 const keyboards = {

@@ -56,3 +56,10 @@ test "at any pace, Forward shows each change of face, in order" {
 
   expect place(tab) == "Round 5, after move 1" and seen == ["awake", "faint", "awake", "faint"]
 }
+
+test "Back after quick Forwards shows its place at once, face and all" {
+  tab = open_creature("Lantern Gulper")
+  type_keys(tab, "BABAC" + "$" + ">>>>>>" + "<")
+  expect place(tab) == "Round 2, after move 5" and tallies(tab) == ["4 of 5"]
+  expect face(tab) == "faint" and sounding(tab) == ""
+}

@@ -4,7 +4,7 @@ import ./advice
 import ./creatures { Creature }
 import ./moves
 import ./player {
-  awards, caption, contents, discs, face, open_creature, place, rhythm, shows_round, squeeze,
+  awards, bests, caption, contents, discs, face, open_creature, place, rhythm, shows_round, squeeze,
   type_keys,
 }
 import ./samples { spell, steady_rhythm }
@@ -143,6 +143,16 @@ test "Show why speaks of the first organ that the verdict names" {
   expect caption(tab) == "Move 6, A, gave the brain 3 in round 1, but 0 in round 2."
 }
 
+test "Delete after Show why only leads back to round 1, where the verdict returns" {
+  tab = open_creature("Pocket Leviathan")
+  type_keys(tab, "BDLBABCDC" + "W")
+  expect caption(tab) == "Move 1, B, gave the song 2 in round 1, but 0 in round 2."
+  type_keys(tab, "-")
+  expect rhythm(tab) == "BDLBABCDC" and place(tab) == "Round 1, after move 1"
+  expect caption(tab)
+    == "Fed in 9 moves, the fewest possible. Round 2 of this rhythm leaves the song and the spout short, but more moves may steady it."
+}
+
 // The rest are about hints for Steady.
 
 const looking = "Looking for a way to steady it…"
@@ -219,4 +229,15 @@ test "whatever moves the cursor or changes the game calls off the search, or tak
   }
 
   always(() => tab.count(css(".hinted")) == 0 and caption(tab) != looking, () => wait(300ms))
+}
+
+test "Hint leads back from where Show why went, and following it steadies the Whelk" {
+  tab = open_creature("Leaky Whelk")
+  type_keys(tab, "BADBACBD" + "W")
+  expect caption(tab) == "Move 1, B, gave the ear 2 in round 1, but 0 in round 2."
+  expect place(tab) == "Round 2, after move 1" and face(tab) == "awake"
+  expect ask(tab) == "Squeeze B. 3 more moves will steady it."
+  expect place(tab) == "Round 1, after move 8"
+  type_keys(tab, "BAC")
+  expect bests(tab) == "8 8 11"
 }

@@ -1,7 +1,7 @@
 // What's left of a saved game when part of it can't be read. The first tests damage a finished game
 // anywhere in one creature's record.
 import json
-import test_tabs { BrowserTab, open_tab }
+import test_tabs { BrowserTab, css, open_tab }
 import ./creatures { Creature }
 import ./logbook { Award, Logbook }
 import ./notebook { Notebook }
@@ -134,10 +134,10 @@ test "a logbook that can't be read is treated as empty" with test_tabs {
   expect title(tab) == "Common Mudpip" and awards(tab) == []
 }
 
-fn damage_saved(tab: BrowserTab, key: Str, sound: Str, damaged: Str) {
+fn damage_saved(tab: BrowserTab, key: Str, sound: Str, damaged: Str, is_heard: Bool = true) {
   saved = tab.stored(:local, key) else panic("nothing is saved")
   expect saved.contains(sound)
-  tab.store(:local, key, saved.replace(sound, damaged))
+  tab.store(:local, key, saved.replace(sound, damaged), is_heard: is_heard)
 }
 
 fn win_mudpip_and_crab() -> BrowserTab {
@@ -193,4 +193,18 @@ test "other damage to the Crab's hearts doesn't cost the Mudpip's, after later s
   tab.click("Common Mudpip")
   expect awards(tab) == ["Fed", "Brief", "Steady"] and bests(tab) == "4 4 4"
   expect total_awards(tab) == 5
+}
+
+test "an entry that's lost to damage is won again by just the sequence on the trace"
+    with test_tabs {
+  tab = open_creature("Latchback Crab")
+  type_keys(tab, "DCADBLAL")
+
+  // A page that heard of the damage would win the hearts again at once.
+  damage_saved(tab, "logbook", `"fewest_moves":7`, `"fewest_moves":"seven"`, is_heard: false)
+  tab.reload()
+  expect title(tab) == "Common Mudpip" and total_awards(tab) == 0
+  tab.click("Latchback Crab")
+  expect rhythm(tab) == "DCADBLAL" and awards(tab) == ["Fed", "Steady"]
+  expect tab.texts(css(".best")) == ["Best: 8 moves", "Best: 8 moves"]
 }

@@ -12,6 +12,16 @@ with test_tabs
 
 // What outlasts a visit or a reload.
 
+test "a win is saved as exactly this text" {
+  tab = open_creature("Latchback Crab")
+  type_keys(tab, "DCADBLA")
+  made = `[{"squeeze":3},{"squeeze":2},{"squeeze":0},{"squeeze":3},{"squeeze":1},{"snap":1},{"squeeze":0}]`
+  left = `{"sequences":{"crab":S}}`
+  won = `{"entries":{"crab":{"fewest_moves":7,"was_steady":false,"sequences":{"fed":S,"brief":S}}}}`
+  expect tab.stored(:local, "notebook") == left.replace("S", made)
+  expect tab.stored(:local, "logbook") == won.replace("S", made)
+}
+
 test "what this version saves can be read back" {
   tab = open_tab("/")
   tab.store(:local, "logbook", `{"entries":{"mudpip":{"fewest_moves":4,"was_steady":true}}}`)
@@ -19,6 +29,20 @@ test "what this version saves can be read back" {
   tab.reload()
   tab.click("Latchback Crab")
   expect rhythm(tab) == "AL" and total_awards(tab) == 3
+}
+
+test "the records of a creature that this version doesn't have win nothing, and are kept" {
+  tab = open_creature("Common Mudpip")
+  tab.store(:local, "logbook", `{"entries":{"kraken":{"fewest_moves":3,"was_steady":true}}}`)
+  tab.store(:local, "notebook", `{"sequences":{"kraken":[{"squeeze":0}]}}`)
+  tab.reload()
+  expect title(tab) == "Common Mudpip" and total_awards(tab) == 0
+  type_keys(tab, "ABAB")
+  expect total_awards(tab) == 3
+  (some(won), some(left)) =
+    (tab.stored(:local, "logbook"), tab.stored(:local, "notebook")) else panic("nothing is saved")
+  expect won.contains(`"kraken":{"fewest_moves":3,"was_steady":true`)
+  expect left.contains(`"kraken":[{"squeeze":0}]`)
 }
 
 test "a win is kept after a reload, which opens the first creature that's still hungry" {
@@ -82,6 +106,15 @@ test "a heart that was won before sequences were kept has none, until it's earne
   type_keys(tab, "ADCADBLA")
   expect awards(tab) == ["Fed", "Brief", "Steady"] and bests(tab) == "8 - -"
   expect pressable_hearts(tab) == ["Fed"]
+}
+
+test "a saved sequence doesn't win its heart, and isn't offered unless that heart is won" {
+  tab = open_creature("Common Mudpip")
+  save_entry(tab, :crab, 8, bests: [(:brief, "DCADBLA")])
+  tab.reload()
+  tab.click("Latchback Crab")
+  expect rhythm(tab) == "" and awards(tab) == ["Fed"]
+  expect bests(tab) == "- - -" and pressable_hearts(tab) == []
 }
 
 test "a saved sequence that doesn't earn its heart is none, and doesn't keep out a longer one" {
