@@ -1,10 +1,9 @@
 // The best that the player has done with each creature.
-import json { Json, RawJson }
+import json { Json }
 import ./creatures { Creature }
 import ./heart { Heart }
 import ./moves { Move }
 import ./rules { Model }
-import ./salvage
 
 pub table Award | label: Str {
   fed           | "Fed"
@@ -35,30 +34,11 @@ fn earns(creature: Creature, start: Heart, award: Award, sequence: [Move]) -> Bo
 // `sequences` has the shortest for each award, under its name. An award that was won before the
 // page kept these has none.
 pub data Entry { fewest_moves: Int, was_steady: Bool, sequences: Map<Text, List<Move>> = Map() }
-Entry is Json
+pub Entry is Json
 
 // A creature has an entry, under its name, once it has been fed.
 pub data Logbook { entries: Map<Text, Entry> = Map() }
 pub Logbook is Json
-
-// The same two, with the parts that can be lost one at a time left unread.
-data RawEntry is Json { fewest_moves: Int, was_steady: Bool, sequences: RawJson }
-data RawLogbook is Json { entries: RawJson }
-
-// Damage costs at most the entry that it's in.
-pub fn Logbook.from_saved(text: Str) -> Logbook? {
-  if json.try_decode<Logbook>(text) is some(whole) { return whole }
-  raw = try json.try_decode<RawLogbook>(text)
-  Logbook { entries: try salvage.readable(raw.entries, Entry.from_saved) }
-}
-
-// An award stays won if its sequence can't be read.
-fn Entry.from_saved(text: Str) -> Entry? {
-  if json.try_decode<Entry>(text) is some(whole) { return whole }
-  raw = try json.try_decode<RawEntry>(text)
-  sequences = try salvage.readable(raw.sequences, json.try_decode<List<Move>>)
-  Entry { fewest_moves: raw.fewest_moves, was_steady: raw.was_steady, sequences }
-}
 
 pub fn Logbook.has(self, creature: Creature, award: Award) -> Bool {
   // Nothing is won for a creature that has never been recorded.

@@ -1,23 +1,12 @@
 // The sequence that the player has left each creature with.
-import json { Json, RawJson }
+import json { Json }
 import ./creatures { Creature }
 import ./heart { Heart }
 import ./moves { Move }
-import ./salvage
 
 // A sequence is under its creature's name.
 pub data Notebook { sequences: Map<Text, List<Move>> = Map() }
 pub Notebook is Json
-
-// The same, with each sequence left unread.
-data RawNotebook is Json { sequences: RawJson }
-
-// Damage costs only the sequence that it's in.
-pub fn Notebook.from_saved(text: Str) -> Notebook? {
-  if json.try_decode<Notebook>(text) is some(whole) { return whole }
-  raw = try json.try_decode<RawNotebook>(text)
-  Notebook { sequences: try salvage.readable(raw.sequences, json.try_decode<List<Move>>) }
-}
 
 // `start` is the creature's heart. What's saved may be from another version of the page, so a
 // sequence is left out if the heart doesn't offer all of its moves.

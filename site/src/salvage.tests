@@ -73,7 +73,7 @@ test "damage to a heart's sequence costs no heart, and no other sequence" (
 ) {
   var won = finished.0
   saved = damage.done_to(json.encode(won), ["entries", creature.name, "sequences", award.name])
-  var opened = Logbook.from_saved(saved) else panic("every heart is lost")
+  var opened = read_logbook(saved) else panic("every heart is lost")
   _ = won.entries[creature.name].sequences.swap_remove(award.name)
   _ = opened.entries[creature.name].sequences.swap_remove(award.name)
   expect opened == won
@@ -85,7 +85,7 @@ test "damage to a creature's hearts costs no other creature's" (
 ) {
   var won = finished.0
   saved = damage.done_to(json.encode(won), ["entries", creature.name])
-  var opened = Logbook.from_saved(saved) else panic("every heart is lost")
+  var opened = read_logbook(saved) else panic("every heart is lost")
   _ = won.entries.swap_remove(creature.name)
   _ = opened.entries.swap_remove(creature.name)
   expect opened == won
@@ -94,7 +94,7 @@ test "damage to a creature's hearts costs no other creature's" (
 test "damage to a creature's trace costs no other creature's" (creature: Creature, damage: Damage) {
   var left = finished.1
   saved = damage.done_to(json.encode(left), ["sequences", creature.name])
-  var opened = Notebook.from_saved(saved) else panic("every trace is lost")
+  var opened = read_notebook(saved) else panic("every trace is lost")
   _ = left.sequences.swap_remove(creature.name)
   _ = opened.sequences.swap_remove(creature.name)
   expect opened == left
@@ -102,19 +102,19 @@ test "damage to a creature's trace costs no other creature's" (creature: Creatur
 
 test "text that can't be read at all is none" {
   saved = each("", "not a game", "[]", "null", `{"entries":`, `{"entries":3,"sequences":3}`)
-  expect Logbook.from_saved(saved) is none and Notebook.from_saved(saved) is none
+  expect read_logbook(saved) is none and read_notebook(saved) is none
 }
 
 test "a sequence with a move that can't be read is dropped whole, and not cut short or closed up" {
   made = `[{"squeeze":0},` + each(`{"squeeze":-3}`, `{"pinch":1}`, "null") + `,{"squeeze":1}]`
-  expect Notebook.from_saved(`{"sequences":{"crab":` + made + "}}") == Notebook {}
+  expect read_notebook(`{"sequences":{"crab":` + made + "}}") == Notebook {}
 }
 
 test "a creature that's saved twice costs no other creature, in text that's indented too" {
   (won, left) = finished
   (sound, twice) = (`"crab":`, `"crab":null,"crab":`)
-  expect Logbook.from_saved(json.pretty(json.encode(won)).replace(sound, twice)) == won
-  expect Notebook.from_saved(json.pretty(json.encode(left)).replace(sound, twice)) == left
+  expect read_logbook(json.pretty(json.encode(won)).replace(sound, twice)) == won
+  expect read_notebook(json.pretty(json.encode(left)).replace(sound, twice)) == left
 }
 
 // The rest follow damage on the page, and through later saves.

@@ -9,6 +9,7 @@ import ./logbook { Award, Logbook }
 import ./moves { Move }
 import ./notebook { Notebook }
 import ./playback { Playback }
+import ./salvage
 
 // A move is shown slowly enough to follow the first time, and more briskly as part of a rhythm.
 const move_ms = 850.0
@@ -18,7 +19,7 @@ const rest_between_rounds = 560ms
 live saved_logbook = storage.slot(
   "logbook",
   Logbook {},
-  from_text: Logbook.from_saved,
+  from_text: salvage.read_logbook,
   on.outside_change: win_hearts(),
 )
 
@@ -28,7 +29,7 @@ pub var creature = @logbook.first_hungry() else Creature.mudpip
 pub live anatomy = @creature.anatomy()
 pub live start = @anatomy.heart()
 
-live saved_notebook = storage.slot("notebook", Notebook {}, from_text: Notebook.from_saved)
+live saved_notebook = storage.slot("notebook", Notebook {}, from_text: salvage.read_notebook)
 live saved_sequence = @saved_notebook.value.recall(@creature, @start)
 
 var history = History(@saved_sequence)
