@@ -1,4 +1,5 @@
-// The best that the player has done with each creature.
+// The awards that the player has won with each creature. The page draws each as a little heart, but
+// in the code a heart is always a circulation.
 import json { Json }
 import ./creatures { Creature }
 import ./heart { Heart }
@@ -24,17 +25,24 @@ spec fn Award.is_earned(self, creature: Creature, first: Model, sequence: [Move]
 fn earns(creature: Creature, start: Heart, award: Award, sequence: [Move]) -> Bool {
   claim result == award.is_earned(creature, start.model(), sequence)
 
-  offered = moves.choices(start)
-  if not sequence.all(move => offered.has(move)) { return false }
+  if not moves.are_offered(start, sequence) { return false }
   if award == :steady { return moves.first_lapse(start, sequence) is none }
   if award == :brief and sequence.size > creature.par { return false }
   moves.after(moves.start_of_round(start, sequence, 1), sequence).is_fed()
 }
 
-// `sequences` has the shortest for each award, under its name. An award that was won before the
-// page kept these has none.
-pub data Entry { fewest_moves: Int, was_steady: Bool, sequences: Map<Text, List<Move>> = Map() }
-pub Entry is Json
+pub data Entry {
+  // These two alone decide which awards are won, and `Logbook.has` reads them. They can't be worked
+  // out from `sequences`, since an award may have been won before those were kept, or its sequence
+  // lost to damage.
+  fewest_moves: Int,
+  was_steady: Bool,
+  // This only decides what a won award brings back, and `Logbook.best` reads it. It has the
+  // shortest sequence for each award, under its name.
+  sequences: Map<Text, List<Move>> = Map(),
+}
+
+Entry is Json
 
 // A creature has an entry, under its name, once it has been fed.
 pub data Logbook { entries: Map<Text, Entry> = Map() }
@@ -90,7 +98,13 @@ pub fn Logbook.record(edit self, creature: Creature, start: Heart, sequence: [Mo
     }
   }
 
-  // A worse try never costs the player an award.
+  // Nothing changes for another creature.
+  claim every other: Creature {
+    other == creature or @entries.get(other.name) == (old @entries).get(other.name)
+  }
+
+  // Those three claims say all that it does. The next two follow from them, and are here to say
+  // what must never happen, even if the rules above are changed. A worse try never costs an award.
   claim every other: Creature {
     every award: Award {
       if (old self).has(other, award) { @has(other, award) }
@@ -102,11 +116,6 @@ pub fn Logbook.record(edit self, creature: Creature, start: Heart, sequence: [Mo
     if (old self).kept(creature, first, award) is some(earlier) {
       @kept(creature, first, award) is some(now) and now.size <= earlier.size
     }
-  }
-
-  // Nothing changes for another creature.
-  claim every other: Creature {
-    other == creature or @entries.get(other.name) == (old @entries).get(other.name)
   }
 
   earned = Award.all.filter(award => earns(creature, start, award, sequence))

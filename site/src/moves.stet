@@ -19,6 +19,14 @@ pub fn choices(heart: Heart) -> List<Move> {
   moves
 }
 
+// A saved sequence may be from another version of the page, whose creatures were different.
+pub fn are_offered(heart: Heart, sequence: [Move]) -> Bool {
+  claim result == every move in sequence { heart.model().offers(move) }
+
+  offered = choices(heart)
+  sequence.all(move => offered.has(move))
+}
+
 // The player can't add a squeeze that would move nothing.
 pub fn is_refused(heart: Heart, move: Move) -> Bool {
   claim result == heart.model().refuses(move)

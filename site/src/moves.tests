@@ -2,6 +2,8 @@ import ./creatures { Creature }
 import ./samples { spell, twin_organs }
 
 expect choices(twin_organs(2)) == [:squeeze(0), :squeeze(1), :snap(0)]
+expect are_offered(twin_organs(2), [:squeeze(1), :snap(0)])
+expect not are_offered(twin_organs(2), [:squeeze(1), :snap(1)])
 
 test "a rhythm that always takes one route leaves the other organ short" {
   expect first_lapse(twin_organs(2), [:squeeze(0), :squeeze(1)]) == Lapse { round: 1, tubes: [1] }

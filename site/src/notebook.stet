@@ -8,8 +8,7 @@ import ./moves { Move }
 pub data Notebook { sequences: Map<Text, List<Move>> = Map() }
 pub Notebook is Json
 
-// `start` is the creature's heart. What's saved may be from another version of the page, so a
-// sequence is left out if the heart doesn't offer all of its moves.
+// `start` is the creature's heart. A sequence is left out if that doesn't offer all of its moves.
 pub fn Notebook.recall(self, creature: Creature, start: Heart) -> List<Move> {
   claim every move in result { start.model().offers(move) }
   claim if @sequences.get(creature.name) is some(kept)
@@ -20,8 +19,7 @@ pub fn Notebook.recall(self, creature: Creature, start: Heart) -> List<Move> {
   }
 
   sequence = @sequences.get(creature.name) else return []
-  offered = moves.choices(start)
-  if sequence.all(move => offered.has(move)) { sequence } else { [] }
+  if moves.are_offered(start, sequence) { sequence } else { [] }
 }
 
 pub fn Notebook.keep(edit self, creature: Creature, sequence: [Move]) {
