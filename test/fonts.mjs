@@ -117,7 +117,7 @@ const stages = [
   ["Back to the creature", tab => tab.click("How to play")],
 ];
 
-// The hearts are only buttons once they're won.
+// The awards are only buttons once they're won.
 const pressable = ".limit, .reach, .tools:not(.encore) button, .trace, .awards button:enabled";
 
 const problems = [];
@@ -125,17 +125,17 @@ const problems = [];
 function playAt(fontSize) {
   return withTab({ fontSize }, async tab => {
     await openOctarch(tab);
-    const firstPlaces = new Map();
+    const firstBoxes = new Map();
     for (const [words, play] of stages) {
       await play(tab);
       assert.ok((await tab.texts(".page"))[0].includes(words), `the page doesn't say "${words}"`);
       for (const width of widths) {
         await resize(tab, width);
         const found = await tab.run(faults);
-        for (const [index, place] of (await tab.run(boxesOf, pressable)).entries()) {
-          const key = `${width} ${index}`, first = firstPlaces.get(key) ?? place;
-          firstPlaces.set(key, first);
-          if (place !== first) found.push(`a control moved from ${first} to ${place}`);
+        for (const [index, box] of (await tab.run(boxesOf, pressable)).entries()) {
+          const key = `${width} ${index}`, first = firstBoxes.get(key) ?? box;
+          firstBoxes.set(key, first);
+          if (box !== first) found.push(`a control moved from ${first} to ${box}`);
         }
         problems.push(...found.map(it => `${fontSize} px, ${width} wide, at "${words}": ${it}`));
       }

@@ -49,7 +49,7 @@ await withTab({}, async tab => {
 });
 
 // What each keyboard types in the places of the letters that the game uses.
-const places = [..."ABCDEHLRSWZ"];
+const usLetters = [..."ABCDEHLRSWZ"];
 const keyboards = {
   American: "a b c d e h l r s w z",
   Russian: "ф и с в у р д к ы ц я",
@@ -74,7 +74,7 @@ await withTab({}, async tab => {
   for (const [name, typed] of Object.entries(keyboards)) {
     const keys = typed.split(" ");
     for (const [letters, part, expected] of game) {
-      for (const letter of letters) await tab.press(keys[places.indexOf(letter)], `Key${letter}`);
+      for (const it of letters) await tab.press(keys[usLetters.indexOf(it)], `Key${it}`);
       await tab.nextFrame();
       assert.match((await tab.texts(part)).join(""), expected, `${name}, after ${letters}`);
     }

@@ -5,7 +5,7 @@ import ./creatures { Creature }
 import ./heart { Heart }
 import ./moves
 import ./player {
-  awards, bests, contents, heart_button, open_creature, place, pressable_hearts, rhythm, tallies,
+  award_button, awards, bests, contents, open_creature, place, pressable_awards, rhythm, tallies,
   type_keys,
 }
 import ./samples { spell }
@@ -20,7 +20,7 @@ type Game {
   before_edits: List<(Text, Int)> = [],
   dropped: Text = "",
   is_beating: Bool = false,
-  // Every sequence that has earned each heart, in order.
+  // Every sequence that has earned each award, in order.
   won: Map<Text, List<Text>> = Map(),
 }
 
@@ -105,30 +105,30 @@ fn Game.press(edit self, key: Str) {
   }
 }
 
-const hearts: List<Text> = ["Fed", "Brief", "Steady"]
-const keys = hearts + ["A", "B", "C", "<", "<", ">", ">", "^", "$", "-", "Z", "Z", "R", "S"]
+const award_labels: List<Text> = ["Fed", "Brief", "Steady"]
+const keys = award_labels + ["A", "B", "C", "<", "<", ">", ">", "^", "$", "-", "Z", "Z", "R", "S"]
 
 type Picks = List<u8> where it.size <= 12
 
-test "whatever is typed, the page has the model's sequence, place, hearts and heart" (picks: Picks)
+test "whatever is typed, the page has the model's sequence, place, awards and heart" (picks: Picks)
     with test_tabs {
   set_time_limit(120s)
   tab = open_creature("Velvet Mothray")
   tab.set_frame_rate(4)
   var game = Game {}
   for key in ["C", "A", "C", "B", "A"] + picks.map(pick => keys[Int(pick) % keys.size]) {
-    if not hearts.has(key) {
+    if not award_labels.has(key) {
       type_keys(tab, key)
     } else if game.won.has(key) {
-      tab.click(heart_button(key))
+      tab.click(award_button(key))
     }
 
     game.press(key)
     expect rhythm(tab) == game.letters and place(tab) == game.place()
     expect awards(tab).sorted() == game.won.keys().sorted()
-    expect pressable_hearts(tab) == awards(tab)
+    expect pressable_awards(tab) == awards(tab)
     expect bests(tab)
-      == hearts.map(award => game.best(award).map(best => "{best.size}") else "-").join(" ")
+      == award_labels.map(award => game.best(award).map(best => "{best.size}") else "-").join(" ")
   }
 
   // Stop goes to the end, where the model already is. Otherwise the last beats are left to play.

@@ -5,7 +5,6 @@ import ./likeness { are_twins, spelled_with_hunger }
 import ./moves { Move }
 import ./promises { has_same_plumbing }
 import ./rules { Model }
-import ./solver
 
 pub type Atlas {
   pub readonly hearts: List<Heart>,
@@ -45,9 +44,9 @@ fn Atlas.number_of(edit self, take heart: Heart) -> Size {
   proved require has_same_plumbing(@hearts[0].model(), heart.model())
   claim @extends(old self) and @shows(result, (old heart).model())
 
-  text = solver.progress(heart)
+  text = moves.twin_key(heart)
   if @numbers.get(text) is some(known) {
-    proof likeness.one_progress_makes_twins(@hearts[known].model(), heart.model())
+    proof likeness.one_key_makes_twins(@hearts[known].model(), heart.model())
     return known
   }
 

@@ -46,10 +46,10 @@ fn command_for(move: Move) -> Command<Order> {
   }
 }
 
-// A key that types a letter outside A to Z acts as the letter in its place on a US keyboard.
-// `place` is the browser's name for that, such as "KeyA".
-fn acts_as(typed: Str, place: Str) -> Text {
-  us_letter = place.strip_prefix("Key") else return typed
+// A key that types a letter outside A to Z acts as the same key does on a US keyboard. `code` is
+// the browser's name for the key itself, such as "KeyA".
+fn acts_as(typed: Str, code: Str) -> Text {
+  us_letter = code.strip_prefix("Key") else return typed
   is_foreign = typed.chars.all(is_letter) and typed.bytes.any(byte => byte > 127)
   if is_foreign { us_letter.lower_ascii() } else { typed }
 }

@@ -48,10 +48,10 @@ pub view Chamber(index: Size, plan: ChamberPlan) {
       </g>
       <text>{words.letter(index)}</text>
     </g>
-    for place in @chamber.beads.size..plan.capacity {
+    for socket in @chamber.beads.size..plan.capacity {
       <circle
         class="socket"
-        transform="translate({layout.socket(plan, place, @fill).svg()})"
+        transform="translate({layout.socket(plan, socket, @fill).svg()})"
         r="6"
       />
     }

@@ -27,7 +27,7 @@ view Portrait(creature: Creature) {
         mood={if session.logbook.has(creature, :fed) { :awake } else { :asleep }}
       />
     </svg>
-    <span class="hearts">
+    <span class="portrait-awards">
       for award in Award.all {
         <Icon name={icons.heart} class="award" class.won={session.logbook.has(creature, award)}/>
       }

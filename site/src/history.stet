@@ -74,7 +74,8 @@ pub fn History.can_undo(self) -> Bool {
 
 // Returns where the cursor goes. `is_repeat` is true for a key that's being held down.
 pub fn History.undo(edit self, is_repeat: Bool) -> Size {
-  // The lemma below says what it does while there's an edit left.
+  // This is for when no edit is left. Otherwise `undo_takes_back_an_edit` and
+  // `undo_takes_back_a_replacement` say what it does.
   claim if (old @edits).is_empty() {
     result == @sequence.size
       and @edits.is_empty()
@@ -148,7 +149,7 @@ pub proof fn undo_takes_back_an_edit(history: History, cursor: Size, move: Move,
   }
 }
 
-// A slip onto a heart costs nothing.
+// A slip onto an award costs nothing.
 pub proof fn undo_takes_back_a_replacement(
   history: History,
   cursor: Size,

@@ -97,8 +97,8 @@ fn doorway_for(id: Int, arc: Arc, before: Tube, after: Tube) -> Point? {
 fn resting_spots(anatomy: Anatomy, heart: Heart) -> List<Spot> {
   var found = List<Spot>()
   for index, chamber in heart.chambers {
-    for place, bead in chamber.beads {
-      point = socket(anatomy.chambers[index], place, F64(chamber.beads.size))
+    for position, bead in chamber.beads {
+      point = socket(anatomy.chambers[index], position, F64(chamber.beads.size))
       found.push(Spot { id: bead.id, point, color: bead.color })
     }
   }

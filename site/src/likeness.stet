@@ -173,7 +173,7 @@ pub spec fn letters(beads: [Bead]) -> [u8] {
   beads.map(bead => if bead.color == :red { u8('r') } else { u8('b') })
 }
 
-// The text that `solver.progress` writes.
+// The text that `moves.twin_key` writes.
 pub spec fn spelled_with_hunger(heart: Model) -> [u8] { spelled(heart) + hungers(heart.tubes) }
 
 spec fn hungers(tubes: [Pipe]) -> [u8] {
@@ -187,7 +187,7 @@ pub proof fn one_pattern_looks_alike(a: Model, b: Model) {
   pattern_reads_back(a, b, [], [])
 }
 
-pub proof fn one_progress_makes_twins(a: Model, b: Model) {
+pub proof fn one_key_makes_twins(a: Model, b: Model) {
   require has_same_plumbing(a, b), spelled_with_hunger(a) == spelled_with_hunger(b)
   claim are_twins(a, b)
 

@@ -1,7 +1,7 @@
 // Winning awards and pressing them, on the page. How they're saved is in saves.tests.
 import test_tabs { becomes_true, css, open_blank_tab, wait }
 import ./player {
-  awards, bests, caption, heart_button, open_creature, place, pressable_hearts, rhythm, shows_round,
+  award_button, awards, bests, caption, open_creature, place, pressable_awards, rhythm, shows_round,
   squeeze, tallies, type_keys,
 }
 
@@ -48,13 +48,13 @@ test "each heart shows the length of the shortest sequence that has earned it" {
 
 test "pressing a heart puts its sequence on the trace, and the rhythm doesn't start" {
   tab = open_creature("Latchback Crab")
-  expect pressable_hearts(tab) == []
+  expect pressable_awards(tab) == []
   type_keys(tab, "DCADBLAL")
-  tab.click(heart_button("Brief"))
+  tab.click(award_button("Brief"))
   expect rhythm(tab) == "DCADBLA" and tallies(tab) == ["4 of 4", "4 of 4"]
   expect caption(tab)
     == "Fed in 7 moves, the fewest possible. Round 2 of this rhythm leaves the snipper short, but more moves may steady it."
-  tab.click(heart_button("Steady"))
+  tab.click(award_button("Steady"))
   wait(10s)
   expect rhythm(tab) == "DCADBLAL" and place(tab) == "Round 1, after move 8"
   expect tab.is_visible("Beat")
@@ -71,7 +71,7 @@ test "a shorter sequence takes a heart's place, one that's as short doesn't, and
   type_keys(tab, "R")
   tab.reload()
   tab.click("Velvet Mothray")
-  tab.click(heart_button("Steady"))
+  tab.click(award_button("Steady"))
   expect rhythm(tab) == "CACABA"
   tab.reload()
   tab.click("Velvet Mothray")
@@ -83,7 +83,7 @@ test "pressing a heart in round 2 stops the rhythm, and its sequence can be give
   type_keys(tab, "BABACBA")
   expect becomes_true(15s, () => shows_round(tab, 2))
   expect tab.texts(css(".count > *")) == ["7 moves", "Par 5"]
-  tab.click(heart_button("Fed"))
+  tab.click(award_button("Fed"))
   wait(3s)
   expect rhythm(tab) == "BABAC" and place(tab) == "Round 1, after move 5" and tab.is_visible("Beat")
   type_keys(tab, "H")
@@ -95,7 +95,7 @@ test "pressing a heart in round 2 stops the rhythm, and its sequence can be give
 test "Undo takes back a press, however often it's made, and then the edits and the Restart before" {
   tab = open_creature("Lantern Gulper")
   type_keys(tab, "BABAC" + "R" + "CB<")
-  tab.double_click(heart_button("Fed"))
+  tab.double_click(award_button("Fed"))
   expect rhythm(tab) == "BABAC"
   type_keys(tab, "Z")
   expect rhythm(tab) == "CB" and place(tab) == "Round 1, after move 1"
@@ -109,7 +109,7 @@ test "a press takes away a hint, and reaches another tab that's on the same crea
   (first, second) = (open_creature("Lantern Gulper"), open_creature("Lantern Gulper"))
   type_keys(first, "BABAC" + "RH")
   expect first.count(css(".hinted")) == 1
-  first.click(heart_button("Brief"))
+  first.click(award_button("Brief"))
   expect first.count(css(".hinted")) == 0
   wait(1s)
   expect rhythm(second) == "BABAC" and bests(second) == "5 5 -"
@@ -120,10 +120,10 @@ test "Tab stops at just the hearts that have a sequence, and Enter or Space pres
   type_keys(tab, "BABAC" + "RB")
   tab.focus("Delete")
   tab.press("tab")
-  expect tab.is_focused(heart_button("Fed"))
+  expect tab.is_focused(award_button("Fed"))
   tab.press("tab")
   tab.press(each("enter", "space"))
-  expect rhythm(tab) == "BABAC" and tab.is_focused(heart_button("Brief"))
+  expect rhythm(tab) == "BABAC" and tab.is_focused(award_button("Brief"))
   tab.press("tab")
   expect tab.is_focused("Beat")
 }
@@ -138,14 +138,14 @@ test "on a phone, a heart can be tapped, and stays under the finger" {
 
   // The rows are measured, since a button shrinks for a moment when it's pressed.
   before = tab.bounding_boxes(css(".awards li"))
-  tab.tap(heart_button("Steady"))
+  tab.tap(award_button("Steady"))
   expect rhythm(tab) == "ABAB" and tab.bounding_boxes(css(".awards li")) == before
 }
 
 test "a sequence that's made by an edit counts, and undoing the edit doesn't take it away" {
   tab = open_creature("Latchback Crab")
   type_keys(tab, "ADCADBLA")
-  expect bests(tab) == "8 - -" and pressable_hearts(tab) == ["Fed"]
+  expect bests(tab) == "8 - -" and pressable_awards(tab) == ["Fed"]
   type_keys(tab, "^>-")
   expect rhythm(tab) == "DCADBLA" and bests(tab) == "7 7 -"
   type_keys(tab, "Z")

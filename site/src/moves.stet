@@ -91,6 +91,14 @@ pub fn pattern(heart: Heart) -> Text {
   text
 }
 
+// Two hearts of one creature that have the same key are twins: they have the same pattern, and
+// their organs are equally hungry. So a search need only try one of them.
+pub fn twin_key(heart: Heart) -> Text {
+  claim result == likeness.spelled_with_hunger(heart.model())
+
+  pattern(heart) + heart.tubes.map(tube => "{tube.hunger()}").join(",")
+}
+
 fn colors(beads: [Bead]) -> Text {
   claim result == likeness.letters(beads)
 
@@ -102,7 +110,7 @@ fn colors(beads: [Bead]) -> Text {
   text
 }
 
-// The heart as a round of a rhythm begins. The checks compare the drawing with this.
+// The heart as a round of a rhythm begins, with every organ hungry. It plays all the rounds before.
 pub fn start_of_round(take start: Heart, rhythm: [Move], round: Int) -> Heart {
   spec first = (old start).model()
   claim result.model() == first.start_of_round(rhythm, round)

@@ -73,15 +73,15 @@ pub view Steps() {
 
 pub view Awards() {
   <ul class="awards" aria-label="Hearts to win">
-    for award in Award.all { <Prize award={award}/> }
+    for award in Award.all { <AwardButton award={award}/> }
   </ul>
 }
 
-view Prize(award: Award) {
+view AwardButton(award: Award) {
   live is_won = session.logbook.has(session.creature, award)
   live best = session.best(award)
 
-  // The button is always there, since a heart that was drawn afresh would light up too early.
+  // The button is always there, since an icon that was drawn afresh would light up too early.
   <li class.won={@is_won}>
     <button disabled={@best is none} on.click={session.bring_back(award)}>
       <Icon name={icons.heart} class="award" class.won={@is_won}/>

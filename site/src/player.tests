@@ -71,9 +71,9 @@ pub fn bests(tab: BrowserTab) -> Text {
     .join(" ")
 }
 
-pub fn heart_button(label: Str) -> Text { css(".awards button", showing: label) }
+pub fn award_button(label: Str) -> Text { css(".awards button", showing: label) }
 
-pub fn pressable_hearts(tab: BrowserTab) -> List<Text> {
+pub fn pressable_awards(tab: BrowserTab) -> List<Text> {
   tab.texts(css(".awards button:not([disabled]) b"))
 }
 
@@ -117,7 +117,7 @@ pub fn tube_selector(track: Track) -> Text {
 }
 
 // Where something is on the drawing, going by its `transform`.
-pub fn place_of(tab: BrowserTab, target: Str) -> Point {
+pub fn point_of(tab: BrowserTab, target: Str) -> Point {
   transform = tab.attribute(target, "transform") else panic("{target} has no transform")
   numbers = transform.replace("translate(", "").replace(")", "").words().list()
   [x, y, ..] = numbers.filter_map(number => number.to_float()) else panic("can't read {transform}")

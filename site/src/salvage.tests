@@ -6,11 +6,11 @@ import ./creatures { Creature }
 import ./logbook { Award, Logbook }
 import ./notebook { Notebook }
 import ./player {
-  awards, bests, caption, heart_button, open_creature, rhythm, title, total_awards, type_keys,
+  award_button, awards, bests, caption, open_creature, rhythm, title, total_awards, type_keys,
 }
 import ./samples { brief_rhythm, spell, steady_rhythm }
 
-// Every heart has been won, and every creature is left with its steady rhythm.
+// Every award has been won, and every creature is left with its steady rhythm.
 fn finished_game() -> (Logbook, Notebook) {
   var won = Logbook {}, left = Notebook {}
   for creature in Creature.all {
@@ -42,11 +42,11 @@ fn Damage.done_to(self, saved: Str, part: [Str]) -> Text {
     path.push(steps[Int(pick) % steps.size])
   }
 
-  place = path.map(step => step[..])
-  expect tree.put_at(place, :text("?"))
+  target = path.map(step => step[..])
+  expect tree.put_at(target, :text("?"))
   written: Text = match @harm {
     :removed => {
-      expect tree.remove_at(place) is not none
+      expect tree.remove_at(target) is not none
       return tree.json()
     }
     :replaced(sample) => sample.tree().json()
@@ -73,7 +73,7 @@ test "damage to a heart's sequence costs no heart, and no other sequence" (
 ) {
   var won = finished.0
   saved = damage.done_to(json.encode(won), ["entries", creature.name, "sequences", award.name])
-  var opened = read_logbook(saved) else panic("every heart is lost")
+  var opened = read_logbook(saved) else panic("every award is lost")
   _ = won.entries[creature.name].sequences.swap_remove(award.name)
   _ = opened.entries[creature.name].sequences.swap_remove(award.name)
   expect opened == won
@@ -85,7 +85,7 @@ test "damage to a creature's hearts costs no other creature's" (
 ) {
   var won = finished.0
   saved = damage.done_to(json.encode(won), ["entries", creature.name])
-  var opened = read_logbook(saved) else panic("every heart is lost")
+  var opened = read_logbook(saved) else panic("every award is lost")
   _ = won.entries.swap_remove(creature.name)
   _ = opened.entries.swap_remove(creature.name)
   expect opened == won
@@ -160,7 +160,7 @@ test "a damaged move in a heart's sequence costs just that sequence, until it's 
   tab.reload()
   tab.click("Latchback Crab")
   expect total_awards(tab) == 8 and bests(tab) == "- 7 8"
-  tab.click(heart_button("Brief"))
+  tab.click(award_button("Brief"))
   expect bests(tab) == "7 7 8"
 }
 
@@ -200,7 +200,7 @@ test "an entry that's lost to damage is won again by just the sequence on the tr
   tab = open_creature("Latchback Crab")
   type_keys(tab, "DCADBLAL")
 
-  // A page that heard of the damage would win the hearts again at once.
+  // A page that heard of the damage would win the awards again at once.
   damage_saved(tab, "logbook", `"fewest_moves":7`, `"fewest_moves":"seven"`, is_heard: false)
   tab.reload()
   expect title(tab) == "Common Mudpip" and total_awards(tab) == 0

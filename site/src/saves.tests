@@ -3,7 +3,7 @@ import test_tabs { becomes_true, css, open_tab, role, wait }
 import ./creatures { Creature }
 import ./logbook { Award }
 import ./player {
-  awards, bests, contents, heart_button, open_creature, place, pressable_hearts, rhythm, sounding,
+  award_button, awards, bests, contents, open_creature, place, pressable_awards, rhythm, sounding,
   squeeze, tallies, title, total_awards, type_keys,
 }
 import ./saved_text { save_entry, save_trace }
@@ -102,10 +102,10 @@ test "a heart that was won before sequences were kept has none, until it's earne
   tab.reload()
   tab.click("Latchback Crab")
   expect awards(tab) == ["Fed", "Brief", "Steady"] and bests(tab) == "- - -"
-  expect pressable_hearts(tab) == []
+  expect pressable_awards(tab) == []
   type_keys(tab, "ADCADBLA")
   expect awards(tab) == ["Fed", "Brief", "Steady"] and bests(tab) == "8 - -"
-  expect pressable_hearts(tab) == ["Fed"]
+  expect pressable_awards(tab) == ["Fed"]
 }
 
 test "a saved sequence doesn't win its heart, and isn't offered unless that heart is won" {
@@ -114,7 +114,7 @@ test "a saved sequence doesn't win its heart, and isn't offered unless that hear
   tab.reload()
   tab.click("Latchback Crab")
   expect rhythm(tab) == "" and awards(tab) == ["Fed"]
-  expect bests(tab) == "- - -" and pressable_hearts(tab) == []
+  expect bests(tab) == "- - -" and pressable_awards(tab) == []
 }
 
 test "a saved sequence that doesn't earn its heart is none, and doesn't keep out a longer one" {
@@ -146,13 +146,13 @@ test "a visit gives hearts that have no sequence the one on the trace, and Resta
   tab.reload()
   tab.click("Grand Octarch")
   expect awards(tab) == ["Fed", "Brief", "Steady"] and bests(tab) == "18 - 18"
-  expect pressable_hearts(tab) == ["Fed", "Steady"]
+  expect pressable_awards(tab) == ["Fed", "Steady"]
   wait(3s)
   expect place(tab) == "Round 1, after move 18" and tab.is_visible("Beat")
   tab.click("Restart")
   tab.reload()
   tab.click("Grand Octarch")
-  tab.click(heart_button("Steady"))
+  tab.click(award_button("Steady"))
   expect rhythm(tab) == "CADCLACBECBECBECBD"
 }
 
@@ -171,7 +171,7 @@ test "an opened sequence doesn't take the place of a best that's as short" {
   tab.reload()
   tab.click("Velvet Mothray")
   expect rhythm(tab) == "BACACA"
-  tab.click(heart_button("Steady"))
+  tab.click(award_button("Steady"))
   expect rhythm(tab) == "CACABA"
 }
 
@@ -197,7 +197,7 @@ test "hearts that go from storage are won again by the sequence that's still on 
   tab = open_creature("Latchback Crab")
   type_keys(tab, "DCADBLAL" + "S")
 
-  // An open page ignores text that it can't read, and goes on with the hearts that it had.
+  // An open page ignores text that it can't read, and goes on with the awards that it had.
   (text, shown) = each((none, "8 - 8"), (`{"entries":{}}`, "8 - 8"), ("not a logbook", "7 7 8"))
   tab.store(:local, "logbook", text)
   expect bests(tab) == shown

@@ -136,6 +136,6 @@ proof fn seen_has_twin(search: Search, seen: [Text]) {
   if seen.find_where(known => known == spelled_with_hunger(reached)) is some(at) {
     promises.plumbing_is_kept(search.start, search.paths[at])
     promises.plumbing_is_kept(search.start, search.next_path())
-    likeness.one_progress_makes_twins(search.start.after(search.paths[at]), reached)
+    likeness.one_key_makes_twins(search.start.after(search.paths[at]), reached)
   }
 }

@@ -20,7 +20,7 @@ live saved_logbook = storage.slot(
   "logbook",
   Logbook {},
   from_text: salvage.read_logbook,
-  on.outside_change: win_hearts(),
+  on.outside_change: win_awards(),
 )
 
 pub live logbook = @saved_logbook.value
@@ -203,7 +203,7 @@ task follow_other_tab {
 fn load_sequence() {
   @history = History(@saved_sequence)
   @cursor = Cursor(@start, @sequence, @sequence.size)
-  win_hearts()
+  win_awards()
   settle()
 }
 
@@ -212,17 +212,17 @@ fn keep_sequence(done: Size) {
   @cursor = Cursor(@start, @sequence, done)
   (played, made) = (@creature, @sequence)
   @saved_notebook.change(it => it.keep(played, made))
-  win_hearts()
+  win_awards()
 }
 
 // Follows any change to the sequence, and any that's made to the hearts from outside.
-fn win_hearts() {
+fn win_awards() {
   (played, first, made) = (@creature, @start, @sequence)
   if @heart.is_fed() { @saved_logbook.change(it => it.record(played, first, made)) }
 }
 
 // The page may open on a sequence whose hearts weren't saved.
-task win_opening_hearts { win_hearts() }
+task win_opening_awards { win_awards() }
 
 pub fn restart() {
   if @sequence.is_empty() { return }

@@ -1,6 +1,5 @@
 // Finds the shortest way to feed a creature, for hints and to check each creature's par.
 import ./heart { Heart }
-import ./likeness
 import ./moves { Move }
 import ./rules { Model, Sequence }
 
@@ -18,7 +17,7 @@ pub fn solve(start: Heart) -> List<Move>? {
   if start.is_fed() { return [] }
 
   choices = moves.choices(start)
-  var seen = Set.of([progress(start)]), queue = Deque<Attempt>()
+  var seen = Set.of([moves.twin_key(start)]), queue = Deque<Attempt>()
   queue.push_back(Attempt { heart: start, moves: [] })
   spec var so_far = Search { start: first, choices, paths: [[]], done: 0, tried: 0 }
   proof begin_search(first, choices)
@@ -44,7 +43,7 @@ pub fn solve(start: Heart) -> List<Move>? {
         return attempt.moves + [move]
       }
 
-      if seen.add(progress(heart)) {
+      if seen.add(moves.twin_key(heart)) {
         queue.push_back(Attempt { heart, moves: attempt.moves + [move] })
         proof keep_path(so_far)
         spec so_far = Search { ..so_far, paths: so_far.paths + [so_far.next_path()] }
@@ -60,10 +59,4 @@ pub fn solve(start: Heart) -> List<Move>? {
 
   proof nothing_passed_feeds(so_far)
   none
-}
-
-pub fn progress(heart: Heart) -> Text {
-  claim result == likeness.spelled_with_hunger(heart.model())
-
-  moves.pattern(heart) + heart.tubes.map(tube => "{tube.hunger()}").join(",")
 }

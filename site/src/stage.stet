@@ -98,8 +98,8 @@ view Beads() {
 // A badge beside each chamber that the considered squeeze would send beads to.
 view Forecast() {
   for flow in session.forecast key flow.tube {
-    place = layout.badge(session.anatomy.chambers[flow.to])
-    <g class="forecast" transform="translate({place.svg()})">
+    center = layout.badge(session.anatomy.chambers[flow.to])
+    <g class="forecast" transform="translate({center.svg()})">
       <circle r={layout.badge_radius}/>
       <text>"+{flow.beads}"</text>
     </g>

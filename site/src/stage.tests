@@ -8,7 +8,7 @@ import ./layout { Spot }
 import ./moves
 import ./playback { Pose }
 import ./player {
-  caption, contents, heading_of, open_creature, place_of, rhythm, shows_round, squeeze, tallies,
+  caption, contents, heading_of, open_creature, point_of, rhythm, shows_round, squeeze, tallies,
   tube_selector, type_keys,
 }
 import ./samples { spell }
@@ -44,7 +44,7 @@ test "each mark is on its own tube, and is nearer to that tube's valve than to a
     }
 
     expect tab.texts(mark) == ["{rank}"]
-    expect valves.min_by(valve => valve.distance_to(place_of(tab, mark))) == valves[index]
+    expect valves.min_by(valve => valve.distance_to(point_of(tab, mark))) == valves[index]
   }
 }
 
@@ -55,8 +55,8 @@ test "a squeezed chamber shrinks, a far one swells, and each bead is drawn where
   expect tab.attribute(css("[aria-label='Squeeze B'] .wall"), "r") == "51.8"
 
   // B is centered at (590, 320), and its four beads sit in a ring of radius 34.
-  for place in ["590.0 286.0", "624.0 320.0", "590.0 354.0", "556.0 320.0"] {
-    expect tab.count(css(".bead.red[transform='translate({place})']")) == 1
+  for point in ["590.0 286.0", "624.0 320.0", "590.0 354.0", "556.0 320.0"] {
+    expect tab.count(css(".bead.red[transform='translate({point})']")) == 1
   }
 }
 
@@ -105,7 +105,7 @@ fn drawn_beads(tab: BrowserTab) -> List<Spot> {
   List.filled_by(tab.count(css(".bead")), id => {
     bead = css(".stage > .bead:nth-of-type({id + 1})")
     color = if tab.attribute(bead, "class") == "bead red" { Color.red } else { Color.blue }
-    Spot { id, point: place_of(tab, bead), color }
+    Spot { id, point: point_of(tab, bead), color }
   })
 }
 
@@ -146,16 +146,16 @@ test "each valve points at its tube's first bead, and each cuff and latch is whe
   beads = drawn_beads(tab)
   for index, tube in anatomy.heart().tubes {
     drawn = tube_selector(layout.track(anatomy, index))
-    (valve, first) = (place_of(tab, css("{drawn} .valve")), beads[tube.beads[0].id].point)
+    (valve, first) = (point_of(tab, css("{drawn} .valve")), beads[tube.beads[0].id].point)
     gap = valve.distance_to(first)
     expect gap < 3.0 * layout.bead_radius
     expect valve.toward(heading_of(tab, css("{drawn} .valve")), gap).distance_to(first) < 3.0
     if tube.has_latch {
-      expect place_of(tab, css(".latch > g")).distance_to(valve) < 6.0
+      expect point_of(tab, css(".latch > g")).distance_to(valve) < 6.0
     }
 
     if tube.tissue is :gill(slot) | :organ(slot, _) {
-      expect place_of(tab, css("{drawn} g:has(> .cuff)")) == beads[tube.beads[slot].id].point
+      expect point_of(tab, css("{drawn} g:has(> .cuff)")) == beads[tube.beads[slot].id].point
     }
   }
 }

@@ -6,7 +6,8 @@ import ./moves { Move }
 import ./promises
 import ./rules { Model, Sequence }
 
-type Search {
+// What the search for one rhythm has worked out so far.
+type Steadier {
   rhythm: List<Move>,
   choices: List<Move>,
   atlas: Atlas,
@@ -20,9 +21,9 @@ type Search {
       and @atlas.shows(to, @atlas.hearts[from].model().digested().after(@rhythm))
   }
 
-spec fn Search.start(self) -> Model { @atlas.hearts[0].model() }
+spec fn Steadier.start(self) -> Model { @atlas.hearts[0].model() }
 
-spec fn Search.extends(self, earlier: Search) -> Bool {
+spec fn Steadier.extends(self, earlier: Steadier) -> Bool {
   @rhythm == earlier.rhythm and @choices == earlier.choices and @atlas.extends(earlier.atlas)
 }
 
@@ -38,13 +39,13 @@ pub fn solve(start: Heart, rhythm: [Move], most_moves: Size) -> List<Move>? {
     first.lapses_within(rhythm, most_moves)
   }
 
-  var search = Search { rhythm, choices: moves.choices(start), atlas: Atlas(start) }
-  end = search.play_rhythm(0)
+  var steadier = Steadier { rhythm, choices: moves.choices(start), atlas: Atlas(start) }
+  end = steadier.play_rhythm(0)
   for count in 0..=most_moves {
-    invariant search.start() == first and search.rhythm == rhythm
+    invariant steadier.start() == first and steadier.rhythm == rhythm
     invariant first.lapses_within(rhythm, count - 1)
 
-    if search.extend([], end, count) is some(way) { return way }
+    if steadier.extend([], end, count) is some(way) { return way }
   }
 
   none
@@ -52,7 +53,7 @@ pub fn solve(start: Heart, rhythm: [Move], most_moves: Size) -> List<Move>? {
 
 // Tries every way that begins with `added` and has `more` moves after that. `end` is where `added`
 // leaves round 1.
-fn Search.extend(edit self, added: [Move], end: Size, more: Size) -> List<Move>? {
+fn Steadier.extend(edit self, added: [Move], end: Size, more: Size) -> List<Move>? {
   spec first = (old self).start()
   spec rhythm = old @rhythm
   spec fed = first.end_of_round(rhythm, 1)
@@ -95,7 +96,7 @@ spec fn goes_on(way: Sequence, added: [Move], more: Size) -> Bool {
 }
 
 // Once a round ends on a heart that an earlier one did, nothing new can happen.
-fn Search.is_steady(edit self, added: [Move], first_end: Size) -> Bool {
+fn Steadier.is_steady(edit self, added: [Move], first_end: Size) -> Bool {
   spec first = (old self).start()
   spec whole = old @rhythm + added
   proved require @atlas.shows(first_end, @start().end_of_round(@rhythm, 1).after(added))
@@ -128,7 +129,7 @@ fn Search.is_steady(edit self, added: [Move], first_end: Size) -> Bool {
   true
 }
 
-fn Search.play_rhythm(edit self, from: Size) -> Size {
+fn Steadier.play_rhythm(edit self, from: Size) -> Size {
   require from < @atlas.hearts.size
   claim @extends(old self)
   claim @atlas.shows(result, @atlas.hearts[from].model().digested().after(@rhythm))

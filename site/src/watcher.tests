@@ -6,7 +6,7 @@ import ./layout { Spot, Track }
 import ./tube { Color }
 
 // `along` is the distance from the start of the tube's arc.
-type Place = chamber(Size) | tube(index: Size, along: F64)
+type Position = chamber(Size) | tube(index: Size, along: F64)
 
 // Positions are written to a tenth of a unit.
 const rounding = 0.2
@@ -15,7 +15,7 @@ pub type Watcher {
   anatomy: Anatomy,
   tracks: List<Track>,
   spots: List<Spot> = [],
-  places: List<Place> = [],
+  positions: List<Position> = [],
   // How many beads have been seen to go into a tube.
   pub readonly entries: Int = 0,
 }
@@ -27,30 +27,31 @@ pub fn Watcher.new(take anatomy: Anatomy) -> Watcher {
 
 // Frames have to come often enough that no bead crosses a whole tube between two of them.
 pub fn Watcher.see(edit self, take spots: List<Spot>) {
-  places = spots.map(spot => @place_of(spot.point))
+  positions = spots.map(spot => @position_of(spot.point))
   expect @spots.is_empty() or spots.size == @spots.size
-  for id, was in @places {
-    @expect_forward(was, places[id])
+  for id, was in @positions {
+    @expect_forward(was, positions[id])
     if spots[id].color != @spots[id].color { @expect_recolored(spots[id]) }
-    if was is :chamber(_) and places[id] is :tube(..) { @entries += 1 }
+    if was is :chamber(_) and positions[id] is :tube(..) { @entries += 1 }
     for other in 0..id {
-      if lead(was, @places[other]) is some(had) and lead(places[id], places[other]) is some(has) {
+      if lead(was, @positions[other]) is some(had)
+          and lead(positions[id], positions[other]) is some(has) {
         expect (had > 0.0) == (has > 0.0)
       }
     }
   }
 
-  for id, place in places {
+  for id, position in positions {
     for other in 0..id {
-      if lead(place, places[other]) is some(gap) { expect gap.abs() >= layout.bead_radius }
+      if lead(position, positions[other]) is some(gap) { expect gap.abs() >= layout.bead_radius }
     }
   }
 
   @spots = spots
-  @places = places
+  @positions = positions
 }
 
-fn Watcher.expect_forward(self, was: Place, now: Place) {
+fn Watcher.expect_forward(self, was: Position, now: Position) {
   match (was, now) {
     (:chamber(from), :chamber(to)) => expect to == from
     (:chamber(from), :tube(index, _)) => expect @anatomy.tubes[index].from == from
@@ -61,7 +62,7 @@ fn Watcher.expect_forward(self, was: Place, now: Place) {
 
 // A bead turns red only at a gill, and blue only at an organ.
 fn Watcher.expect_recolored(self, spot: Spot) {
-  :tube(index, along) = @place_of(spot.point) else panic("a bead changed color in a chamber")
+  :tube(index, along) = @position_of(spot.point) else panic("a bead changed color in a chamber")
   (slot, color) = match @anatomy.tubes[index].lining {
     :gill(slot) => (slot, Color.red)
     :organ(organ) => (organ.slot, Color.blue)
@@ -73,7 +74,7 @@ fn Watcher.expect_recolored(self, spot: Spot) {
 }
 
 // How far one bead is ahead of another, if they're in the same tube.
-fn lead(one: Place, other: Place) -> F64? {
+fn lead(one: Position, other: Position) -> F64? {
   if one is :tube(index, along)
       and other is :tube(other_index, other_along)
       and index == other_index {
@@ -83,7 +84,7 @@ fn lead(one: Place, other: Place) -> F64? {
   none
 }
 
-fn Watcher.place_of(self, point: Point) -> Place {
+fn Watcher.position_of(self, point: Point) -> Position {
   for index, chamber in @anatomy.chambers {
     if point.distance_to(chamber.center) <= layout.full_radius(chamber) { return :chamber(index) }
   }

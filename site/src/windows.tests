@@ -48,25 +48,25 @@ const windows = [
 ]
 
 // Where the chambers, the latch, the tools and the trace are, in each of those windows.
-fn places_to_press(tab: BrowserTab) -> List<List<BoundingBox>> {
-  var places = List<List<BoundingBox>>()
+fn boxes_to_press(tab: BrowserTab) -> List<List<BoundingBox>> {
+  var boxes = List<List<BoundingBox>>()
   for (width, height) in windows {
     tab.resize(width, height)
-    places.push(tab.bounding_boxes(css(".limit, .reach, .tools:not(.encore) button, .trace")))
+    boxes.push(tab.bounding_boxes(css(".limit, .reach, .tools:not(.encore) button, .trace")))
   }
 
-  places
+  boxes
 }
 
 test "in any window, what can be pressed stays where it is for a whole game" {
   set_time_limit(120s)
   tab = open_creature("Grand Octarch")
-  at_first = places_to_press(tab)
+  at_first = boxes_to_press(tab)
 
   // A refusal, a hint that misses par, a verdict, and a trace that has to scroll.
   for keys in ["CAA", "LLH", "ZZDCLACBECS", "L".repeat(24)] {
     type_keys(tab, keys)
-    expect places_to_press(tab) == at_first
+    expect boxes_to_press(tab) == at_first
   }
 
   expect tab.is_visible("Beat")

@@ -22,7 +22,7 @@
   .encore { order: -2; height: var(--encore-height) }
   .lesson { order: -1 }
 
-  /* Pressing a heart brings Beat in above it, so room is left for that. */
+  /* Pressing an award brings Beat in above it, so room is left for that. */
   aside:has(.awards button:enabled):not(:has(.encore)) .lesson { margin-top: calc(var(--encore-height) + 8px) }
 
   .stage { width: calc(100% + 28px); max-width: none; max-height: 75dvh; margin: 0 -14px }

@@ -17,8 +17,8 @@
 .portrait:hover { background: #ffffff12 }
 .portrait[aria-current="true"] { border-color: #ffffff4d; background: #ffffff12 }
 .portrait .likeness { width: 100%; height: auto }
-.hearts { display: flex; gap: 1px }
-.hearts .award { width: 10px; height: 10px }
+.portrait-awards { display: flex; gap: 1px }
+.portrait-awards .award { width: 10px; height: 10px }
 
 /* An award lights up after a pause, when the move that won it has been shown. */
 .award { color: #ffffff66; fill: transparent }

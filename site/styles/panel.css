@@ -28,7 +28,7 @@ aside p, aside h2, aside h3, aside ul { margin: 0 }
 .awards li { margin: 0 }
 .awards button { display: grid; grid-template-columns: 20px 1fr auto; align-content: center; gap: 0 10px; width: 100%; height: auto; padding: 3px 10px; font-weight: 400; line-height: 1.2; text-align: start; white-space: normal; touch-action: manipulation }
 
-/* A heart that has no sequence is plain text, which takes the same room as its button will. */
+/* An award that has no sequence is plain text, which takes the same room as its button will. */
 .awards button:disabled { border-color: transparent; background: none; box-shadow: none; opacity: 1; cursor: default }
 .awards .award { grid-row: span 2; align-self: center; width: 20px; height: 20px }
 .awards b { color: var(--ink) }
