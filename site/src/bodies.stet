@@ -1,8 +1,7 @@
 // Each creature's body, which is drawn behind its circulation and as its portrait.
 import ./creatures { Creature }
+import ./face { Mood }
 import ./features { Eye, Freckles, Limb, Mouth, Paired, Waving }
-
-pub type Mood = asleep | stirring | awake | faint
 
 pub view Body(creature: Creature, mood: Mood) {
   <g class="body {creature.name} {mood.name}" aria-hidden="true">

@@ -18,7 +18,8 @@ pub type Cursor {
   // The heart as the cursor's round began, and as it is at the cursor.
   pub readonly opening: Heart,
   pub readonly heart: Heart,
-  // The round before the cursor's left an organ short.
+  // The round before the cursor's left an organ short. It's kept since finding it out again would
+  // mean playing every round so far.
   pub readonly follows_lapse: Bool,
 }
   claim @outcome.model() == @start.model().end_of_round(@rhythm, 1)
@@ -49,18 +50,6 @@ pub fn Cursor.new(take start: Heart, take rhythm: List<Move>, done: Size) -> Cur
     opening,
     heart,
     follows_lapse: false,
-  }
-}
-
-// The last round to end left an organ short. Round 1 is the player's own, and doesn't count.
-pub fn Cursor.is_faint(self) -> Bool {
-  spec ended = if @place.done == @rhythm.size { @place.round } else { @place.round - 1 }
-  claim result == (ended > 1 and not @start.model().end_of_round(@rhythm, ended).is_fed())
-
-  if @place.round > 1 and @place.done == @rhythm.size {
-    not @heart.is_fed()
-  } else {
-    @follows_lapse
   }
 }
 

@@ -1,4 +1,5 @@
 import ./creatures { Creature }
+import ./face
 import ./samples { brief_rhythm, spell }
 
 type Step = back | forward | spike(u8) | leap(u8)
@@ -40,7 +41,7 @@ test "after any steps, the cursor has the heart and the face of its beat" (
     }
 
     expect (cursor.place.round - 1) * rhythm.size + cursor.place.done == beats
-    expect cursor.heart == heart and cursor.is_faint() == is_faint
+    expect cursor.heart == heart and face.is_faint_at(cursor) == is_faint
   }
 }
 
@@ -48,5 +49,5 @@ test "a sequence that doesn't feed the creature has no round 2, and never makes 
   start = Creature.crab.anatomy().heart()
   rhythm = spell(start, each("", "DCADBL"))
   cursor = Cursor(start, rhythm, rhythm.size)
-  expect cursor.next() is none and not cursor.is_faint()
+  expect cursor.next() is none and not face.is_faint_at(cursor)
 }

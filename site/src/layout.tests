@@ -1,5 +1,5 @@
 import ./creatures { Creature }
-import ./cursor { Place }
+import ./cursor { Cursor }
 import ./moves { Move }
 import ./playback { Playback }
 import ./samples { pick_move, pick_moves, spell, steady_rhythm }
@@ -47,7 +47,7 @@ test "in every tube of every creature, beads are drawn going forward and in orde
   anatomy = creature.anatomy()
   rhythm = spell(anatomy.heart(), steady_rhythm(creature))
   var playback = Playback(anatomy.heart()), watcher = Watcher(anatomy)
-  for number, move in rhythm { playback.add(move, Place { round: 1, done: number + 1 }) }
+  for done in 1..=rhythm.size { playback.add(Cursor(anatomy.heart(), rhythm, done)) }
   watch_to_end(edit watcher, anatomy, edit playback)
   expect watcher.entries == moves.strengths(anatomy.heart(), rhythm).sum()
 }
@@ -62,7 +62,7 @@ test "beads are drawn going forward and in order, however moves and frames inter
   var playback = Playback(anatomy.heart()), watcher = Watcher(anatomy), made = List<Move>()
   for (pick, frames) in presses {
     made.push(pick_move(anatomy.heart(), pick))
-    playback.add(made[made.size - 1], Place { round: 1, done: made.size })
+    playback.add(Cursor(anatomy.heart(), made, made.size))
     for _ in 0..frames % 32 {
       watcher.see(spots(anatomy, playback.pose()))
       playback.advance(0.04 / F64(max(playback.beats.size, 1)))

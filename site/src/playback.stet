@@ -1,5 +1,5 @@
 // The drawing runs a little behind the game. A move is made at once, and then shown as a beat.
-import ./cursor { Place }
+import ./cursor { Cursor, Place }
 import ./heart { Heart }
 import ./moves { Move }
 import ./rules { Model }
@@ -12,7 +12,7 @@ const flow_share = 0.8
 pub type Beat {
   move: Move,
   pub readonly place: Place,
-  // The round before the beat's left an organ short.
+  // This is the cursor's own, which may have gone on to a later round before the beat is drawn.
   pub readonly follows_lapse: Bool,
   hearts: List<Heart>,
   pub readonly routes: List<Size>,
@@ -35,11 +35,18 @@ spec fn Beat.follows(self, last: Model) -> Bool {
   @outcome().model() == before.played(@move) and (@move is :snap(_) or @hearts[0].model() == before)
 }
 
-pub fn Beat.new(take before: Heart, move: Move, place: Place, follows_lapse: Bool) -> Beat {
-  claim result.follows((old before).model()) and result.move == move and result.place == place
-  claim result.follows_lapse == follows_lapse
+spec fn Beat.ends_at(self, cursor: Cursor) -> Bool {
+  @place == cursor.place
+    and cursor.rhythm.get(@place.done - 1) == some(@move)
+    and @follows_lapse == cursor.follows_lapse
+}
+
+fn Beat.new(take before: Heart, cursor: Cursor) -> Beat {
+  require cursor.place.done >= 1
+  claim result.follows((old before).model()) and result.ends_at(cursor)
   claim terminates
 
+  (move, place) = (cursor.rhythm[cursor.place.done - 1], cursor.place)
   var heart = before
   if place.opens_round() { heart.digest() }
   spec first = heart.model()
@@ -60,7 +67,7 @@ pub fn Beat.new(take before: Heart, move: Move, place: Place, follows_lapse: Boo
     }
   }
 
-  Beat { move, place, follows_lapse, hearts, routes }
+  Beat { move, place, follows_lapse: cursor.follows_lapse, hearts, routes }
 }
 
 fn Beat.outcome(self) -> read Heart {
@@ -89,7 +96,7 @@ pub type Playback {
   // The heart as it was after the last beat that finished.
   pub readonly settled: Heart,
   pub readonly beats: List<Beat> = [],
-  // How far the first of the beats has got, from 0 to 1.
+  // How far the current beat has got, from 0 to 1.
   progress: F64 = 0.0,
 }
   // The drawing never jumps, since each beat takes up where the one before it ends.
@@ -110,20 +117,23 @@ pub fn Playback.destination(self) -> read Heart {
 
 pub fn Playback.is_idle(self) -> Bool { @beats.is_empty() }
 
-pub fn Playback.add(edit self, move: Move, place: Place, follows_lapse: Bool = false) {
+// The beat that's being drawn. Any others are waiting behind it.
+pub fn Playback.current_beat(self) -> read Beat? { @beats.first() }
+
+// Adds the beat that ends at the cursor.
+pub fn Playback.add(edit self, cursor: Cursor) {
+  require cursor.place.done >= 1
   spec last = (old self).destination().model()
+  spec place = cursor.place
+  spec move = cursor.rhythm[place.done - 1]
   claim @destination().model()
     == (if place.round > 1 and place.done == 1 { last.digested() } else { last }).played(move)
-  claim @beats.last() is some(beat)
-    and beat.move == move
-    and beat.place == place
-    and beat.follows_lapse == follows_lapse
-    and @beats == old @beats + [beat]
+  claim @beats.last() is some(beat) and beat.ends_at(cursor) and @beats == old @beats + [beat]
 
   // What's on the screen already isn't disturbed.
   claim @settled == old @settled and identical(@progress, old @progress)
 
-  @beats.push(Beat(@destination(), move, place, follows_lapse))
+  @beats.push(Beat(@destination(), cursor))
 }
 
 // Moves on by a share of a beat. It goes faster while beats are waiting, to keep up with the
@@ -156,7 +166,7 @@ pub fn Playback.pose(self) -> Pose {
       and result.before == if @beats.first() is some(beat) { beat.outcome() } else { @settled }
   }
 
-  beat = @beats.first() else return Pose { before: @settled, after: @settled }
+  beat = @current_beat() else return Pose { before: @settled, after: @settled }
   flowed = ease(min(@progress / flow_share, 1.0)) * F64(beat.routes.size)
   bead = flowed.floor().to_int_clamped(0, beat.routes.size)
   if bead == beat.routes.size {
@@ -173,7 +183,7 @@ pub fn Playback.pose(self) -> Pose {
 
 // The move that's being pressed home just now.
 pub fn Playback.pressed(self) -> Move? {
-  if @progress < flow_share { @beats.first()?.move } else { none }
+  if @progress < flow_share { @current_beat()?.move } else { none }
 }
 
 fn ease(share: F64) -> F64 { share * share * (3.0 - 2.0 * share) }

@@ -1,10 +1,9 @@
 import ./creatures { Creature }
-import ./cursor { Place }
-import ./samples { pick_move, twin_organs }
+import ./samples { pick_move, spell, twin_organs }
 
 test "a squeeze is shown a bead at a time" {
   var playback = Playback(twin_organs(2))
-  playback.add(:squeeze(0), Place { round: 1, done: 1 })
+  playback.add(Cursor(twin_organs(2), [:squeeze(0)], 1))
   playback.advance(0.2)
   expect playback.pose().route == some(0)
   expect (playback.pose().fill(0).to_fixed(2), playback.pose().fill(1).to_fixed(2))
@@ -20,11 +19,13 @@ test "however moves and frames interleave, the drawing ends where the game is" (
   creature: Creature,
   steps: List<(u8, u8)>,
 ) {
-  var heart = creature.anatomy().heart(), playback = Playback(heart)
+  start = creature.anatomy().heart()
+  var heart = copy start, playback = Playback(start), made = List<Move>()
   for (pick, pause) in steps {
     move = pick_move(heart, pick)
     moves.play(edit heart, move)
-    playback.add(move, Place { round: 1, done: 1 })
+    made.push(move)
+    playback.add(Cursor(start, made, made.size))
     playback.advance(F64(pause) / 200.0)
   }
 
@@ -33,11 +34,17 @@ test "however moves and frames interleave, the drawing ends where the game is" (
 }
 
 test "a later round's first beat empties the meters, once the beat before it has been shown" {
-  var playback = Playback(twin_organs(2))
-  playback.add(:squeeze(0), Place { round: 1, done: 1 })
-  playback.add(:squeeze(1), Place { round: 2, done: 1 })
+  start = Creature.mudpip.anatomy().heart()
+  var cursor = Cursor(start, spell(start, "ABAB"), 3), playback = Playback(cursor.heart)
+  for _ in 0..2 {
+    cursor.forward()
+    playback.add(cursor)
+  }
+
   playback.advance(0.45)
-  expect playback.pose().heart().tubes[0].meals == 2
+  expect playback.pose().heart().tubes[1].meals == 8
+  expect playback.current_beat()?.place == Place { round: 1, done: 4 }
   playback.advance(0.1)
-  expect playback.pose().heart().tubes[0].meals == 0 and playback.pressed() == some(:squeeze(1))
+  expect playback.pose().heart().tubes[1].meals == 0 and playback.pressed() == some(:squeeze(0))
+  expect playback.current_beat()?.place == Place { round: 2, done: 1 }
 }

@@ -4,6 +4,7 @@ import worker
 import ./advice { Flow, Hint, Shortfall }
 import ./creatures { Creature }
 import ./cursor { Cursor, Place }
+import ./face
 import ./history { History }
 import ./logbook { Award, Logbook }
 import ./moves { Move }
@@ -57,10 +58,6 @@ pub live place = if @is_mid_beat {
   @cursor.place
 }
 
-// The last round to end left an organ short. The face changes on the very frame that its last beat
-// ends, which may be well after the cursor has passed it.
-pub live is_faint = @playback.beats.first()?.follows_lapse else @cursor.is_faint()
-
 // The chamber that was last squeezed, if nothing came of it.
 pub var refused: Size? = none
 pub var hint: Hint? = none
@@ -72,10 +69,7 @@ pub var shortfall: Shortfall? = none
 pub var considered: Size? = none
 
 pub live pose = @playback.pose()
-live drawn_round = @playback.beats.first()?.place.round else @round
-
-// The creature is fed, and the drawing has caught up with that.
-pub live is_awake = @heart.is_fed() and (@drawn_round > 1 or @pose.heart().is_fed())
+pub live mood = face.mood(@cursor, @playback, @pose.heart())
 
 // The cursor was last moved by adding a move to the end.
 var is_playing_on = false
@@ -110,16 +104,16 @@ tested claim every beat in @playback.beats {
   beat.place.round < @round or @strengths[beat.place.done - 1] == beat.routes.size
 }
 
-tested claim if @round == 1 { not @is_faint }
+tested claim if @round == 1 { @mood != :faint }
 
 // While a beat is being shown, the face is that beat's, however far ahead the cursor is. In a later
 // round, the creature is faint just when the round before fell short.
-tested claim if @playback.beats.first()?.place.round is some(shown) {
+tested claim if @playback.current_beat()?.place.round is some(shown) {
   if shown == 1 {
-    not @is_faint and @is_awake == @pose.heart().is_fed()
+    @mood != :faint and (@mood == :awake) == @pose.heart().is_fed()
   } else {
     last_end = moves.after(moves.start_of_round(@start, @sequence, shown - 1), @sequence)
-    @is_awake and @is_faint == not last_end.is_fed()
+    @mood == if last_end.is_fed() { :awake } else { :faint }
   }
 }
 
@@ -278,11 +272,7 @@ pub fn step_forward() {
 
 fn play_next_beat() {
   @cursor.forward()
-  @playback.add(
-    @sequence[@cursor.place.done - 1],
-    @cursor.place,
-    follows_lapse: @cursor.follows_lapse,
-  )
+  @playback.add(@cursor)
   @is_playing_on = false
   clear_remarks()
 }
@@ -319,7 +309,7 @@ pub fn play(move: Move) {
   clear_remarks()
   @history.insert(done, move)
   keep_sequence(done + 1)
-  @playback.add(move, @cursor.place)
+  @playback.add(@cursor)
   @is_playing_on = @cursor.is_at_end()
   if @is_playing_on and @heart.is_fed() and not was_fed { @is_beating = true }
 }

@@ -1,22 +1,12 @@
 // The drawing of a creature, layer by layer from the back.
 import ./anatomy { TubePlan }
-import ./bodies { Body, Mood }
+import ./bodies { Body }
 import ./controls
 import ./help
 import ./layout { Track }
 import ./organs
 import ./session
 import ./tube { Color }
-
-live mood = if session.is_faint {
-  Mood.faint
-} else if session.is_awake {
-  Mood.awake
-} else if session.pose.heart().tubes.any(tube => tube.meals > 0) {
-  Mood.stirring
-} else {
-  Mood.asleep
-}
 
 pub view Stage() {
   <svg
@@ -26,7 +16,7 @@ pub view Stage() {
     aria-label="Circulation"
   >
     <Paints/>
-    <Body creature={session.creature} mood={@mood}/>
+    <Body creature={session.creature} mood={session.mood}/>
     if session.creature == :mudpip { <help.MudpipLabels/> }
     for index, plan in session.anatomy.tubes key index { <Tube index={index} plan={plan}/> }
     for index, plan in session.anatomy.chambers key index {

@@ -13,9 +13,9 @@ const widest_page = 1560
 pub view Trace() {
   live count = session.sequence.size
   live par = session.creature.par
-  live sounding = if session.playback.beats.first()?.place is some(beat)
-      and beat.round == session.round {
-    beat.done
+  live sounding = if session.playback.current_beat() is some(beat)
+      and beat.place.round == session.round {
+    beat.place.done
   } else {
     0
   }
