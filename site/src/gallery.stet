@@ -4,6 +4,7 @@ import ./bodies { Body }
 import ./creatures { Creature }
 import ./layout
 import ./logbook { Award }
+import ./saves
 import ./session
 
 pub view Gallery() {
@@ -16,7 +17,7 @@ view Portrait(creature: Creature) {
   <button
     class="plain portrait"
     aria-label={creature.title}
-    aria-description="{session.logbook.award_count(creature)} of 3 hearts"
+    aria-description="{saves.logbook.award_count(creature)} of 3 hearts"
     aria-current={creature == session.creature}
     data-tip={creature.title}
     on.click={if creature != session.creature { session.visit(creature) }}
@@ -24,12 +25,12 @@ view Portrait(creature: Creature) {
     <svg class="likeness" viewBox="0 0 {layout.width} {layout.height}">
       <Body
         creature={creature}
-        mood={if session.logbook.has(creature, :fed) { :awake } else { :asleep }}
+        mood={if saves.logbook.has(creature, :fed) { :awake } else { :asleep }}
       />
     </svg>
     <span class="portrait-awards">
       for award in Award.all {
-        <Icon name={icons.heart} class="award" class.won={session.logbook.has(creature, award)}/>
+        <Icon name={icons.heart} class="award" class.won={saves.logbook.has(creature, award)}/>
       }
     </span>
   </button>

@@ -3,6 +3,7 @@ import icons { Icon }
 import ./creatures
 import ./logbook { Award }
 import ./organs
+import ./saves
 import ./session
 import ./words
 
@@ -78,7 +79,7 @@ pub view Awards() {
 }
 
 view AwardButton(award: Award) {
-  live is_won = session.logbook.has(session.creature, award)
+  live is_won = saves.logbook.has(session.creature, award)
   live best = session.best(award)
 
   // The button is always there, since an icon that was drawn afresh would light up too early.
@@ -105,7 +106,7 @@ pub view Encore() {
         <Icon name={icons.play}/>"Beat"
       }
     </button>
-    if session.logbook.creature_after(session.creature) is some(next) {
+    if saves.logbook.creature_after(session.creature) is some(next) {
       <button class="primary" on.click={session.visit(next)}>
         "Next creature"<Icon name={icons.arrow_right}/>
       </button>

@@ -1,6 +1,5 @@
 // What the browser keeps, on the page. Damage to it is in salvage.tests.
 import test_tabs { becomes_true, css, open_tab, role, wait }
-import ./creatures { Creature }
 import ./logbook { Award }
 import ./player {
   award_button, awards, bests, contents, open_creature, place, pressable_awards, rhythm, sounding,

@@ -1,37 +1,25 @@
 // The game that's being played. Its heart is worked out afresh from the sequence of moves.
-import storage
 import worker
 import ./advice { Flow, Hint, Shortfall }
 import ./creatures { Creature }
 import ./cursor { Cursor, Place }
 import ./face
 import ./history { History }
-import ./logbook { Award, Logbook }
+import ./logbook { Award }
 import ./moves { Move }
-import ./notebook { Notebook }
 import ./playback { Playback }
-import ./salvage
+import ./saves
 
 // A move is shown slowly enough to follow the first time, and more briskly as part of a rhythm.
 const move_ms = 850.0
 const rhythm_ms = 540.0
 const rest_between_rounds = 560ms
 
-live saved_logbook = storage.slot(
-  "logbook",
-  Logbook {},
-  from_text: salvage.read_logbook,
-  on.outside_change: win_awards(),
-)
-
-pub live logbook = @saved_logbook.value
-
-pub var creature = @logbook.first_hungry() else Creature.mudpip
+pub var creature = saves.logbook.first_hungry() else Creature.mudpip
 pub live anatomy = @creature.anatomy()
 pub live start = @anatomy.heart()
 
-live saved_notebook = storage.slot("notebook", Notebook {}, from_text: salvage.read_notebook)
-live saved_sequence = @saved_notebook.value.recall(@creature, @start)
+live saved_sequence = saves.notebook.recall(@creature, @start)
 
 var history = History(@saved_sequence)
 pub live sequence = @history.sequence
@@ -129,7 +117,7 @@ tested claim every award in Award.all {
   }
 
   not is_earned
-    or (@logbook.best(@creature, @start, award) is some(kept) and kept.size <= @sequence.size)
+    or (saves.logbook.best(@creature, @start, award) is some(kept) and kept.size <= @sequence.size)
 }
 
 // A refusal or a hint is shown only while it's true of the heart that the drawing is heading for.
@@ -148,7 +136,7 @@ tested claim if @hint is some(:steadying(..) | :out_of_reach) or seek_steady_hin
 
 tested claim if @shortfall is some(shown) { shown.place == @place }
 
-pub fn best(award: Award) -> List<Move>? { @logbook.best(@creature, @start, award) }
+pub fn best(award: Award) -> List<Move>? { saves.logbook.best(@creature, @start, award) }
 
 pub fn consider(chamber: Size?) { @considered = chamber }
 
@@ -186,37 +174,42 @@ pub fn visit(other: Creature) {
   load_sequence()
 }
 
+// This also forgets the edits, and ends Undo's offer of a sequence that Restart dropped.
+fn load_sequence() {
+  @history = History(@saved_sequence)
+  follow_sequence(@sequence.size)
+  settle()
+}
+
+// Follows any change that the player makes.
+fn keep_sequence(done: Size) {
+  saves.keep_sequence(@creature, @sequence)
+  follow_sequence(done)
+}
+
+// Every change to the sequence ends here. The cursor goes after its first `done` moves.
+fn follow_sequence(done: Size) {
+  @cursor = Cursor(@start, @sequence, done)
+  win_awards()
+}
+
+// The page may open on a sequence whose awards weren't saved, or they may go from storage later.
+task win_missing_awards {
+  restart on saves.outside_logbook_changes
+
+  win_awards()
+}
+
+fn win_awards() {
+  if @heart.is_fed() { saves.record_awards(@creature, @start, @sequence) }
+}
+
 // Two tabs on one creature show the same game, so that neither saves over the other's moves.
 task follow_other_tab {
   restart on @saved_sequence
 
   if @sequence != @saved_sequence { load_sequence() }
 }
-
-// This also forgets the edits, and ends Undo's offer of a sequence that Restart dropped.
-fn load_sequence() {
-  @history = History(@saved_sequence)
-  @cursor = Cursor(@start, @sequence, @sequence.size)
-  win_awards()
-  settle()
-}
-
-// Follows any change that the player makes. The cursor goes after the first `done` moves.
-fn keep_sequence(done: Size) {
-  @cursor = Cursor(@start, @sequence, done)
-  (played, made) = (@creature, @sequence)
-  @saved_notebook.change(it => it.keep(played, made))
-  win_awards()
-}
-
-// Follows any change to the sequence, and any that's made to the hearts from outside.
-fn win_awards() {
-  (played, first, made) = (@creature, @start, @sequence)
-  if @heart.is_fed() { @saved_logbook.change(it => it.record(played, first, made)) }
-}
-
-// The page may open on a sequence whose hearts weren't saved.
-task win_opening_awards { win_awards() }
 
 pub fn restart() {
   if @sequence.is_empty() { return }
