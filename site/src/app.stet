@@ -1,9 +1,12 @@
 import icons { Icon }
 import widgets/tooltips
 import ./commands
+import ./drawing
 import ./gallery { Gallery }
 import ./help { Help }
+import ./hints
 import ./panel
+import ./remarks
 import ./session
 import ./sound
 import ./stage { Stage }
@@ -13,17 +16,17 @@ import ./words
 // The one line under the drawing says whatever is most pressing.
 fn message() -> Text {
   (move_count, par) = (session.sequence.size, session.creature.par)
-  if session.refused is some(chamber) { return words.obstacle(session.cursor.heart, chamber) }
-  if session.hint is some(hint) { return words.hint(hint, par - move_count) }
-  if session.seek_steady_hint.running { return "Looking for a way to steady it…" }
-  if session.shortfall is some(found) { return words.shortfall(session.anatomy, found) }
-  if not session.forecast.is_empty() { return words.forecast(session.forecast) }
-  if session.reported.is_fed() {
+  if remarks.refused is some(chamber) { return words.obstacle(session.cursor.heart, chamber) }
+  if remarks.hint is some(hint) { return words.hint(hint, par - move_count) }
+  if remarks.seek_steady_hint.running { return "Looking for a way to steady it…" }
+  if remarks.shortfall is some(found) { return words.shortfall(session.anatomy, found) }
+  if not hints.forecast.is_empty() { return words.forecast(hints.forecast) }
+  if drawing.caption_heart.is_fed() {
     return words.verdict(session.anatomy, move_count, par, session.lapse)
   }
 
   if move_count == 0 { return "Press a chamber to squeeze it." }
-  words.hunger(session.anatomy, session.reported)
+  words.hunger(session.anatomy, drawing.caption_heart)
 }
 
 view Page() {
@@ -66,7 +69,7 @@ view Page() {
         <panel.Tools/>
         <panel.Steps/>
         <panel.Awards/>
-        if session.reported.is_fed() { <panel.Encore/> }
+        if drawing.caption_heart.is_fed() { <panel.Encore/> }
       </aside>
     </main>
     if @shows_help { <Help on.close={@shows_help = false}/> }

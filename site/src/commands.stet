@@ -1,8 +1,11 @@
 // The keyboard's shortcuts.
 import unicode
 import widgets/shortcuts { Command }
+import ./editing
+import ./hints
 import ./moves { Move }
 import ./session
+import ./stepping
 import ./words
 
 pub type Order =
@@ -66,16 +69,16 @@ pub fn press(event: KeyEvent) {
   // A key that's held down acts once, apart from Undo's.
   if event.repeat and order != :undo { return }
   match order {
-    :play(move) => session.play(move)
-    :delete => session.delete()
-    :undo => session.undo(is_repeat: event.repeat)
-    :restart => session.restart()
-    :hint => session.ask_for_hint()
-    :show_why => session.show_why()
-    :toggle_rhythm => session.toggle_rhythm()
-    :back => session.step_back()
-    :forward => session.step_forward()
-    :home => session.go_to_start()
-    :end => session.go_to_end()
+    :play(move) => editing.play(move)
+    :delete => editing.delete()
+    :undo => editing.undo(is_repeat: event.repeat)
+    :restart => editing.restart()
+    :hint => hints.ask_for_hint()
+    :show_why => hints.show_why()
+    :toggle_rhythm => stepping.toggle_rhythm()
+    :back => stepping.step_back()
+    :forward => stepping.step_forward()
+    :home => stepping.go_to_start()
+    :end => stepping.go_to_end()
   }
 }

@@ -1,7 +1,11 @@
 // The parts of the drawing that can be pressed: chambers and latches.
 import ./anatomy { ChamberPlan }
+import ./drawing
+import ./editing
+import ./hints
 import ./layout { Track }
 import ./moves { Move }
+import ./remarks
 import ./session
 import ./words
 
@@ -12,32 +16,32 @@ view Control(move: Move, label: Str, children: view(), ...g) {
     role="button"
     tabindex="0"
     aria-label={label}
-    class.pressed={session.playback.pressed() == move}
-    class.hinted={session.hint is some(:next(hinted, _) | :steadying(hinted, _)) and hinted == move}
-    on.click={session.play(move)}
-    on.keydown.enter.prevent={if not event.repeat { session.play(move) }}
-    on.keydown.space.prevent={if not event.repeat { session.play(move) }}
+    class.pressed={drawing.playback.pressed() == move}
+    class.hinted={remarks.hint is some(:next(hinted, _) | :steadying(hinted, _)) and hinted == move}
+    on.click={editing.play(move)}
+    on.keydown.enter.prevent={if not event.repeat { editing.play(move) }}
+    on.keydown.space.prevent={if not event.repeat { editing.play(move) }}
   >
     children()
   </g>
 }
 
 pub view Chamber(index: Size, plan: ChamberPlan) {
-  live chamber = session.pose.heart().chambers[index]
-  live fill = session.pose.fill(index)
+  live chamber = drawing.pose.heart().chambers[index]
+  live fill = drawing.pose.fill(index)
   live radius = layout.wall_radius(@fill)
 
   <Control
     class="chamber"
     class.inviting={session.creature == :mudpip and session.sequence.is_empty() and index == 0}
-    class.refused={session.refused == index}
+    class.refused={remarks.refused == index}
     move={:squeeze(index)}
     label="Squeeze {words.letter(index)}"
     aria-description={words.contents(@chamber)}
-    on.pointerenter={session.consider(index)}
-    on.pointerleave={session.consider(none)}
-    on.focus={session.consider(index)}
-    on.blur={session.consider(none)}
+    on.pointerenter={hints.consider(index)}
+    on.pointerleave={hints.consider(none)}
+    on.focus={hints.consider(index)}
+    on.blur={hints.consider(none)}
   >
     <g transform="translate({plan.center.svg()})">
       <circle class="beacon" r={layout.full_radius(plan)}/>
@@ -60,7 +64,7 @@ pub view Chamber(index: Size, plan: ChamberPlan) {
 
 // A bolt that slides across the tube, just behind its valve, from the inside of the tube's bend.
 pub view Latch(index: Size, track: Track) {
-  live is_latched = session.pose.heart().tubes[index].is_latched
+  live is_latched = drawing.pose.heart().tubes[index].is_latched
 
   <Control
     class="latch"

@@ -40,7 +40,7 @@ test "a creature doesn't wake before its meal is drawn, even if the cursor has g
   expect face(tab) == "awake"
 }
 
-// Rounds 2 and 4 of this rhythm fall short, and round 3 doesn't. The claims in session.stet follow
+// Rounds 2 and 4 of this rhythm fall short, and round 3 doesn't. The claims in drawing.stet follow
 // the face from frame to frame.
 test "at any pace, Forward shows each change of face, in order" {
   set_time_limit(120s)

@@ -2,6 +2,7 @@
 import icons { Icon }
 import ./bodies { Body }
 import ./creatures { Creature }
+import ./editing
 import ./layout
 import ./logbook { Award }
 import ./saves
@@ -20,7 +21,7 @@ view Portrait(creature: Creature) {
     aria-description="{saves.logbook.award_count(creature)} of 3 hearts"
     aria-current={creature == session.creature}
     data-tip={creature.title}
-    on.click={if creature != session.creature { session.visit(creature) }}
+    on.click={if creature != session.creature { editing.visit(creature) }}
   >
     <svg class="likeness" viewBox="0 0 {layout.width} {layout.height}">
       <Body

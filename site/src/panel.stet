@@ -1,10 +1,15 @@
 // The notes beside the drawing: who the creature is, and how hungry.
 import icons { Icon }
 import ./creatures
+import ./drawing
+import ./editing
+import ./hints
 import ./logbook { Award }
 import ./organs
+import ./rhythm
 import ./saves
 import ./session
+import ./stepping
 import ./words
 
 pub view Introduction() {
@@ -20,7 +25,7 @@ pub view Appetites() {
   <ul class="appetites" aria-label="Organs">
     for index, tube in session.anatomy.tubes key index {
       :organ(organ) = tube.lining else continue
-      eaten = min(session.pose.heart().tubes[index].meals, organ.need)
+      eaten = min(drawing.pose.heart().tubes[index].meals, organ.need)
       <li class.fed={eaten == organ.need}>
         <Icon name={organs.icon(organ.kind)}/>
         <span class="name">{organ.kind.label}</span>
@@ -35,16 +40,16 @@ pub view Appetites() {
 
 pub view Tools() {
   <div class="tools">
-    <button disabled={not session.can_undo} on.click={session.undo()}>
+    <button disabled={not session.can_undo} on.click={editing.undo()}>
       <Icon name={icons.undo_2}/>"Undo"
     </button>
-    <button disabled={session.sequence.is_empty()} on.click={session.restart()}>
+    <button disabled={session.sequence.is_empty()} on.click={editing.restart()}>
       <Icon name={icons.rotate_ccw}/>"Restart"
     </button>
-    <button disabled={session.is_steady} on.click={session.ask_for_hint()}>
+    <button disabled={session.is_steady} on.click={hints.ask_for_hint()}>
       <Icon name={icons.stethoscope}/>"Hint"
     </button>
-    <button disabled={not session.is_unsteady} on.click={session.show_why()}>
+    <button disabled={not session.is_unsteady} on.click={hints.show_why()}>
       <Icon name={icons.search}/>"Show why"
     </button>
   </div>
@@ -54,19 +59,19 @@ pub view Steps() {
   live is_at_start = session.cursor.previous() is none
 
   <div class="tools steps" role="group" aria-label="Cursor">
-    <button disabled={@is_at_start} on.click={session.go_to_start()}>
+    <button disabled={@is_at_start} on.click={stepping.go_to_start()}>
       <Icon name={icons.chevron_first}/>"Home"
     </button>
-    <button disabled={@is_at_start} on.click={session.step_back()}>
+    <button disabled={@is_at_start} on.click={stepping.step_back()}>
       <Icon name={icons.chevron_left}/>"Back"
     </button>
-    <button disabled={session.cursor.next() is none} on.click={session.step_forward()}>
+    <button disabled={session.cursor.next() is none} on.click={stepping.step_forward()}>
       <Icon name={icons.chevron_right}/>"Forward"
     </button>
-    <button disabled={session.sequence.is_empty()} on.click={session.go_to_end()}>
+    <button disabled={session.sequence.is_empty()} on.click={stepping.go_to_end()}>
       <Icon name={icons.chevron_last}/>"End"
     </button>
-    <button disabled={@is_at_start} on.click={session.delete()}>
+    <button disabled={@is_at_start} on.click={editing.delete()}>
       <Icon name={icons.delete}/>"Delete"
     </button>
   </div>
@@ -84,7 +89,7 @@ view AwardButton(award: Award) {
 
   // The button is always there, since an icon that was drawn afresh would light up too early.
   <li class.won={@is_won}>
-    <button disabled={@best is none} on.click={session.bring_back(award)}>
+    <button disabled={@best is none} on.click={editing.bring_back(award)}>
       <Icon name={icons.heart} class="award" class.won={@is_won}/>
       <b>{award.label}</b>
       if @best is some(best) {
@@ -99,15 +104,15 @@ view AwardButton(award: Award) {
 // What can be done once the sequence feeds the creature.
 pub view Encore() {
   <div class="tools encore">
-    <button on.click={session.toggle_rhythm()}>
-      if session.is_beating {
+    <button on.click={stepping.toggle_rhythm()}>
+      if rhythm.is_beating {
         <Icon name={icons.square}/>"Stop"
       } else {
         <Icon name={icons.play}/>"Beat"
       }
     </button>
     if saves.logbook.creature_after(session.creature) is some(next) {
-      <button class="primary" on.click={session.visit(next)}>
+      <button class="primary" on.click={editing.visit(next)}>
         "Next creature"<Icon name={icons.arrow_right}/>
       </button>
     } else {

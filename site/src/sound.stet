@@ -1,7 +1,7 @@
 // Each chamber thumps at its own pitch, so a rhythm is also a little tune. Meals chime over it.
 import browser
 import storage
-import ./session
+import ./drawing
 
 // Both are from the pentatonic scale of A minor, in hertz, so that any sequence sounds well enough.
 const chamber_pitches = [110.0, 146.83, 130.81, 164.81, 196.0]
@@ -10,8 +10,8 @@ const meal_pitches = [440.0, 523.25, 587.33, 659.25, 783.99, 880.0, 1046.5]
 live muting = storage.slot("is_muted", false)
 pub live is_muted = @muting.value
 
-live pressed = session.playback.pressed()
-live meals = session.pose.heart().tubes.sum(tube => tube.meals)
+live pressed = drawing.playback.pressed()
+live meals = drawing.pose.heart().tubes.sum(tube => tube.meals)
 
 // A browser allows sound only after a click or a key press, so this is made for the first note.
 var audio: AudioContext? = none
@@ -32,7 +32,7 @@ task sound_meals {
   restart on @meals
 
   // Undoing a move changes the count too, but then nothing is playing.
-  if @meals == 0 or session.playback.is_idle() { return }
+  if @meals == 0 or drawing.playback.is_idle() { return }
   play_note(meal_pitches[(@meals - 1) % meal_pitches.size], volume: 0.06, seconds: 0.7)
 }
 

@@ -2,7 +2,9 @@
 import ./anatomy { TubePlan }
 import ./bodies { Body }
 import ./controls
+import ./drawing
 import ./help
+import ./hints
 import ./layout { Track }
 import ./organs
 import ./session
@@ -16,7 +18,7 @@ pub view Stage() {
     aria-label="Circulation"
   >
     <Paints/>
-    <Body creature={session.creature} mood={session.mood}/>
+    <Body creature={session.creature} mood={drawing.mood}/>
     if session.creature == :mudpip { <help.MudpipLabels/> }
     for index, plan in session.anatomy.tubes key index { <Tube index={index} plan={plan}/> }
     for index, plan in session.anatomy.chambers key index {
@@ -34,9 +36,9 @@ pub view Stage() {
 
 view Tube(index: Size, plan: TubePlan) {
   live track = layout.track(session.anatomy, index)
-  live meals = session.pose.heart().tubes[index].meals
+  live meals = drawing.pose.heart().tubes[index].meals
 
-  <g class="tube" class.foreseen={session.forecast.any(flow => flow.tube == index)}>
+  <g class="tube" class.foreseen={hints.forecast.any(flow => flow.tube == index)}>
     if plan.lining is :organ(organ) { <organs.Stalk track={@track} organ={organ}/> }
     <path class="tube-wall" d={@track.arc.svg()}/>
     <path class="tube-bore" d={@track.arc.svg()}/>
@@ -47,7 +49,7 @@ view Tube(index: Size, plan: TubePlan) {
     <Valve
       track={@track}
       rank={session.start.tie_rank(index)}
-      is_open={session.pose.route == index}
+      is_open={drawing.pose.route == index}
     />
   </g>
 }
@@ -75,7 +77,7 @@ table paint(color: Color) -> Literal {
 }
 
 view Beads() {
-  for spot in layout.spots(session.anatomy, session.pose) {
+  for spot in layout.spots(session.anatomy, drawing.pose) {
     <circle
       class="bead {spot.color.name}"
       style.fill={paint(spot.color)}
@@ -87,7 +89,7 @@ view Beads() {
 
 // A badge beside each chamber that the considered squeeze would send beads to.
 view Forecast() {
-  for flow in session.forecast key flow.tube {
+  for flow in hints.forecast key flow.tube {
     center = layout.badge(session.anatomy.chambers[flow.to])
     <g class="forecast" transform="translate({center.svg()})">
       <circle r={layout.badge_radius}/>

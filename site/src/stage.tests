@@ -243,7 +243,7 @@ test "stopping a rhythm and starting it at once begins again from the end of the
 type Key = a | b | c | s | z | h
 type Typing = List<(Key, u8)> where it.size <= 10
 
-// The claims in session.stet are tested after each of these keys, and on each frame between them.
+// The page's tested claims are checked after each of these keys, and on each frame between them.
 test "whatever is typed while a rhythm beats, stopping it shows the sequence's own heart" (
   typing: Typing,
 ) {

@@ -1,7 +1,10 @@
 // The player's sequence, drawn as a cardiogram with a spike for each move.
 import page
+import ./drawing
 import ./moves { Move }
+import ./rhythm
 import ./session
+import ./stepping
 import ./words
 
 const flat_line = "M 0 32 H 60"
@@ -13,14 +16,14 @@ const widest_page = 1560
 pub view Trace() {
   live count = session.sequence.size
   live par = session.creature.par
-  live sounding = if session.playback.current_beat() is some(beat)
-      and beat.place.round == session.round {
+  live sounding = if drawing.playback.current_beat() is some(beat)
+      and beat.place.round == session.cursor_round {
     beat.place.done
   } else {
     0
   }
 
-  live done = session.place.done
+  live done = rhythm.trace_place.done
 
   // Only the trace is scrolled, and never the page, so that no button moves from under a finger.
   task keep_cursor_in_sight {
@@ -38,7 +41,7 @@ pub view Trace() {
       <b>{@count.with_noun("move", "moves")}</b>
       <span>"Par {@par}"</span>
     </p>
-    <p class="place">{words.place(session.place)}</p>
+    <p class="place">{words.place(rhythm.trace_place)}</p>
     <ol id="spikes" class.at-start={@done == 0}>
       for number, move in session.sequence key number {
         <li class="made" class.extra={number >= @par} class.sounding={@sounding == number + 1}>
@@ -47,9 +50,9 @@ pub view Trace() {
             class="plain"
             tabindex="-1"
             aria-label="Move {number + 1}, {words.symbol(move)}"
-            on.click={session.go_after(number + 1)}
+            on.click={stepping.go_after(number + 1)}
           >
-            <Wave path={spike(move, session.strengths[number])}/>
+            <Wave path={spike(move, session.cursor_strengths[number])}/>
             {words.symbol(move)}
           </button>
           if number + 1 == max(@done, 1) { <i class="cursor"></i> }
