@@ -3,6 +3,7 @@
 @import "./styles/panel.css";
 @import "./styles/bodies.css";
 @import "./styles/stage.css";
+@import "./styles/caption.css";
 @import "./styles/trace.css";
 @import "./styles/narrow.css";
 

@@ -75,13 +75,13 @@ for (const fontSize of [20, 24]) {
   await withTab({ fontSize }, async tab => {
     await resize(tab, 390);
     await openOctarch(tab);
-    const tools = await tab.run(boxesOf, ".tools:not(.encore) button");
+    const tools = await tab.run(boxesOf, ".tools button");
     await type(tab, "cadclacbec$");
     const heading = await tab.texts(".count > *, .place");
     assert.deepEqual(heading, ["10 moves", "Par 10", "Round 1, after move 10"]);
     assert.match((await tab.texts(".caption"))[0], /may steady it\.$/);
     assert.deepEqual(await tab.run(faults), []);
-    assert.deepEqual(await tab.run(boxesOf, ".tools:not(.encore) button"), tools);
+    assert.deepEqual(await tab.run(boxesOf, ".tools button"), tools);
   });
 }
 
@@ -118,7 +118,7 @@ const stages = [
 ];
 
 // The awards are only buttons once they're won.
-const pressable = ".limit, .reach, .tools:not(.encore) button, .trace, .awards button:enabled";
+const pressable = ".limit, .reach, .tools button, .trace, .awards button:enabled";
 
 const problems = [];
 

@@ -103,7 +103,7 @@ view AwardButton(award: Award) {
 
 // What can be done once the sequence feeds the creature.
 pub view Encore() {
-  <div class="tools encore">
+  <div class="encore">
     <button on.click={stepping.toggle_rhythm()}>
       if rhythm.is_beating {
         <Icon name={icons.square}/>"Stop"

@@ -52,7 +52,7 @@ fn boxes_to_press(tab: BrowserTab) -> List<List<BoundingBox>> {
   var boxes = List<List<BoundingBox>>()
   for (width, height) in windows {
     tab.resize(width, height)
-    boxes.push(tab.bounding_boxes(css(".limit, .reach, .tools:not(.encore) button, .trace")))
+    boxes.push(tab.bounding_boxes(css(".limit, .reach, .tools button, .trace")))
   }
 
   boxes

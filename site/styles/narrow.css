@@ -17,7 +17,7 @@
   .stage, .caption { order: -4 }
   .tools { order: -3 }
   .trace { order: -2 }
-  .tools button, .awards button { min-height: 44px }
+  .tools button, .encore button, .awards button { min-height: 44px }
   .steps { margin-top: 0 }
   .encore { order: -2; height: var(--encore-height) }
   .lesson { order: -1 }
@@ -26,7 +26,6 @@
   aside:has(.awards button:enabled):not(:has(.encore)) .lesson { margin-top: calc(var(--encore-height) + 8px) }
 
   .stage { width: calc(100% + 28px); max-width: none; max-height: 75dvh; margin: 0 -14px }
-  .caption { min-height: 4.2em; margin: max(-4px, 1rem - 20px) 0 0; font-size: 0.95rem }
   .help-columns { grid-template-columns: 1fr }
   .trace { padding-inline: 10px }
 }
@@ -44,6 +43,3 @@
   .trace .count { column-gap: 6px }
   .trace .count b { font-size: 1rem }
 }
-
-/* The longest verdict takes a fourth line here, which is squeezed in unless the font is larger. */
-@media (20em <= width < 360px) { .caption { height: 4.2em; line-height: 1.15 } }

@@ -27,16 +27,13 @@
 main { display: grid; grid-template-columns: minmax(0, 1fr) 320px; gap: 32px; width: 100%; max-width: 1560px; margin: 0 auto }
 
 /* The drawing's place depends only on the window, and not on the caption or the trace, so that a
-   chamber never moves from under the pointer. A margin's 100% is the drawing's width. */
+   chamber never moves from under the pointer. Its room is what's left by the masthead, the trace
+   and two lines of caption, or three in a narrower window. A margin's 100% is the drawing's
+   width. */
 .tank { --room: calc(100dvh - 240px); display: grid; align-content: start; min-width: 0 }
 .stage { width: 100%; max-height: max(var(--room), 320px); margin-top: max(0px, (var(--room) - 100% * 640 / 900) / 2); overflow: visible }
+@media (900px < width < 1100px) { .tank { --room: calc(100dvh - 263px) } }
 @media (width > 900px) { :root { scrollbar-gutter: stable; background: var(--sea) } }
-
-/* The caption holds its longest wording unseen, so that in any font what's under it stays put too. */
-.caption { display: grid; align-content: center; min-height: 2.7em; margin: 4px 0; text-align: center; font-size: 1.05rem; line-height: 1.35 }
-.caption::before { content: attr(data-longest); visibility: hidden }
-.caption::before, .caption span { grid-area: 1 / 1; align-self: center }
-@media (900px < width < 1100px) { .tank { --room: calc(100dvh - 263px) } .caption { min-height: 4.05em } }
 
 .settings { display: flex; gap: 2px }
 .settings svg { width: 22px; height: 22px }

@@ -18,10 +18,9 @@ aside p, aside h2, aside h3, aside ul { margin: 0 }
 .pips i { width: 12px; height: 12px; border: 1.5px solid #ffffff59; border-radius: 50% }
 .pips i.filled { border-color: var(--blood); background: var(--blood) }
 
-.tools { display: flex; gap: 8px }
-.tools:not(.encore) { flex-wrap: wrap }
-.tools button { flex: 1; padding-inline: 8px }
-.tools:not(.encore) button { flex-direction: column; gap: 2px; min-width: max-content; height: max(46px, 2.5rem); padding: 0 0.1em; font-size: 0.8rem; line-height: 1.1; touch-action: manipulation }
+/* The two rows of small buttons, from Undo to Delete. */
+.tools { display: flex; flex-wrap: wrap; gap: 8px }
+.tools button { flex: 1; flex-direction: column; gap: 2px; min-width: max-content; height: max(46px, 2.5rem); padding: 0 0.1em; font-size: 0.8rem; line-height: 1.1; touch-action: manipulation }
 .steps { margin-top: -8px }
 
 .awards { display: grid; gap: 4px; padding: 0; list-style: none }
@@ -35,7 +34,9 @@ aside p, aside h2, aside h3, aside ul { margin: 0 }
 .awards .best { color: var(--gold) }
 .awards .goal { grid-column: 2 / -1; color: var(--faint); font-size: 0.8rem; text-wrap: balance }
 
-.encore { align-items: center; animation: rise 0.5s }
+/* Beat's row, which comes once the creature is fed. */
+.encore { display: flex; align-items: center; gap: 8px; animation: rise 0.5s }
+.encore button { flex: 1; padding-inline: 8px }
 .encore .primary, .finale { flex: 2 }
 .finale { color: var(--gold); font: italic 1.15rem var(--font-heading); text-align: center }
 

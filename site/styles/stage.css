@@ -19,8 +19,7 @@
 
 .bead { pointer-events: none }
 
-.flap { stroke: var(--ink); stroke-width: 3.5 }
-.flap { transition: rotate 0.09s }
+.flap { stroke: var(--ink); stroke-width: 3.5; transition: rotate 0.09s }
 .valve.open .flap { rotate: -42deg }
 .rank circle { fill: var(--ink) }
 .stage .rank text { fill: var(--sea); font-size: 15px }
