@@ -1,15 +1,30 @@
-// Plays the whole page at random, mostly beside a plain model of README.md's rules for the cursor,
-// edits, Undo and awards.
+// Plays whole games: README.md's first, and random ones beside a plain model of its rules for the
+// cursor, edits, Undo and awards.
 import test_tabs { wait }
 import ./creatures { Creature }
 import ./heart { Heart }
 import ./moves
 import ./player {
-  award_button, awards, bests, contents, open_creature, place, pressable_awards, rhythm, tallies,
-  type_keys,
+  award_button, awards, bests, caption, contents, face, open_creature, place, pressable_awards,
+  rhythm, squeeze, tallies, title, type_keys,
 }
 import ./samples { spell }
 import ./words
+
+test "README.md's first game goes as it says" with test_tabs {
+  tab = open_creature("Common Mudpip")
+  squeeze(tab, "A")
+  expect contents(tab, "A").starts_with("Holds nothing.")
+  expect contents(tab, "B").starts_with("Holds red, red, red, red.")
+  squeeze(tab, "B")
+  expect tallies(tab) == ["4 of 5"]
+  squeeze(tab, "AB")
+  expect face(tab) == "awake" and awards(tab) == ["Fed", "Brief", "Steady"]
+  expect caption(tab)
+    == "Fed in 4 moves, the fewest possible. This rhythm is steady, and could beat for ever."
+  tab.click("Next creature")
+  expect title(tab) == "Lantern Gulper"
+}
 
 const mothray = Creature.mothray.anatomy().heart()
 
