@@ -176,9 +176,9 @@ circulation, and not just these eight.
   best so far. A heart only gives back a sequence if it's won and that sequence earns it.
 - **Editing.** An insertion or a deletion changes the sequence only at the cursor. Straight after an
   edit, Undo gives back exactly the sequence, the cursor and the earlier edits. With none left, it
-  takes off the last move, or else brings back the dropped sequence once. Setting a sequence aside
-  leaves other creatures' alone, and it comes back as it was, or empty if it has a move that the
-  creature doesn't offer.
+  takes off the last move, or else brings back the dropped sequence, once and not for a held key.
+  Setting a sequence aside leaves other creatures' alone, and it comes back as it was, or empty if
+  it has a move that the creature doesn't offer.
 - **The cursor.** However it got to its place, the beads, latch and meters there are those that the
   rules give, and so is whether the creature counts as faint. Moving it leaves the sequence alone,
   and Back leads to where Forward came from.
